@@ -1,0 +1,30 @@
+// Values that several modules' tests share.
+import time { Date }
+import ./names { Name }
+import ./terms { Terms }
+
+// The rates are out of order on purpose.
+pub const terms_json = """
+  \{
+    "award": "RIVER-26",
+    "start": "2026-01-01",
+    "end": "2026-12-31",
+    "categories": ["salaries", "travel", "partners"],
+    "ceiling": 100000,
+    "match_percent": 20,
+    "overhead_rates": [
+      \{"from": "2026-07-01", "percent": 15},
+      \{"from": "2025-07-01", "percent": 10}
+    ],
+    "subawards": [\{"name": "Lab", "cap": 25000}, \{"name": "Trust", "cap": 1000}],
+    "subaward_categories": ["partners"]
+  }
+  """
+
+pub fn sample_terms() -> Terms {
+  terms.read(terms_json) catch e { panic("the sample terms are valid") }
+}
+
+pub fn day(text: Str) -> Date { Date.read(text) else panic("that's a date") }
+
+pub fn name(text: Str) -> Name { Name.read(text) else panic("that isn't blank") }

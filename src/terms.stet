@@ -1,0 +1,88 @@
+// An award's terms, and what they say about one date, category or subaward.
+import json { Json }
+import time { Date }
+import ./money { Amount, MatchPercent, OverheadPercent }
+import ./names { Name }
+
+// A rate applies from its date until the next rate's.
+pub data Rate { from: Date, percent: OverheadPercent }
+
+pub data Subaward { name: Name, cap: Amount }
+
+pub data Terms {
+  award: Name,
+  start: Date,
+  end: Date,
+  categories: List<Name>,
+  ceiling: Amount,
+  match_percent: MatchPercent,
+  overhead_rates: List<Rate>,
+  subawards: List<Subaward> = [],
+  // An expense in one of these has to name its subaward, so that a blank cell can't evade a cap.
+  subaward_categories: List<Name> = [],
+}
+  where start <= end, "the award can't end before it starts",
+    overhead_rates.any(rate => rate.from <= start), "an overhead rate must cover the start"
+
+pub Terms is Json
+
+pub type Invalid = two_rates(Date) | two_subawards(Name) | stray_subaward_category(Name)
+
+pub Invalid is Shown {
+  fn text(self) -> Text {
+    match self {
+      :two_rates(date) => "two overhead rates start on {date}"
+      :two_subawards(name) => "subaward {name} is listed twice"
+      :stray_subaward_category(name) => "subaward category {name} isn't one of the categories"
+    }
+  }
+}
+
+// Refuses a name that it doesn't know, since a misspelled term would otherwise be ignored.
+pub fn read(text: Str) -> Terms {
+  terms = json.decode_strict<Terms>(text)
+  var dates = Set<Date>(), partners = Set<Text>()
+  for rate in terms.overhead_rates {
+    if not dates.add(rate.from) { fail Invalid.two_rates(rate.from) }
+  }
+
+  for subaward in terms.subawards {
+    if not partners.add(subaward.name.key) { fail Invalid.two_subawards(subaward.name) }
+  }
+
+  for category in terms.subaward_categories {
+    if not terms.allows(category) { fail Invalid.stray_subaward_category(category) }
+  }
+
+  terms
+}
+
+pub fn Terms.allows(self, category: Name) -> Bool {
+  claim result == any allowed in @categories { allowed.key == category.key }
+
+  @categories.any(allowed => allowed.key == category.key)
+}
+
+pub fn Terms.needs_subaward(self, category: Name) -> Bool {
+  @subaward_categories.any(each => each.key == category.key)
+}
+
+// Returns the rate that had most recently started on that day.
+pub fn Terms.rate_on(self, day: Date) -> Rate {
+  require @start <= day
+  claim @overhead_rates.has(result) and result.from <= day
+  claim every rate in @overhead_rates { rate.from <= result.from or day < rate.from }
+
+  started = @overhead_rates.filter(rate => rate.from <= day)
+  started.max_by(rate => rate.from) else panic("a rate covers the start")
+}
+
+// Returns none if the terms have no subaward with this key.
+pub fn Terms.cap_of(self, key: Str) -> Amount? {
+  claim (result is none) == every subaward in @subawards { subaward.name.key != key }
+  claim if result is some(cap) {
+    any subaward in @subawards { subaward.name.key == key and subaward.cap == cap }
+  }
+
+  @subawards.first_where(subaward => subaward.name.key == key)?.cap
+}

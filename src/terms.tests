@@ -1,0 +1,36 @@
+import ./samples { day, name, sample_terms, terms_json }
+
+// Returns why the sample terms are refused after this edit.
+fn refusal(before: Str, after: Str) -> Text {
+  _ = read(terms_json.replace(before, after)) catch e { return "{e}" }
+  "accepted"
+}
+
+test "a rate runs from its first day until the next one starts" {
+  terms = sample_terms()
+  expect terms.rate_on(day("2026-01-01")).percent == 10
+  expect terms.rate_on(day("2026-06-30")).percent == 10
+  expect terms.rate_on(day("2026-07-01")).percent == 15
+  expect terms.rate_on(day("9999-12-31")).percent == 15
+}
+
+test "names match whatever their case" {
+  terms = sample_terms()
+  expect terms.allows(name("TRAVEL ")) and not terms.allows(name("meals"))
+  expect terms.cap_of(name("LAB").key) == 25_000
+  expect terms.cap_of(name("Labs").key) is none
+}
+
+test "terms that are unclear or impossible are refused" {
+  expect refusal("2026-12-31", "2025-12-31") == "the award can't end before it starts"
+  expect refusal("2025-07-01", "2026-01-02") == "an overhead rate must cover the start"
+  expect refusal("2025-07-01", "2026-01-01") == "accepted"
+  expect refusal("2026-07-01", "2025-07-01") == "two overhead rates start on 2025-07-01"
+  expect refusal("Trust", "lab") == "subaward lab is listed twice"
+  expect refusal(`["partners"]`, `["partner"]`)
+    == "subaward category partner isn't one of the categories"
+  expect refusal(": 20,", ": 120,") == `"match_percent": must be from 0 to 100`
+  expect refusal("100000", "-1") == `"ceiling": must be from 0 to a quadrillion`
+  expect refusal("RIVER-26", " ") == `"award": can't be blank`
+  expect refusal(`"subawards"`, `"sub_awards"`).contains("sub_awards")
+}

@@ -1,5 +1,6 @@
 // Values that several modules' tests share.
 import time { Date }
+import ./expenses { Expenses }
 import ./names { Name }
 import ./terms { Terms }
 
@@ -28,3 +29,9 @@ pub fn sample_terms() -> Terms {
 pub fn day(text: Str) -> Date { Date.read(text) else panic("that's a date") }
 
 pub fn name(text: Str) -> Name { Name.read(text) else panic("that isn't blank") }
+
+pub const header = "id,date,category,amount,use,subaward,refund_of\n"
+
+pub fn rows(text: Str) -> Expenses {
+  expenses.read("{header}{text}") catch e { panic("those rows are valid") }
+}

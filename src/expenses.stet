@@ -1,0 +1,107 @@
+// Reads the accountant's file of costs and refunds.
+import csv
+import time { Date }
+import ./money { Amount, Usd }
+import ./names { Name }
+
+// A whole cost has one purpose. To split an invoice, enter it as two costs.
+pub table Purpose | word: Str {
+  reimbursement   | "claim"
+  matching        | "match"
+}
+
+pub data Cost {
+  id: Name,
+  incurred: Date,
+  category: Name,
+  amount: Amount,
+  purpose: Purpose,
+  subaward: Name?,
+  description: Text,
+}
+
+// Money that came back on a cost. It shares that cost's eligibility, rate, purpose and subaward.
+pub data Refund { id: Name, received: Date, cost_id: Name, amount: Amount }
+
+pub data Expenses { costs: List<Cost> = [], refunds: List<Refund> = [] }
+
+// Only `description` may be missing from the header. If a misspelled `use` or `subaward` were taken
+// for a missing one, match would be claimed, and caps ignored.
+data Row {
+  id: Name,
+  date: Date,
+  category: Name?,
+  amount: Usd,
+  use: Name?,
+  subaward: Name?,
+  refund_of: Name?,
+  description: Text?,
+}
+
+Row is csv.Csv
+
+pub table Mistake | message: Str {
+  repeated_id     | "an earlier row has the same id"
+  no_category     | "a cost needs a category"
+  unknown_use     | "use must be claim, match or blank"
+  unlinked_refund | "a negative amount needs refund_of, the id of the cost that was refunded"
+  positive_refund | "a refund's amount must be negative"
+  too_large       | "the amount is over a quadrillion"
+}
+
+pub data BadRow { line: Int, mistake: Mistake }
+
+pub BadRow is Shown {
+  fn text(self) -> Text { "line {@line}: {@mistake.message}" }
+}
+
+pub data MissingColumn { name: Text }
+
+pub MissingColumn is Shown {
+  fn text(self) -> Text { "the header has no column called {@name}" }
+}
+
+// Fails at the first row that's unclear, since skipping a refund would overcharge the funder.
+pub fn read(text: Str) -> Expenses {
+  var reader = csv.named_reader(text, ',')
+  reader.rename_columns(heading => heading.trim().lower_ascii())
+  options = csv.RecordOptions { allow_missing: ["description"], trim_cells: true }
+  for name in csv.column_names<Row>() {
+    if name != "description" and not reader.names.has(name) { fail MissingColumn { name } }
+  }
+
+  var expenses = Expenses {}, ids = Set<Text>()
+  while reader.next() {
+    if reader.row.all(cell => cell.is_blank()) { continue }
+    row = reader.decode<Row>(options)
+    if not ids.add(row.id.key) { fail BadRow { line: reader.line, mistake: :repeated_id } }
+    expenses.add(row) catch mistake { fail BadRow { line: reader.line, mistake } }
+  }
+
+  expenses
+}
+
+fn Expenses.add(edit self, row: Row) {
+  if not -money.max_amount <= row.amount <= money.max_amount { fail Mistake.too_large }
+  if row.refund_of is some(cost_id) {
+    if row.amount > 0 { fail Mistake.positive_refund }
+    @refunds.push(Refund { id: row.id, received: row.date, cost_id, amount: -row.amount })
+    return
+  }
+
+  if row.amount < 0 { fail Mistake.unlinked_refund }
+  @costs.push(Cost {
+    id: row.id,
+    incurred: row.date,
+    category: row.category else fail Mistake.no_category,
+    amount: row.amount,
+    purpose: purpose_of(row.use),
+    subaward: row.subaward,
+    description: row.description else "",
+  })
+}
+
+fn purpose_of(cell: Name?) -> Purpose {
+  word = cell else return :reimbursement
+  Purpose.all.first_where(purpose => purpose.word == word.key) else fail Mistake.unknown_use
+}

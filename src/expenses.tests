@@ -1,0 +1,67 @@
+import ./samples { day, header, name, rows }
+
+fn refusal(text: Str) -> Text {
+  _ = read(text) catch e { return "{e}" }
+  "accepted"
+}
+
+test "reads a spreadsheet's export, with its own columns and blank rows" {
+  found = read(
+    "\u{feff}Amount, ID ,Date,Vendor,Category,Use,Subaward,Refund_of,Description\r\n"
+      + "12.5, a ,2026-02-01,Acme,travel,Match, Lab, ,\"Bus, return\"\r\n,,,,,,,,\r\n"
+  )
+  expect found.refunds.is_empty()
+  expect found.costs == [
+    Cost {
+      id: name("a"),
+      incurred: day("2026-02-01"),
+      category: name("travel"),
+      amount: 12.50,
+      purpose: :matching,
+      subaward: name("Lab"),
+      description: "Bus, return",
+    },
+  ]
+}
+
+test "a blank use means claim, and a negative amount is a refund" {
+  found = rows("a,2026-02-01,travel,10,,,\nr,2026-03-01,,-4,,,a\n")
+  expect found.costs[0].purpose is :reimbursement
+  expect found.refunds
+    == [Refund { id: name("r"), received: day("2026-03-01"), cost_id: name("a"), amount: 4 }]
+}
+
+test "an unclear row is refused with its line" {
+  (row, mistake) = each(
+    ("A,2026-02-01,travel,1,,,", Mistake.repeated_id),
+    ("b,2026-02-01,,1,,,", Mistake.no_category),
+    ("b,2026-02-01,travel,1,both,,", Mistake.unknown_use),
+    ("b,2026-02-01,travel,-1,,,", Mistake.unlinked_refund),
+    ("b,2026-02-01,travel,1,,,a", Mistake.positive_refund),
+    ("b,2026-02-01,travel,1000000000000000.01,,,", Mistake.too_large),
+    ("b,2026-02-01,travel,-92233720368547758.08,,,a", Mistake.too_large),
+  )
+  expect refusal("{header}a,2026-02-01,travel,1,,,\n{row}\n") == "line 3: {mistake.message}"
+}
+
+test "no date or amount is guessed at" {
+  (row, column) = each(
+    ("a,02/01/2026,travel,1,,,", "date"),
+    ("a,2026-02-30,travel,1,,,", "date"),
+    ("a,2026-02-01,travel,1.005,,,", "amount"),
+    ("a,2026-02-01,travel,\"1,500\",,,", "amount"),
+    ("a,2026-02-01,travel,,,,", "amount"),
+    (",2026-02-01,travel,1,,,", "id"),
+  )
+  expect read("{header}{row}\n") fails csv.RecordError { line: 2, .. }
+  expect refusal("{header}{row}\n").contains(column)
+}
+
+test "a misspelled column isn't taken for an empty one" {
+  misspelled = header.replace("subaward", "sub_award")
+  expect read("{misspelled}a,2026-02-01,travel,1,,Lab,\n") fails MissingColumn { name: "subaward" }
+}
+
+test "a file with no header is refused" {
+  expect refusal(each("", "a,2026-02-01,travel,1,,,\n")) == "the header has no column called id"
+}

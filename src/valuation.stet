@@ -1,0 +1,137 @@
+// Decides whether a cost is eligible, and what it's worth as a direct cost, overhead or match.
+import time { Date }
+import ./expenses { Cost }
+import ./money { Amount, OverheadPercent, Usd, whole }
+import ./terms { Terms }
+
+pub type Ineligibility =
+  | before_start(Date)
+  | after_end(Date)
+  | category_not_allowed
+  | subaward_not_named
+  | unknown_subaward
+
+// Goes by the day that the cost was incurred. Nothing here knows when it was submitted.
+pub fn ineligibility(terms: Terms, cost: Cost) -> Ineligibility? {
+  claim (result is none) == is_eligible(terms, cost)
+
+  if cost.incurred < terms.start { return :before_start(terms.start) }
+  if cost.incurred > terms.end { return :after_end(terms.end) }
+  if not terms.allows(cost.category) { return :category_not_allowed }
+  if cost.subaward is some(subaward) {
+    if terms.cap_of(subaward.key) is none { return :unknown_subaward }
+  } else if terms.needs_subaward(cost.category) {
+    return :subaward_not_named
+  }
+
+  none
+}
+
+pub spec fn is_eligible(terms: Terms, cost: Cost) -> Bool {
+  terms.start <= cost.incurred <= terms.end
+    and terms.categories.any(category => category.key == cost.category.key)
+    and if cost.subaward is some(named) {
+      terms.subawards.any(subaward => subaward.name.key == named.key)
+    } else {
+      terms.subaward_categories.all(category => category.key != cost.category.key)
+    }
+}
+
+// A cost, and what's left of it after refunds.
+pub data Spending { cost: Cost, net: Amount }
+
+// What one cost contributes to the award. An ineligible one contributes nothing.
+pub data Value {
+  direct: Amount = 0,
+  matched: Amount = 0,
+  base: Amount = 0,  // the part of `direct` that earns overhead
+  rate: OverheadPercent = 0,
+  overhead: Usd = 0,
+}
+
+pub data Valued { spending: Spending, value: Value }
+
+// Values each cost. Those that come first have the first use of their subaward's cap.
+pub fn value_all(terms: Terms, all: [Spending]) -> List<Valued> {
+  claim result.size == all.size
+  claim every at, each in result { each.spending == all[at] }
+  claim every each in result { follows_terms(terms, each.spending, each.value) }
+
+  // Outside a subaward, the whole direct cost earns overhead.
+  claim every each in result {
+    if each.spending.cost.subaward is none { each.value.base == each.value.direct }
+  }
+
+  // Inside one, the part below the cap does, counting all that was spent before it.
+  claim every at, each in result {
+    if each.spending.cost.subaward is some(name) and terms.cap_of(name.key) is some(cap) {
+      each.value.base == min(each.value.direct, max(cap - spent_on(result[..at], name.key), 0))
+    }
+  }
+
+  // No subaward earns overhead on more than its cap.
+  claim every key: Text { base_of(result, key) <= (terms.cap_of(key) else 0) }
+
+  var valued = List<Valued>(), used = Map<Text, Usd>()
+  for at, spending in all {
+    invariant valued.size == at
+    invariant every key: Text { (used.get(key) else 0) == base_of(valued, key) }
+    invariant every key: Text {
+      (used.get(key) else 0) == min(spent_on(valued, key), terms.cap_of(key) else 0)
+    }
+
+    var value = Value {}
+    if spending.cost.subaward is some(name) {
+      so_far = used.get(name.key) else 0
+      cap = terms.cap_of(name.key) else 0  // An unknown subaward's costs are ineligible.
+      value = value_one(terms, spending, room: cap - so_far)
+      used[name.key] = so_far + value.base
+    } else {
+      value = value_one(terms, spending, room: spending.net)
+    }
+
+    valued.push(Valued { spending, value })
+  }
+
+  valued
+}
+
+// `room` is the most that may earn overhead.
+fn value_one(terms: Terms, spending: Spending, room: Amount) -> Value {
+  claim follows_terms(terms, spending, result)
+  claim result.base == min(result.direct, room)
+
+  if ineligibility(terms, spending.cost) is not none { return Value {} }
+  match spending.cost.purpose {
+    :matching => Value { matched: spending.net }
+    :reimbursement => {
+      base = min(spending.net, room)
+      rate = terms.rate_on(spending.cost.incurred).percent
+      Value { direct: spending.net, base, rate, overhead: money.overhead_on(base, rate) }
+    }
+  }
+}
+
+// An eligible cost is match or a direct cost, and never both. Its overhead is at its own day's
+// rate.
+pub spec fn follows_terms(terms: Terms, spending: Spending, value: Value) -> Bool {
+  if not is_eligible(terms, spending.cost) { return value == Value {} }
+  if spending.cost.purpose is :matching { return value == Value { matched: spending.net } }
+  value.direct == spending.net
+    and value.matched == 0
+    and value.base <= value.direct
+    and value.rate == terms.rate_on(spending.cost.incurred).percent
+    and value.overhead.units == value.base.units * value.rate.units / whole
+}
+
+spec fn is_under(each: Valued, key: Str) -> Bool {
+  each.spending.cost.subaward is some(name) and name.key == key
+}
+
+pub spec fn spent_on(valued: [Valued], key: Str) -> Usd {
+  valued.sum(each => if is_under(each, key) { each.value.direct } else { 0 })
+}
+
+pub spec fn base_of(valued: [Valued], key: Str) -> Usd {
+  valued.sum(each => if is_under(each, key) { each.value.base } else { 0 })
+}

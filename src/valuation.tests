@@ -1,0 +1,50 @@
+import ./samples { day, rows, sample_terms }
+
+fn values(text: Str) -> List<Value> {
+  all = rows(text).costs.map(cost => Spending { cost, net: cost.amount })
+  value_all(sample_terms(), all).map(each => each.value)
+}
+
+fn why_not(row: Str) -> Ineligibility? { ineligibility(sample_terms(), rows(row).costs[0]) }
+
+test "the award's first and last days are eligible" {
+  expect why_not("a,2025-12-31,travel,1,,,") == :before_start(day("2026-01-01"))
+  expect why_not("a,2026-01-01,travel,1,,,") is none
+  expect why_not("a,2026-12-31,travel,1,,,") is none
+  expect why_not("a,2027-01-01,travel,1,match,,") == :after_end(day("2026-12-31"))
+}
+
+test "a cost needs a category and a subaward that the terms know" {
+  expect why_not("a,2026-02-01,meals,1,,,") == :category_not_allowed
+  expect why_not("a,2026-02-01,partners,1,,,") == :subaward_not_named
+  expect why_not("a,2026-02-01,partners,1,,Labs,") == :unknown_subaward
+  expect why_not("a,2026-02-01,travel,1,,lab,") is none
+}
+
+test "overhead is at the rate of the day, rounded down" {
+  found = values("a,2026-06-30,travel,100.09,,,\nb,2026-07-01,travel,100.09,,,")
+  expect found.map(value => value.overhead) == [10.00, 15.01]
+}
+
+test "each subaward earns overhead up to its own cap" {
+  found = values("""
+    a,2026-02-01,partners,20000,,Lab,
+    b,2026-02-02,partners,1000,,Trust,
+    c,2026-08-01,partners,8000,,LAB,
+    d,2026-08-02,partners,0.01,,Trust,
+    e,2026-08-03,partners,500,,Lab,
+    """)
+  expect found.map(value => value.direct) == [20_000, 1000, 8000, 0.01, 500]
+  expect found.map(value => value.base) == [20_000, 1000, 5000, 0, 0]
+  expect found.map(value => value.overhead) == [2000, 100, 750, 0, 0]
+}
+
+test "match and ineligible costs earn no overhead, and use none of a cap" {
+  found = values("""
+    a,2026-02-01,partners,900,match,Trust,
+    b,2025-02-01,partners,900,,Trust,
+    c,2026-02-01,partners,900,,Trust,
+    """)
+  expect found
+    == [Value { matched: 900 }, Value {}, Value { direct: 900, base: 900, rate: 10, overhead: 90 }]
+}

@@ -1,0 +1,47 @@
+// Applies the ceiling and the match to all of an award's costs to date.
+import ./money { Amount, MatchPercent, Usd, whole }
+
+pub type Total = Usd where 0 <= it <= money.max_amount * 12
+
+// Eligible costs, added up.
+pub data Costs { direct: Total = 0, overhead: Total = 0, matched: Total = 0 }
+
+pub data Settlement {
+  costs: Costs = Costs {},
+  required_match: Total = 0,
+  over_ceiling: Total = 0,
+  shortfall: Total = 0,
+  reimbursable: Total = 0,
+}
+
+// The ceiling comes first. The organization pays whatever is over it, so that counts toward its
+// share, and the shortfall is only what more match would really release.
+pub fn settle(costs: Costs, ceiling: Amount, match_percent: MatchPercent) -> Settlement {
+  require costs.direct + costs.overhead + costs.matched <= money.max_amount * 12
+  claim result.costs == costs
+
+  // Each dollar that's asked for is either reimbursed or withheld for a stated reason.
+  claim result.reimbursable + result.over_ceiling + result.shortfall
+    == costs.direct + costs.overhead
+  claim result.over_ceiling == max(costs.direct + costs.overhead - ceiling, 0)
+
+  // The funder pays all that it may, and not a cent more.
+  claim may_pay(result.reimbursable.units, costs, ceiling, match_percent)
+  claim not may_pay(result.reimbursable.units + 1, costs, ceiling, match_percent)
+
+  requested = costs.direct + costs.overhead
+  required_match = money.share_of(requested + costs.matched, match_percent)
+  over_ceiling = max(requested - ceiling, 0)
+  shortfall = max(required_match - costs.matched - over_ceiling, 0)
+  reimbursable = requested - over_ceiling - shortfall
+  Settlement { costs, required_match, over_ceiling, shortfall, reimbursable }
+}
+
+// Says whether the funder could pay this much in all, and stay within the ceiling, pay for nothing
+// that was put up as match, and leave the organization its whole share.
+pub spec fn may_pay(cents: Int, costs: Costs, ceiling: Amount, share: MatchPercent) -> Bool {
+  all_costs = costs.direct.units + costs.overhead.units + costs.matched.units
+  0 <= cents <= ceiling.units
+    and cents + costs.matched.units <= all_costs
+    and (all_costs - cents) * whole >= all_costs * share.units
+}

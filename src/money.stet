@@ -7,6 +7,9 @@ pub const max_amount: Usd = 1_000_000_000_000_000
 
 pub type Amount = Usd where 0 <= it <= max_amount, "must be from 0 to a quadrillion"
 
+// There's room for `max_amount` and the highest overhead on it.
+pub type Total = Usd where 0 <= it <= max_amount * 11
+
 pub type Percent = Decimal(4)
 pub type OverheadPercent = Percent where 0 <= it <= 1000, "must be from 0 to 1000"
 pub type MatchPercent = Percent where 0 <= it <= 100, "must be from 0 to 100"
@@ -15,9 +18,8 @@ pub type MatchPercent = Percent where 0 <= it <= 100, "must be from 0 to 100"
 pub const whole = 1_000_000
 
 // Rounds down to the cent.
-pub fn overhead_on(base: Amount, rate: OverheadPercent) -> Usd {
+pub fn overhead_on(base: Amount, rate: OverheadPercent) -> Total {
   claim result.units * whole <= base.units * rate.units < (result.units + 1) * whole
-  claim result >= 0
 
   base.mul_div(rate.units, whole, :floor) else panic("ten times an Amount fits")
 }

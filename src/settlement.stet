@@ -1,7 +1,5 @@
 // Applies the ceiling and the match to all of an award's costs to date.
-import ./money { Amount, MatchPercent, Usd, whole }
-
-pub type Total = Usd where 0 <= it <= money.max_amount * 12
+import ./money { Amount, MatchPercent, Total, whole }
 
 // Eligible costs, added up.
 pub data Costs { direct: Total = 0, overhead: Total = 0, matched: Total = 0 }
@@ -17,7 +15,7 @@ pub data Settlement {
 // The ceiling comes first. The organization pays whatever is over it, so that counts toward its
 // share, and the shortfall is only what more match would really release.
 pub fn settle(costs: Costs, ceiling: Amount, match_percent: MatchPercent) -> Settlement {
-  require costs.direct + costs.overhead + costs.matched <= money.max_amount * 12
+  require costs.direct + costs.overhead + costs.matched <= money.max_amount * 11
   claim result.costs == costs
 
   // Each dollar that's asked for is either reimbursed or withheld for a stated reason.

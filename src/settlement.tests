@@ -1,5 +1,5 @@
 // Returns what's reimbursable, over the ceiling and short of match, under a ceiling of 1,000.
-fn split(direct: Total, matched: Total, match_percent: MatchPercent) -> (Usd, Usd, Usd) {
+fn split(direct: Total, matched: Total, match_percent: MatchPercent) -> (Total, Total, Total) {
   settled = settle(Costs { direct, matched }, 1000, match_percent)
   (settled.reimbursable, settled.over_ceiling, settled.shortfall)
 }

@@ -1,7 +1,7 @@
 // Decides whether a cost is eligible, and what it's worth as a direct cost, overhead or match.
 import time { Date }
 import ./expenses { Cost }
-import ./money { Amount, OverheadPercent, Usd, whole }
+import ./money { Amount, OverheadPercent, Total, Usd, whole }
 import ./terms { Terms }
 
 pub type Ineligibility =
@@ -46,7 +46,7 @@ pub data Value {
   matched: Amount = 0,
   base: Amount = 0,  // the part of `direct` that earns overhead
   rate: OverheadPercent = 0,
-  overhead: Usd = 0,
+  overhead: Total = 0,
 }
 
 pub data Valued { spending: Spending, value: Value }

@@ -1,0 +1,154 @@
+// An award's final claims, and how the next one is drafted.
+//
+// A draft values every cost to date under today's terms, and asks for the difference from what has
+// already been claimed. So refunds, amendments and late match need no rules of their own.
+import time { Date }
+import ./book { Book }
+import ./expenses { Expenses, Purpose }
+import ./intake { ExcludedCost, LeftOut, Period, Refunds }
+import ./money { Total, Usd }
+import ./names { Name }
+import ./settlement { Costs, Settlement }
+import ./terms { Terms }
+import ./valuation { Spending, Value, Valued }
+
+// A cost that's new in a claim, so that `before` is none, or whose value the claim changes.
+pub data Line { spending: Spending, before: Value?, after: Value }
+
+// `before` and `after` are the whole award's figures, without this claim and with it.
+pub data Claim {
+  number: Int,
+  through: Date,
+  terms: Terms,
+  lines: List<Line>,
+  excluded: List<ExcludedCost>,
+  refunds: Refunds,
+  before: Settlement,
+  after: Settlement,
+}
+
+// This is negative if money is owed back to the funder.
+pub fn Claim.amount(self) -> Usd { @after.reimbursable - @before.reimbursable }
+
+pub type Ledger {
+  pub readonly award: Name,
+  pub readonly claims: List<Claim> = [],
+  to_date: Settlement = Settlement {},
+  book: Book = Book(),
+  values: Map<Text, Value> = Map(),  // each cost's value as of the last claim, by its id's key
+  left_out: LeftOut = LeftOut {},
+}
+  claim @to_date.reimbursable == @claims.sum(each => each.amount())
+
+pub type Mismatch = other_award(terms: Name, claims: Name) | does_not_add_up(claim_number: Int)
+
+pub Mismatch is Shown {
+  fn text(self) -> Text {
+    match self {
+      :other_award(terms, claims) => "the terms are for {terms}, but the claims are for {claims}"
+      :does_not_add_up(number) => "claim {number} doesn't add up, or doesn't follow the one before"
+    }
+  }
+}
+
+pub fn Ledger.new(award: Name) -> Ledger { Ledger { award } }
+
+pub fn Ledger.draft(self, terms: Terms, expenses: Expenses, through: Date) -> Claim {
+  // Together with every earlier claim, this asks for all that the funder may pay, and no more.
+  claim if succeeds {
+    cents = @claims.sum(each => each.amount()).units + result.amount().units
+    settlement.may_pay(cents, result.after.costs, terms.ceiling, terms.match_percent)
+      and not settlement.may_pay(cents + 1, result.after.costs, terms.ceiling, terms.match_percent)
+  }
+
+  if terms.award.key != @award.key { fail Mismatch.other_award(terms.award, @award) }
+  period = Period { claim_number: @claims.size + 1, through }
+  var book = copy @book, left_out = copy @left_out
+  excluded = intake.admit_costs(edit book, terms, period, expenses.costs)
+  left_out.note_costs(excluded)
+  refunds = intake.admit_refunds(edit book, left_out, period, expenses.refunds)
+
+  (valued, costs) = appraise(terms, book.spending())
+  Claim {
+    number: period.claim_number,
+    through,
+    terms,
+    lines: valued.filter_map(each => @line_for(each)),
+    excluded,
+    refunds,
+    before: @to_date,
+    after: settlement.settle(costs, terms.ceiling, terms.match_percent),
+  }
+}
+
+fn appraise(terms: Terms, all: [Spending]) -> (List<Valued>, Costs) {
+  // Each eligible dollar is in one total, once.
+  claim result.1.direct == all.sum(each => counted_for(:reimbursement, terms, each))
+  claim result.1.matched == all.sum(each => counted_for(:matching, terms, each))
+  claim result.1.overhead == result.0.sum(each => each.value.overhead)
+
+  valued = valuation.value_all(terms, all)
+  costs = Costs {
+    direct: valued.sum(each => each.value.direct),
+    overhead: valued.sum(each => each.value.overhead),
+    matched: valued.sum(each => each.value.matched),
+  }
+
+  (valued, costs)
+}
+
+spec fn counted_for(purpose: Purpose, terms: Terms, spending: Spending) -> Usd {
+  is_counted = spending.cost.purpose == purpose and valuation.is_eligible(terms, spending.cost)
+  if is_counted { spending.net } else { 0 }
+}
+
+// Returns none if the cost's value is as it was.
+fn Ledger.line_for(self, valued: Valued) -> Line? {
+  before: Value? = @values.get(valued.spending.cost.id.key)
+  if before == valued.value { return none }
+  Line { spending: valued.spending, before, after: valued.value }
+}
+
+// Makes a claim final. Saved claims come back through here too, so it trusts none of the figures.
+pub fn Ledger.with_claim(take self, next: Claim) -> Ledger {
+  claim if succeeds { result.claims == (old @claims) + [next] }
+
+  number = @claims.size + 1
+  wrong = Mismatch.does_not_add_up(number)
+  if next.number != number or next.before != @to_date { fail wrong }
+  if next.terms.award.key != @award.key { fail Mismatch.other_award(next.terms.award, @award) }
+
+  var costs = @to_date.costs
+  for line in next.lines {
+    cost = line.spending.cost
+    if line.before is none { @book.add_cost(cost, number) }
+    if @values.put(cost.id.key, line.after) != line.before { fail wrong }
+    costs = after_line(costs, line) else fail wrong
+  }
+
+  for refund in next.refunds.applied { @book.add_refund(refund, number) }
+  if next.lines.any(line => @book.costs[line.spending.cost.id.key].spending != line.spending) {
+    fail wrong
+  }
+
+  withheld = next.after.over_ceiling + next.after.shortfall
+  if next.after.costs != costs { fail wrong }
+  if next.after.reimbursable != costs.direct + costs.overhead - withheld { fail wrong }
+
+  @left_out.note_costs(next.excluded)
+  @left_out.note_refunds(next.refunds)
+  @to_date = next.after
+  @claims.push(next)
+  self
+}
+
+// Returns none if the line counts more than was spent, or puts a total out of range.
+fn after_line(costs: Costs, line: Line) -> Costs? {
+  (before, after) = (line.before else Value {}, line.after)
+  if after.direct + after.matched > line.spending.net { return none }
+  Costs {
+    direct: try Total.of(costs.direct - before.direct + after.direct),
+    overhead: try Total.of(costs.overhead - before.overhead + after.overhead),
+    matched: try Total.of(costs.matched - before.matched + after.matched),
+  }
+}

@@ -1,0 +1,92 @@
+import ./samples { day, name, rows, sample_terms }
+import ./terms { Rate }
+
+fn new_ledger() -> Ledger { Ledger(name("river-26")) }
+
+fn no_match() -> Terms { Terms { ..sample_terms(), match_percent: 0 } }
+
+// Drafts a claim for these rows, makes it final, and returns its amount.
+fn Ledger.submit(edit self, terms: Terms, text: Str) -> Usd {
+  next = @draft(terms, rows(text), day("2027-12-31"))
+  self = @with_claim(next)
+  next.amount()
+}
+
+test "the same rows claim nothing a second time" {
+  var ledger = new_ledger()
+  expect ledger.submit(no_match(), "a,2026-02-01,travel,100,,,") == 110
+  expect ledger.submit(no_match(), "a,2026-02-01,travel,100,,,") == 0
+  expect ledger.claims[1].lines.is_empty()
+}
+
+test "a late expense has its own day's rate, and what earlier claims left of the cap" {
+  var ledger = new_ledger()
+  expect ledger.submit(no_match(), "a,2026-08-01,partners,20000,,Lab,") == 23_000
+  expect ledger.submit(no_match(), "b,2026-02-01,partners,8000,,Lab,") == 8500
+  expect ledger.submit(no_match(), "c,2026-01-01,partners,100,,Lab,") == 100
+}
+
+test "a refund gives back its cost's overhead, and frees that much of the cap" {
+  var ledger = new_ledger()
+  _ = ledger.submit(no_match(), "a,2026-02-01,partners,1000,,Trust,")
+  _ = ledger.submit(no_match(), "b,2026-08-01,partners,300,,Trust,")
+  expect ledger.submit(no_match(), "r,2026-09-01,,-400,,,a") == -400 - 40 + 45
+  expect ledger.claims[2].lines.map(line => line.after.base) == [600, 300]
+}
+
+test "later match releases a shortfall, and a refund of that match takes it back" {
+  var ledger = new_ledger()
+  expect ledger.submit(sample_terms(), "a,2026-02-01,travel,1000,,,") == 880
+  expect ledger.submit(sample_terms(), "m,2026-03-01,salaries,275,match,,") == 220
+  expect ledger.submit(sample_terms(), "n,2026-03-01,salaries,50,match,,") == 0
+  expect ledger.submit(sample_terms(), "r,2026-04-01,,-275,,,m") == -180
+}
+
+test "the ceiling counts across claims, and raising it releases what was over" {
+  var ledger = new_ledger()
+  expect ledger.submit(no_match(), "a,2026-02-01,travel,90000,,,") == 99_000
+  expect ledger.submit(no_match(), "b,2026-02-01,travel,10000,,,") == 1000
+  expect ledger.submit(no_match(), "r,2026-03-01,,-5000,,,a") == 0
+  expect ledger.submit(Terms { ..no_match(), ceiling: 200_000 }, "") == 4500
+}
+
+test "amended terms adjust what was claimed" {
+  var ledger = new_ledger()
+  _ = ledger.submit(no_match(), "a,2026-02-01,travel,100,,,")
+  final_rates = [Rate { from: day("2026-01-01"), percent: 12.5 }]
+  expect ledger.submit(Terms { ..no_match(), overhead_rates: final_rates }, "") == 2.50
+  expect ledger.submit(Terms { ..no_match(), categories: [name("partners")] }, "") == -112.50
+  expect ledger.submit(no_match(), "a,2026-02-01,travel,100,,,") == 110
+}
+
+test "another award's terms are refused" {
+  var ledger = Ledger(name("LAKE-25"))
+  expect ledger.submit(no_match(), "") fails Mismatch.other_award(_, _)
+}
+
+test "a claim can't be made final twice, or with figures that don't add up" {
+  first = new_ledger().draft(no_match(), rows("a,2026-02-01,travel,100,,,"), day("2026-03-31"))
+  expect new_ledger().with_claim(first).with_claim(first) fails Mismatch.does_not_add_up(2)
+
+  var edited = first
+  match each(0..5) {
+    0 => edited.after.reimbursable += 1
+    1 => edited.lines.clear()
+    2 => edited.lines[0].after.overhead += 1
+    3 => edited.lines[0].spending.cost.amount = 99
+    else => edited.lines[0].before = Value {}
+  }
+
+  expect new_ledger().with_claim(edited) fails Mismatch.does_not_add_up(1)
+}
+
+test "the largest costs at the highest rate stay in range" {
+  terms = Terms {
+    ..sample_terms(),
+    ceiling: money.max_amount,
+    overhead_rates: [Rate { from: day("2026-01-01"), percent: 1000 }],
+  }
+
+  var ledger = new_ledger()
+  expect ledger.submit(terms, "a,2026-02-01,travel,1000000000000000,,,") == money.max_amount
+}

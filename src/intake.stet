@@ -5,14 +5,11 @@ import ./expenses { Cost, Refund }
 import ./terms { Terms }
 import ./valuation { Ineligibility }
 
-pub type Reason =
-  | already_in_claim(Int)
-  | after_period
-  | ineligible(Ineligibility)
-  | cost_not_claimed
+pub type CostReason = already_in_claim(Int) | after_period | ineligible(Ineligibility)
+pub type RefundReason = already_in_claim(Int) | after_period | cost_not_claimed
 
-pub data ExcludedCost { cost: Cost, reason: Reason }
-pub data ExcludedRefund { refund: Refund, reason: Reason }
+pub data ExcludedCost { cost: Cost, reason: CostReason }
+pub data ExcludedRefund { refund: Refund, reason: RefundReason }
 
 // The claim that's being drafted. `through` is the last day that it covers.
 pub data Period { claim_number: Int, through: Date }
@@ -50,7 +47,7 @@ pub fn admit_costs(
   excluded
 }
 
-fn reason_to_exclude(book: Book, terms: Terms, period: Period, cost: Cost) -> Reason? {
+fn reason_to_exclude(book: Book, terms: Terms, period: Period, cost: Cost) -> CostReason? {
   claim if succeeds {
     (result is none)
       == (not book.costs.has(cost.id.key)
@@ -90,7 +87,7 @@ pub fn admit_refunds(
 }
 
 // The award's dates don't matter here. Money that comes back after it ends is still owed.
-fn reason_to_hold(book: Book, left_out: LeftOut, period: Period, refund: Refund) -> Reason? {
+fn reason_to_hold(book: Book, left_out: LeftOut, period: Period, refund: Refund) -> RefundReason? {
   if book.find_refund(refund) is some(number) { return :already_in_claim(number) }
   if not book.costs.has(refund.cost_id.key) {
     if not left_out.cost_ids.has(refund.cost_id.key) { fail Conflict.no_such_cost(refund) }

@@ -3,7 +3,7 @@ import ./samples { day, rows, sample_terms }
 data Desk { book: Book = Book(), left_out: LeftOut = LeftOut {}, claims: Int = 0 }
 
 // Takes in these rows as the next claim, and returns the id and reason of each that's left out.
-fn Desk.submit(edit self, through: Str, text: Str) -> List<(Text, Reason)> {
+fn Desk.submit(edit self, through: Str, text: Str) -> List<Text> {
   @claims += 1
   period = Period { claim_number: @claims, through: day(through) }
   file = rows(text)
@@ -11,8 +11,8 @@ fn Desk.submit(edit self, through: Str, text: Str) -> List<(Text, Reason)> {
   @left_out.note_costs(excluded)
   refunds = admit_refunds(edit @book, @left_out, period, file.refunds)
   @left_out.note_refunds(refunds)
-  excluded.map(each => (each.cost.id.text(), each.reason))
-    + refunds.excluded.map(each => (each.refund.id.text(), each.reason))
+  excluded.map(each => "{each.cost.id} {each.reason}")
+    + refunds.excluded.map(each => "{each.refund.id} {each.reason}")
 }
 
 test "costs are taken in by date, and then by id" {
@@ -25,17 +25,16 @@ test "costs are taken in by date, and then by id" {
 test "a file can be submitted again, and only what was left out is taken in" {
   var desk = Desk {}
   file = "a,2026-02-01,travel,9,,,\nb,2026-04-01,travel,9,,,\nr,2026-03-01,,-2,,,a"
-  expect desk.submit("2026-03-31", file) == [("b", :after_period)]
-  expect desk.submit("2026-06-30", file)
-    == [("a", :already_in_claim(1)), ("r", :already_in_claim(1))]
+  expect desk.submit("2026-03-31", file) == ["b after_period"]
+  expect desk.submit("2026-06-30", file) == ["a already_in_claim(1)", "r already_in_claim(1)"]
   expect desk.book.spending().map(each => each.net) == [7, 9]
 }
 
 test "a refund waits for its cost, even if it isn't submitted again" {
   var desk = Desk {}
   expect desk.submit("2026-03-31", "a,2026-02-01,travle,9,,,\nr,2026-03-01,,-2,,,a")
-    == [("a", :ineligible(:category_not_allowed)), ("r", :cost_not_claimed)]
-  expect desk.submit("2026-06-30", "s,2026-05-01,,-3,,,a") == [("s", :cost_not_claimed)]
+    == ["a ineligible(category_not_allowed)", "r cost_not_claimed"]
+  expect desk.submit("2026-06-30", "s,2026-05-01,,-3,,,a") == ["s cost_not_claimed"]
   expect desk.submit("2026-09-30", "a,2026-02-01,travel,9,,,").is_empty()
   expect desk.book.spending().map(each => each.net) == [4]
 }
@@ -43,8 +42,8 @@ test "a refund waits for its cost, even if it isn't submitted again" {
 test "a refund waits for its date, even past the award's end, and can be corrected meanwhile" {
   var desk = Desk {}
   expect desk.submit("2026-03-31", "a,2026-02-01,travel,9,,,\nr,2027-02-01,,-20,,,a")
-    == [("r", :after_period)]
-  expect desk.submit("2026-06-30", "r,2027-02-01,,-2,,,a") == [("r", :after_period)]
+    == ["r after_period"]
+  expect desk.submit("2026-06-30", "r,2027-02-01,,-2,,,a") == ["r after_period"]
   expect desk.submit("2027-03-31", "").is_empty()
   expect desk.book.spending().map(each => each.net) == [7]
 }

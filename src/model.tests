@@ -3,6 +3,7 @@
 import ./expenses
 import ./ledger { Ledger }
 import ./money { Usd }
+import ./reasons
 import ./samples { day, header, name }
 import ./terms
 
@@ -133,6 +134,16 @@ fn check_claim(edit model: Model, edit real: Ledger, through: Month, repeats_old
     + next.refunds.applied.map(refund => refund.id.text())
     + next.refunds.excluded.map(each => each.refund.id.text())
   expect listed.sorted() == rows.map(row => Text(row.cut(',').0)).sorted()
+
+  // Whatever is adjusted or reduced says why.
+  for line in next.lines {
+    refunds = next.refunds.applied.filter(refund => refund.cost_id == line.spending.cost.id)
+    is_whole = line.before is none
+      and line.spending.net == line.spending.cost.amount
+      and line.after.base == line.after.direct
+    expect is_whole or not reasons.for_line(next.terms, line, refunds).is_empty()
+  }
+
   real = real.with_claim(next)
 }
 

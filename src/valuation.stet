@@ -2,6 +2,7 @@
 import time { Date }
 import ./expenses { Cost }
 import ./money { Amount, OverheadPercent, Total, Usd, whole }
+import ./names { Name }
 import ./terms { Terms }
 
 pub type Ineligibility =
@@ -9,7 +10,7 @@ pub type Ineligibility =
   | after_end(Date)
   | category_not_allowed
   | subaward_not_named
-  | unknown_subaward
+  | unknown_subaward(Name)
 
 // Goes by the day that the cost was incurred. Nothing here knows when it was submitted.
 pub fn ineligibility(terms: Terms, cost: Cost) -> Ineligibility? {
@@ -19,7 +20,7 @@ pub fn ineligibility(terms: Terms, cost: Cost) -> Ineligibility? {
   if cost.incurred > terms.end { return :after_end(terms.end) }
   if not terms.allows(cost.category) { return :category_not_allowed }
   if cost.subaward is some(subaward) {
-    if terms.cap_of(subaward.key) is none { return :unknown_subaward }
+    if terms.cap_of(subaward.key) is none { return :unknown_subaward(subaward) }
   } else if terms.needs_subaward(cost.category) {
     return :subaward_not_named
   }

@@ -1,4 +1,4 @@
-import ./samples { day, rows, sample_terms }
+import ./samples { day, name, rows, sample_terms }
 
 fn values(text: Str) -> List<Value> {
   all = rows(text).costs.map(cost => Spending { cost, net: cost.amount })
@@ -17,7 +17,7 @@ test "the award's first and last days are eligible" {
 test "a cost needs a category and a subaward that the terms know" {
   expect why_not("a,2026-02-01,meals,1,,,") == :category_not_allowed
   expect why_not("a,2026-02-01,partners,1,,,") == :subaward_not_named
-  expect why_not("a,2026-02-01,partners,1,,Labs,") == :unknown_subaward
+  expect why_not("a,2026-02-01,partners,1,,Labs,") == :unknown_subaward(name("Labs"))
   expect why_not("a,2026-02-01,travel,1,,lab,") is none
 }
 

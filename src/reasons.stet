@@ -1,0 +1,108 @@
+// Says why a claim excludes, reduces or adjusts something.
+import ./expenses { Cost, Refund }
+import ./intake { CostReason, RefundReason }
+import ./ledger { Claim, Line }
+import ./money { dollars, percent }
+import ./terms { Terms }
+import ./valuation { Ineligibility, Value }
+
+pub fn for_excluded_cost(cost: Cost, reason: CostReason) -> Text {
+  match reason {
+    :already_in_claim(number) => "Already in claim {number}."
+    :after_period => "Incurred after this claim's last day. Submit it with a later claim."
+    :ineligible(why) => "Not eligible: {explain(cost, why)}."
+  }
+}
+
+pub fn for_excluded_refund(refund: Refund, reason: RefundReason) -> Text {
+  match reason {
+    :already_in_claim(number) => "Already in claim {number}."
+    :after_period => "Received after this claim's last day. A later claim will apply it."
+    :cost_not_claimed => "Refunds {refund.cost_id}, which hasn't been claimed. If it ever is, "
+      + "this will be applied."
+  }
+}
+
+fn explain(cost: Cost, why: Ineligibility) -> Text {
+  match why {
+    :before_start(start) => "incurred before the award started on {start}"
+    :after_end(end) => "incurred after the award ended on {end}"
+    :category_not_allowed => "the award doesn't allow the category {cost.category}"
+    :subaward_not_named => "a cost in {cost.category} has to name its subaward"
+    :unknown_subaward(name) => "the award has no subaward called {name}"
+  }
+}
+
+// `refunds` are those that this claim applies to the line's cost.
+pub fn for_line(terms: Terms, line: Line, refunds: [Refund]) -> List<Text> {
+  cost = line.spending.cost
+  var reasons = refunds.map(refund => {
+    "Reduced by refund {refund.id} of {dollars(refund.amount)}, received {refund.received}."
+  })
+
+  if valuation.ineligibility(terms, cost) is some(why) {
+    return reasons + ["No longer eligible under the amended terms: {explain(cost, why)}."]
+  }
+
+  if line.before is some(before) { reasons.append(changes(before, line.after)) }
+  if line.after.base < line.after.direct and cost.subaward is some(name) {
+    cap = terms.cap_of(name.key) else panic("an eligible cost's subaward is in the terms")
+    over = line.after.direct - line.after.base
+    reasons.push("{dollars(over)} is over {name}'s cap of {dollars(cap)}, and earns no overhead.")
+  }
+
+  reasons
+}
+
+// Explains what refunds of the cost itself don't.
+fn changes(before: Value, after: Value) -> List<Text> {
+  if before == Value {} { return ["Eligible again under the amended terms."] }
+  var reasons = List<Text>()
+  if before.rate != after.rate {
+    reasons.push(
+      "Its overhead rate was amended from {percent(before.rate)} to {percent(after.rate)}."
+    )
+  }
+
+  if after.base != min(before.base, after.direct) {
+    reasons.push(
+      "The part below its subaward's cap has gone from {dollars(before.base)} to "
+        + "{dollars(after.base)}."
+    )
+  }
+
+  reasons
+}
+
+// Explains what's withheld from the claim as a whole, and what's released.
+pub fn for_totals(request: Claim) -> List<Text> {
+  (terms, before, after) = (request.terms, request.before, request.after)
+  var reasons = List<Text>()
+  if after.over_ceiling > 0 {
+    reasons.push(
+      "Costs to date are {dollars(after.over_ceiling)} over the award's ceiling of "
+        + "{dollars(terms.ceiling)}, and that can't be claimed."
+    )
+  }
+
+  if after.shortfall > 0 {
+    covered = after.costs.matched + after.over_ceiling
+    reasons.push(
+      "The organization must cover {percent(terms.match_percent)} of all costs to date, "
+        + "which is {dollars(after.required_match)}, and has covered {dollars(covered)}."
+    )
+    reasons.push(
+      "The shortfall of {dollars(after.shortfall)} is withheld until more match is put up."
+    )
+  }
+
+  withheld_before = before.over_ceiling + before.shortfall
+  withheld_now = after.over_ceiling + after.shortfall
+  if withheld_now < withheld_before {
+    reasons.push(
+      "{dollars(withheld_before - withheld_now)} that earlier claims withheld is released."
+    )
+  }
+
+  reasons
+}

@@ -1,0 +1,69 @@
+import ./ledger { Ledger }
+import ./samples { day, name, rows, sample_terms }
+import ./terms { Rate, Subaward }
+
+// Makes the next claim final, and returns it.
+fn submit(edit history: Ledger, terms: Terms, text: Str) -> Claim {
+  next = history.draft(terms, rows(text), day("2026-09-30"))
+  history = history.with_claim(next)
+  next
+}
+
+fn first_line_reasons(edit history: Ledger, terms: Terms, text: Str) -> List<Text> {
+  next = submit(edit history, terms, text)
+  for_line(terms, next.lines[0], next.refunds.applied)
+}
+
+test "each exclusion says why" {
+  var history = Ledger(name("RIVER-26"))
+  next = submit(edit history, sample_terms(), """
+    a,2025-12-31,travel,1,,,
+    b,2026-02-01,meals,1,,,
+    c,2026-02-01,partners,1,,,
+    d,2026-02-01,partners,1,,Labs,
+    e,2026-10-01,travel,1,,,
+    f,2027-01-01,travel,1,,,
+    r,2026-03-01,,-1,,,b
+    """)
+  expect next.excluded.map(each => for_excluded_cost(each.cost, each.reason)) == [
+    "Not eligible: incurred before the award started on 2026-01-01.",
+    "Not eligible: the award doesn't allow the category meals.",
+    "Not eligible: a cost in partners has to name its subaward.",
+    "Not eligible: the award has no subaward called Labs.",
+    "Incurred after this claim's last day. Submit it with a later claim.",
+    "Not eligible: incurred after the award ended on 2026-12-31.",
+  ]
+  expect next.refunds.excluded.map(each => for_excluded_refund(each.refund, each.reason))
+    == ["Refunds b, which hasn't been claimed. If it ever is, this will be applied."]
+}
+
+test "each change to a cost says why" {
+  var history = Ledger(name("RIVER-26")), terms = sample_terms()
+  expect first_line_reasons(edit history, terms, "a,2026-02-01,partners,1200,,Trust,")
+    == ["200.00 is over Trust's cap of 1,000.00, and earns no overhead."]
+
+  terms.subawards = [Subaward { name: name("Trust"), cap: 5000 }]
+  expect first_line_reasons(edit history, terms, "")
+    == ["The part below its subaward's cap has gone from 1,000.00 to 1,200.00."]
+  expect first_line_reasons(edit history, terms, "r,2026-03-01,,-50,,,a")
+    == ["Reduced by refund r of 50.00, received 2026-03-01."]
+
+  terms.overhead_rates = [Rate { from: day("2026-01-01"), percent: 12.5 }]
+  expect first_line_reasons(edit history, terms, "")
+    == ["Its overhead rate was amended from 10% to 12.5%."]
+  expect first_line_reasons(edit history, Terms { ..terms, subawards: [] }, "")
+    == ["No longer eligible under the amended terms: the award has no subaward called Trust."]
+  expect first_line_reasons(edit history, terms, "") == ["Eligible again under the amended terms."]
+}
+
+test "what's withheld or released says why" {
+  var history = Ledger(name("RIVER-26"))
+  expect for_totals(submit(edit history, sample_terms(), "a,2026-02-01,travel,100000,,,")) == [
+    "Costs to date are 10,000.00 over the award's ceiling of 100,000.00, and that can't be claimed.",
+    "The organization must cover 20% of all costs to date, which is 22,000.00, and has covered "
+      + "10,000.00.",
+    "The shortfall of 12,000.00 is withheld until more match is put up.",
+  ]
+  expect for_totals(submit(edit history, sample_terms(), "m,2026-02-01,travel,50000,match,,"))[1]
+    == "12,000.00 that earlier claims withheld is released."
+}

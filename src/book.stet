@@ -1,4 +1,6 @@
 // Every cost and refund that an award's claims have taken in, each under an id that's used once.
+import time { Date }
+import unicode
 import ./expenses { Cost, Refund }
 import ./money { Amount, dollars }
 import ./names { Name }
@@ -118,4 +120,19 @@ pub fn Book.spending(self) -> List<Spending> {
   }
 
   @costs.values().map(booked => booked.spending)
+}
+
+// Finds costs that may be an earlier one under a new id, and returns that one's id by their keys.
+// They aren't excluded, since two people can buy the same ticket on the same day.
+pub fn Book.lookalikes(self) -> Map<Text, Name> {
+  var first_ids = Map<(Date, Amount, Text), Name>(), found = Map<Text, Name>()
+  for key, booked in @costs {
+    if booked.spending.net == 0 { continue }
+    cost = booked.spending.cost
+    details = (cost.incurred, cost.amount, unicode.name_key(cost.description))
+    first_id = first_ids.get_or_insert(details, cost.id)
+    if first_id.key != key { found[key] = first_id }
+  }
+
+  found
 }

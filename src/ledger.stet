@@ -13,7 +13,7 @@ import ./terms { Terms }
 import ./valuation { Spending, Value, Valued }
 
 // A cost that's new in a claim, so that `before` is none, or whose value the claim changes.
-pub data Line { spending: Spending, before: Value?, after: Value }
+pub data Line { spending: Spending, before: Value?, after: Value, resembles: Name? }
 
 // `before` and `after` are the whole award's figures, without this claim and with it.
 pub data Claim {
@@ -69,11 +69,12 @@ pub fn Ledger.draft(self, terms: Terms, expenses: Expenses, through: Date) -> Cl
   refunds = intake.admit_refunds(edit book, left_out, period, expenses.refunds)
 
   (valued, costs) = appraise(terms, book.spending())
+  lookalikes = book.lookalikes()
   Claim {
     number: period.claim_number,
     through,
     terms,
-    lines: valued.filter_map(each => @line_for(each)),
+    lines: valued.filter_map(each => @line_for(each, lookalikes)),
     excluded,
     refunds,
     before: @to_date,
@@ -103,10 +104,11 @@ spec fn counted_for(purpose: Purpose, terms: Terms, spending: Spending) -> Usd {
 }
 
 // Returns none if the cost's value is as it was.
-fn Ledger.line_for(self, valued: Valued) -> Line? {
-  before: Value? = @values.get(valued.spending.cost.id.key)
+fn Ledger.line_for(self, valued: Valued, lookalikes: Map<Text, Name>) -> Line? {
+  key = valued.spending.cost.id.key
+  before: Value? = @values.get(key)
   if before == valued.value { return none }
-  Line { spending: valued.spending, before, after: valued.value }
+  Line { spending: valued.spending, before, after: valued.value, resembles: lookalikes.get(key) }
 }
 
 // Makes a claim final. Saved claims come back through here too, so it trusts none of the figures.

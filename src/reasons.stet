@@ -51,6 +51,10 @@ pub fn for_line(terms: Terms, line: Line, refunds: [Refund]) -> List<Text> {
     reasons.push("{dollars(over)} is over {name}'s cap of {dollars(cap)}, and earns no overhead.")
   }
 
+  if line.before is none and line.resembles is some(id) {
+    reasons.push("Check for a duplicate: {id} has the same date, amount and description.")
+  }
+
   reasons
 }
 

@@ -67,3 +67,13 @@ test "what's withheld or released says why" {
   expect for_totals(submit(edit history, sample_terms(), "m,2026-02-01,travel,50000,match,,"))[1]
     == "12,000.00 that earlier claims withheld is released."
 }
+
+test "a cost that comes back under a new id is flagged, unless the first was refunded in full" {
+  var history = Ledger(name("RIVER-26"))
+  expect first_line_reasons(edit history, sample_terms(), "a,2026-02-01,travel,9,,,").is_empty()
+  expect first_line_reasons(edit history, sample_terms(), "b,2026-02-01,salaries,9,match,,")
+    == ["Check for a duplicate: a has the same date, amount and description."]
+
+  _ = submit(edit history, sample_terms(), "r,2026-03-01,,-9,,,a\ns,2026-03-01,,-9,,,b")
+  expect first_line_reasons(edit history, sample_terms(), "c,2026-02-01,travel,9,,,").is_empty()
+}

@@ -2,6 +2,7 @@
 //
 // A draft values every cost to date under today's terms, and asks for the difference from what has
 // already been claimed. So refunds, amendments and late match need no rules of their own.
+import json { Json }
 import time { Date }
 import ./book { Book }
 import ./expenses { Expenses, Purpose }
@@ -26,6 +27,8 @@ pub data Claim {
   before: Settlement,
   after: Settlement,
 }
+
+pub Claim is Json
 
 // This is negative if money is owed back to the funder.
 pub fn Claim.amount(self) -> Usd { @after.reimbursable - @before.reimbursable }

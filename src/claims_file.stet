@@ -1,7 +1,5 @@
-// The file that holds an award's final claims, and the code that identifies a draft.
-import codec
+// The file that holds an award's final claims.
 import json { Json }
-import sha256
 import ./ledger { Claim, Ledger }
 import ./names { Name }
 
@@ -20,7 +18,3 @@ pub fn decode(contents: [u8]) -> Ledger {
   for each in take saved.claims { history = history.with_claim(each) }
   history
 }
-
-// A digest of everything in a claim. `finalize` asks for it, to be sure that nothing has changed
-// since the draft was reviewed.
-pub fn code_of(request: Claim) -> Text { codec.hex(sha256.sha256(json.encode(request))[..6]) }

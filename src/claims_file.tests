@@ -43,10 +43,3 @@ test "a changed digit is refused or can be drafted on, and never panics" (which:
   contents[digits[Int(which) % digits.size]] = '0' + digit % 10
   _ = draft(decode(contents), "d,2026-03-01,travel,7,,,") catch _ { return }
 }
-
-test "a draft's code depends on what's in it, and not on the order of the rows" {
-  empty = Ledger(name("RIVER-26"))
-  code = code_of(draft(empty, first_rows))
-  expect code_of(draft(empty, first_rows.lines().reversed().join("\n"))) == code
-  expect code_of(draft(empty, first_rows.replace("meals,5", "meals,6"))) != code
-}

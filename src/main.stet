@@ -5,15 +5,17 @@ import system
 import time { Date }
 import ./claims_file
 import ./expenses { Expenses }
-import ./ledger { Claim, Ledger }
+import ./ledger { Ledger }
 import ./report
 import ./terms { Terms }
+import ./approval
 import ./book
 
 // Builds grant reimbursement claims from expenses, award terms and earlier claims.
 type Command =
-  | init(Init)     // start an award's claims file
-  | draft(Inputs)  // print the next claim, and change nothing
+  | init(Init)                    // start an award's claims file
+  | draft(Inputs)                 // print the next claim, and change nothing
+  | finalize(code: Text, Inputs)  // make the draft with this code final
 
 data Init {
   terms: cli.File,   // the award's terms, in JSON
@@ -29,6 +31,9 @@ data Inputs {
 
 Command is cli.Cli
 Inputs is cli.Cli { through as "--through DATE" }
+
+// Only these two write anything.
+claim never uses files except [files.read, init, finalize]
 
 // The message is for the user.
 data Refusal { message: Text }
@@ -70,7 +75,27 @@ fn init(options: Init) -> Text {
 fn draft(inputs: Inputs) -> Text {
   (award, file) = (read_terms(inputs.terms), read_expenses(inputs.expenses))
   next = read_claims(inputs.claims).draft(award, file, inputs.through)
-  "{report.render(next, :draft)}Draft code: {claims_file.code_of(next)}\n"
+  "{report.render(next, :draft)}Draft code: {approval.code_of(next)}\n"
+}
+
+// The draft is made again while other runs are kept waiting, so two can't claim the same expenses.
+fn finalize(code: Str, inputs: Inputs) -> Text {
+  (award, file) = (read_terms(inputs.terms), read_expenses(inputs.expenses))
+  var output = ""
+  io.update(inputs.claims.path(), contents => {
+    var history = decode_claims(inputs.claims, contents)
+    if approval.is_last(history, code, inputs.through) {
+      output = "This claim was already final, so nothing has been added.\n\n"
+    } else {
+      history = approval.finalize(history, award, file, inputs.through, code)
+      output = ""
+    }
+
+    output.add(report.render(history.claims[history.claims.size - 1], :final))
+    claims_file.encode(history).into_bytes()
+  })
+
+  output
 }
 
 // Returns what to print.
@@ -78,6 +103,7 @@ fn run(command: Command) -> Text {
   match command {
     :init(options) => init(options)
     :draft(inputs) => draft(inputs)
+    :finalize(code, inputs) => finalize(code, inputs)
   }
 }
 
@@ -87,6 +113,7 @@ fn main() -> u8 {
     message = match e {
       Refusal(refusal) => refusal.message
       io.Error(failure) => "{failure.unquoted()}"
+      approval.StaleCode(stale) => "{stale}"
       book.Conflict(conflict) => "{conflict}"
       ledger.Mismatch(mismatch) => "{mismatch}"
     }

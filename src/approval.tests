@@ -1,0 +1,14 @@
+import ./samples { day, name, rows, sample_terms }
+
+fn code_for(lines: List<Str>) -> Text {
+  history = Ledger(name("RIVER-26"))
+  code_of(history.draft(sample_terms(), rows(lines.join("\n")), day("2026-03-31")))
+}
+
+test "a draft's code depends on what's in it, and not on the order of the rows" {
+  (a, b) = ("a,2026-02-01,partners,800,,Trust,", "b,2026-02-01,partners,700,,Trust,")
+  (r, s) = ("r,2026-03-01,,-100,,,a", "s,2026-03-01,,-50,,,a")
+  code = code_for([a, b, r, s, "x,2026-02-01,meals,5,,,"])
+  expect code_for(["x,2026-02-01,meals,5,,,", s, r, b, a]) == code
+  expect code_for([a, b, r, s, "x,2026-02-01,meals,6,,,"]) != code
+}

@@ -16,6 +16,7 @@ type Command =
   | init(Init)                    // start an award's claims file
   | draft(Inputs)                 // print the next claim, and change nothing
   | finalize(code: Text, Inputs)  // make the draft with this code final
+  | show(number: Int?, Show)      // print a final claim, or list them all
 
 data Init {
   terms: cli.File,   // the award's terms, in JSON
@@ -27,6 +28,10 @@ data Inputs {
   expenses: cli.File,  // costs and refunds, in CSV
   claims: cli.File,    // the award's final claims
   through: Date,       // the last day that the claim covers, as in 2026-03-31
+}
+
+data Show {
+  claims: cli.File,  // the award's final claims
 }
 
 Command is cli.Cli
@@ -98,12 +103,21 @@ fn finalize(code: Str, inputs: Inputs) -> Text {
   output
 }
 
+fn show(number: Int?, options: Show) -> Text {
+  history = read_claims(options.claims)
+  wanted = number else return report.list(history)
+  found = history.claims.first_where(each => each.number == wanted)
+    else fail refusal_of(options.claims, "there's no claim {wanted}")
+  report.render(found, :final)
+}
+
 // Returns what to print.
 fn run(command: Command) -> Text {
   match command {
     :init(options) => init(options)
     :draft(inputs) => draft(inputs)
     :finalize(code, inputs) => finalize(code, inputs)
+    :show(number, options) => show(number, options)
   }
 }
 

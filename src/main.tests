@@ -86,6 +86,23 @@ test "the example's two quarters" with scenarios {
   })
 }
 
+test "a final claim is shown as it was, whatever happens later" with scenarios {
+  with_award(() => {
+    expect run_command("show --claims claims").stdout == "There are no final claims yet.\n"
+    first = run_command(finalize_line(q1))
+    write_file("terms", terms_file.replace(`"percent": 10`, `"percent": 5`))
+    expect run_command(finalize_line(q2)).exit_code == 0
+    expect run_command("show 1 --claims claims") == first
+    expect run_command("show 3 --claims claims") == refused("claims: there's no claim 3")
+    expect run_command("show --claims claims").stdout == """
+      Claim  Through        Amount    To date
+      1      2026-03-31  39,296.00  39,296.00
+      2      2026-06-30  11,224.00  50,520.00
+
+      """
+  })
+}
+
 test "finalizing again adds nothing" with scenarios {
   with_award(() => {
     line = finalize_line(q1)

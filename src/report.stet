@@ -2,7 +2,7 @@
 import printf
 import unicode { Align }
 import ./expenses { Cost, Refund }
-import ./ledger { Claim, Line }
+import ./ledger { Claim, Ledger, Line }
 import ./money { Usd, dollars, percent }
 import ./reasons
 import ./settlement { Settlement }
@@ -21,6 +21,21 @@ pub fn render(request: Claim, status: Status) -> Text {
     + exclusions(request)
     + [summary(request), "{label}: ${dollars(amount.abs())}\n"]
   parts.filter(part => not part.is_empty()).join("\n")
+}
+
+pub fn list(history: Ledger) -> Text {
+  if history.claims.is_empty() { return "There are no final claims yet.\n" }
+  var rows: List<List<Text>> = [["Claim", "Through", "Amount", "To date"]]
+  for each in history.claims {
+    rows.push([
+      "{each.number}",
+      "{each.through}",
+      dollars(each.amount()),
+      dollars(each.after.reimbursable),
+    ])
+  }
+
+  unicode.format_table(rows, [:left, :left, :right, :right])
 }
 
 // A row of a table, with the reasons that go below it.

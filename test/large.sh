@@ -1,0 +1,31 @@
+#!/bin/sh
+# Claims 100,000 expenses over four quarters, from one file that holds the whole year's.
+set -eu
+
+cat > terms.json <<'END'
+{
+  "award": "LARGE", "start": "2026-01-01", "end": "2026-12-31", "categories": ["partners"],
+  "ceiling": 99000000, "match_percent": 20,
+  "overhead_rates": [{"from": "2026-01-01", "percent": 10}],
+  "subawards": [{"name": "Lab", "cap": 2500050}]
+}
+END
+
+awk 'BEGIN {
+  print "id,date,category,amount,use,subaward,refund_of,description"
+  for (i = 0; i < 100000; i++) {
+    printf "E-%d,2026-%02d-15,partners,100,,Lab,,Sample %d\n", i, i % 12 + 1, i
+    if (i % 10 == 0) printf "R-%d,2026-12-20,,-50,,,E-%d,\n", i, i
+  }
+}' > year.csv
+
+"$PROGRAM" init --terms terms.json --claims claims.json
+for through in 2026-03-31 2026-06-30 2026-09-30 2026-12-31; do
+  set -- --terms terms.json --expenses year.csv --claims claims.json --through "$through"
+  "$PROGRAM" draft "$@" > draft
+  "$PROGRAM" finalize "$(sed -n 's/^Draft code: //p' draft)" "$@" > final
+done
+
+# 80% of 9,500,000 in direct costs and 250,005 in overhead.
+"$PROGRAM" show --claims claims.json > list
+grep -q '^4 .* 7,800,004.00$' list

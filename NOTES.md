@@ -13,3 +13,15 @@
 5. Across all claims, the funder is never asked for more than the ceiling, or for any of our share of the costs.
 6. Every expense is accounted for: whatever is excluded or reduced comes with its reason.
 7. A final claim is the draft that I reviewed, and it's never changed or lost.
+
+## Other rules
+- Ids, categories, subawards and the award's name are compared without regard to case, or to spaces around them.
+- Costs use up a cap in the order that they were claimed, and within a claim by date and then id. A refund frees its part of the cap for the costs after it.
+- A row that's unreadable, an id that's twice in one file, or a claimed id whose details have changed stops the draft. Only a description may change. To correct a final cost, or move it to or from match, refund it in full and enter it under a new id.
+- A new cost with the same date, amount and description as another is claimed, and flagged as a possible duplicate.
+- An excluded cost doesn't use up its id, and is only claimed if it's submitted again.
+- A refund follows its cost, so its own category, use and subaward are ignored, and it applies even after the award ends. One that names no known cost, or is more than what's left of its cost, stops the draft.
+- A refund that a final claim left out is remembered, and is applied once its date has come and its cost is claimed. Until then, a row with the same id replaces it.
+- A final claim counts as paid, or if it's negative as repaid. It may be for nothing, and its last day needn't be after the previous claim's.
+- Running the last `finalize` again prints that claim, and adds nothing.
+- Amounts have at most two decimal places, and percentages four. To keep the arithmetic in range, an overhead rate is at most 1000%, and an award's costs add up to at most a quadrillion dollars.

@@ -1,6 +1,8 @@
 // The command line. This is the only module that touches files.
 import cli
 import io
+import json
+import scan
 import system
 import time { Date }
 import ./claims_file
@@ -49,7 +51,13 @@ fn refusal_of(file: cli.File, problem: Str) -> Refusal {
 
 fn read_terms(file: cli.File) -> Terms {
   text = io.read_text(file.path())
-  terms.read(text) catch e { fail refusal_of(file, "{e}") }
+  terms.read(text) catch e {
+    if e is json.Error(mistake) and mistake.offset is some(at) {
+      fail refusal_of(file, "line {scan.position(text, at).line}: {e}")
+    }
+
+    fail refusal_of(file, "{e}")
+  }
 }
 
 fn read_expenses(file: cli.File) -> Expenses {

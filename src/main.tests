@@ -64,6 +64,8 @@ test "a mistake in a file says where it is" with scenarios {
     )
     write_file("q1", "{header}r,2026-02-01,,-5,,,a")
     expect run_command("draft {q1}") == refused("r refunds a, but no cost has that id")
+    write_file("terms", terms_file.replace("250000,", "250000"))
+    expect run_command("draft {q1}").stderr.starts_with("grantclaim: terms: line 7: must be JSON")
     write_file("terms", terms_file.replace("RIVER", "LAKE"))
     expect run_command("draft {q1}")
       == refused("the terms are for LAKE-26, but the claims are for RIVER-26")

@@ -1,12 +1,12 @@
 // Sorts a file's expenses into those that a claim takes in, and those that it leaves out and why.
 import time { Date }
 import ./book { Book, Conflict }
-import ./expenses { Cost, Refund }
+import ./expenses { Cost, Expenses, Refund }
 import ./terms { Terms }
 import ./valuation { Ineligibility }
 
 pub type CostReason = already_in_claim(Int) | after_period | ineligible(Ineligibility)
-pub type RefundReason = already_in_claim(Int) | after_period | cost_not_claimed
+pub type RefundReason = already_in_claim(Int) | after_period | cost_not_claimed | replaced_by_cost
 
 pub data ExcludedCost { cost: Cost, reason: CostReason }
 pub data ExcludedRefund { refund: Refund, reason: RefundReason }
@@ -66,16 +66,20 @@ pub fn admit_refunds(
   edit book: Book,
   left_out: LeftOut,
   period: Period,
-  refunds: [Refund],
+  file: Expenses,
 ) -> Refunds {
   // A row in the file replaces a remembered refund with the same id.
   var candidates = copy left_out.refunds
-  for refund in refunds { candidates[refund.id.key] = refund }
-  in_file = Set.of(refunds.map(refund => refund.id.key))
+  for refund in file.refunds { candidates[refund.id.key] = refund }
+  in_file = Set.of(file.refunds.map(refund => refund.id.key))
+  cost_ids = Set.of(file.costs.map(cost => cost.id.key))
 
   var outcome = Refunds {}
   for refund in candidates.values().sorted_by(each => (each.received, each.id.key[..])) {
-    if reason_to_hold(book, left_out, period, refund) is some(reason) {
+    if cost_ids.has(refund.id.key) {
+      // The funder won't get this money back, so the claim has to say so.
+      outcome.excluded.push(ExcludedRefund { refund, reason: :replaced_by_cost })
+    } else if reason_to_hold(book, left_out, period, refund) is some(reason) {
       if in_file.has(refund.id.key) { outcome.excluded.push(ExcludedRefund { refund, reason }) }
     } else {
       book.add_refund(refund, period.claim_number)
@@ -105,6 +109,10 @@ pub fn LeftOut.note_costs(edit self, excluded: [ExcludedCost]) {
 pub fn LeftOut.note_refunds(edit self, refunds: Refunds) {
   for refund in refunds.applied { @refunds.swap_remove(refund.id.key) }
   for each in refunds.excluded {
-    if each.reason is not :already_in_claim(_) { @refunds[each.refund.id.key] = each.refund }
+    match each.reason {
+      :after_period | :cost_not_claimed => @refunds[each.refund.id.key] = each.refund
+      :replaced_by_cost => _ = @refunds.swap_remove(each.refund.id.key)
+      :already_in_claim(_) => {}
+    }
   }
 }

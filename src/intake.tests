@@ -9,7 +9,7 @@ fn Desk.submit(edit self, through: Str, text: Str) -> List<Text> {
   file = rows(text)
   excluded = admit_costs(edit @book, sample_terms(), period, file.costs)
   @left_out.note_costs(excluded)
-  refunds = admit_refunds(edit @book, @left_out, period, file.refunds)
+  refunds = admit_refunds(edit @book, @left_out, period, file)
   @left_out.note_refunds(refunds)
   excluded.map(each => "{each.cost.id} {each.reason}")
     + refunds.excluded.map(each => "{each.refund.id} {each.reason}")
@@ -53,8 +53,25 @@ test "a refund of an id that was never seen stops the claim" {
   expect desk.submit("2026-03-31", "r,2026-03-01,,-2,,,a") fails Conflict.no_such_cost(_)
 }
 
-test "a cost can't take the id of a refund that's waiting" {
+test "a cost replaces a waiting refund with the same id, and the claim says so" {
   var desk = Desk {}
   _ = desk.submit("2026-03-31", "a,2026-02-01,travel,9,,,\nr,2026-12-01,,-2,,,a")
-  expect desk.submit("2026-06-30", "r,2026-05-01,travel,9,,,") fails Conflict.id_taken(_, _)
+  expect desk.submit("2026-06-30", "R,2026-05-01,travel,5,,,") == ["r replaced_by_cost"]
+  expect desk.submit("2026-12-31", "").is_empty()
+  expect desk.book.spending().map(each => each.net) == [9, 5]
+}
+
+test "so does a cost that's excluded, even once the refund is due" {
+  var desk = Desk {}
+  _ = desk.submit("2026-03-31", "a,2026-02-01,travel,9,,,\nr,2026-04-01,,-2,,,a")
+  expect desk.submit("2026-06-30", "r,2026-07-01,travel,5,,,")
+    == ["r after_period", "r replaced_by_cost"]
+  expect desk.submit("2026-09-30", "r,2026-07-01,travel,5,,,").is_empty()
+  expect desk.book.spending().map(each => each.net) == [9, 5]
+}
+
+test "a cost can't take the id of a refund that has been applied" {
+  var desk = Desk {}
+  _ = desk.submit("2026-03-31", "a,2026-02-01,travel,9,,,\nr,2026-03-01,,-2,,,a")
+  expect desk.submit("2026-06-30", "r,2026-05-01,travel,9,,,") fails Conflict.id_taken(_, 1)
 }

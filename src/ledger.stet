@@ -69,7 +69,7 @@ pub fn Ledger.draft(self, terms: Terms, expenses: Expenses, through: Date) -> Cl
   var book = copy @book, left_out = copy @left_out
   excluded = intake.admit_costs(edit book, terms, period, expenses.costs)
   left_out.note_costs(excluded)
-  refunds = intake.admit_refunds(edit book, left_out, period, expenses.refunds)
+  refunds = intake.admit_refunds(edit book, left_out, period, expenses)
 
   (valued, costs) = appraise(terms, book.spending())
   lookalikes = book.lookalikes()

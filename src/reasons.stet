@@ -20,6 +20,7 @@ pub fn for_excluded_refund(refund: Refund, reason: RefundReason) -> Text {
     :after_period => "Received after this claim's last day. A later claim will apply it."
     :cost_not_claimed => "Refunds {refund.cost_id}, which hasn't been claimed. If it ever is, "
       + "this will be applied."
+    :replaced_by_cost => "Was waiting to be applied, but a cost with the same id has replaced it."
   }
 }
 

@@ -37,6 +37,24 @@ test "each exclusion says why" {
     == ["Refunds b, which hasn't been claimed. If it ever is, this will be applied."]
 }
 
+test "a refund that's waiting, or is then replaced, says why" {
+  var history = Ledger(name("RIVER-26"))
+  for (text, reason) in [
+    (
+      "a,2026-02-01,travel,9,,,\nr,2026-12-01,,-2,,,a",
+      "Received after this claim's last day. A later claim will apply it.",
+    ),
+    (
+      "r,2026-05-01,travel,5,,,",
+      "Was waiting to be applied, but a cost with the same id has replaced it.",
+    ),
+  ] {
+    next = submit(edit history, sample_terms(), text)
+    expect next.refunds.excluded.map(each => for_excluded_refund(each.refund, each.reason))
+      == [reason]
+  }
+}
+
 test "each change to a cost says why" {
   var history = Ledger(name("RIVER-26")), terms = sample_terms()
   expect first_line_reasons(edit history, terms, "a,2026-02-01,partners,1200,,Trust,")

@@ -1,6 +1,7 @@
 // Reads the accountant's file of costs and refunds.
 import csv
 import time { Date }
+import unicode
 import ./money { Amount, Usd }
 import ./names { Name }
 
@@ -42,6 +43,7 @@ Row is csv.Csv
 
 pub table Mistake | message: Str {
   repeated_id     | "an earlier row has the same id"
+  invisible_in_id | "the id has an invisible character in it"
   no_category     | "a cost needs a category"
   unknown_use     | "use must be claim, match or blank"
   unlinked_refund | "a negative amount needs refund_of, the id of the cost that was refunded"
@@ -82,6 +84,8 @@ pub fn read(text: Str) -> Expenses {
 }
 
 fn Expenses.add(edit self, row: Row) {
+  // An id that was pasted with one of these would look like a claimed one, and be claimed again.
+  if row.id.key.chars.any(unicode.is_default_ignorable) { fail Mistake.invisible_in_id }
   if not -money.max_amount <= row.amount <= money.max_amount { fail Mistake.too_large }
   if row.refund_of is some(cost_id) {
     if row.amount > 0 { fail Mistake.positive_refund }

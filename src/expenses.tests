@@ -34,6 +34,9 @@ test "a blank use means claim, and a negative amount is a refund" {
 test "an unclear row is refused with its line" {
   (row, mistake) = each(
     ("A,2026-02-01,travel,1,,,", Mistake.repeated_id),
+    ("a\u{200b},2026-02-01,travel,1,,,", Mistake.invisible_in_id),
+    ("\u{feff}a,2026-02-01,travel,1,,,", Mistake.invisible_in_id),
+    ("r\u{ad}1,2026-02-01,,-1,,,a", Mistake.invisible_in_id),
     ("b,2026-02-01,,1,,,", Mistake.no_category),
     ("b,2026-02-01,travel,1,both,,", Mistake.unknown_use),
     ("b,2026-02-01,travel,-1,,,", Mistake.unlinked_refund),

@@ -24,5 +24,6 @@
 - A refund follows its cost, so its own category, use and subaward are ignored, and it applies even after the award ends. One that names no known cost, or is more than what's left of its cost, stops the draft.
 - A refund that a final claim left out is remembered, and is applied once its date has come and its cost is claimed. Until then, a row with the same id replaces it. If that row is a cost, even an excluded one, the claim lists the refund as replaced.
 - A final claim counts as paid, or if it's negative as repaid. It may be for nothing, and its last day needn't be after the previous claim's.
+- A claims file that no longer matches its checksum is refused, though its layout and line endings may change. One from before there were checksums gets one at its next `finalize`.
 - Running the last `finalize` again prints that claim, and adds nothing.
 - Amounts have at most two decimal places, and percentages four. To keep the arithmetic in range, an overhead rate is at most 1000%, and an award's costs add up to at most a quadrillion dollars.

@@ -56,6 +56,18 @@ test "a claims file is never started again, or taken to be empty" with scenarios
   })
 }
 
+test "a claims file that has been edited can't be used to claim a cost again" with scenarios {
+  with_award(() => {
+    expect run_command(finalize_line(q1)).exit_code == 0
+    line = finalize_line(q2)
+    edited = (read_file("claims") else "").replace("E-102", "E-999")
+    write_file("claims", edited)
+    expect run_command(each("draft {q1}", line, "show --claims claims"))
+      == refused("claims: not a valid claims file: {claims_file.Altered {}}")
+    expect read_file("claims") == edited
+  })
+}
+
 test "a mistake in a file says where it is" with scenarios {
   with_award(() => {
     write_file("q1", "{header}a,2026-02-01,travel,-5,,,")

@@ -1,7 +1,8 @@
 // Runs whole awards through the real ledger and through a slow model that shares none of its code.
-// The model counts in cents, and gives each cost a month, where 1 to 12 are the award's.
+// The model counts in cents, and gives each row a month, where 1 to 12 are those of 2026.
+import ./claims_file
 import ./expenses
-import ./ledger { Ledger }
+import ./ledger { Claim, Ledger }
 import ./money { Usd }
 import ./reasons
 import ./samples { day, header, name }
@@ -9,26 +10,51 @@ import ./terms
 
 type Cents = Int where 0 <= it <= 400
 type Month = Int where 0 <= it <= 13
+type FirstMonth = Int where 1 <= it <= 3
+type LastMonth = Int where 10 <= it <= 12
+type RateMonth = Int where 2 <= it <= 12
 type Share = Int where 0 <= it <= 100
-type Kind = own | north | south | matched | north_matched | banned
+type Kind = own | north | south | matched | north_matched | meal
 
-data Deal { ceiling: Cents, match_share: Share, early_rate: Share, late_rate: Share, cap: Cents }
+// The categories and subawards. Usually travel is allowed, meals aren't, and both partners are.
+type Scope = usual | meals_too | meals_only | no_south | partners_only
+
+data Deal {
+  start: FirstMonth,
+  end: LastMonth,
+  scope: Scope,
+  ceiling: Cents,
+  match_share: Share,
+  early_rate: Share,
+  late_rate: Share,
+  late_from: RateMonth,
+  cap: Cents,
+}
+
+// Which rows the file has besides the new ones, and whether the ledger is saved and loaded after.
+data Filing { through: Month, repeats_old_rows: Bool, drops_excluded_rows: Bool, reloads: Bool }
 
 type Event =
   | spend(Month, Cents, Kind)
   | spend_twice(Month, Cents, Kind)  // two costs that tie, which also makes costs more common
-  | refund(which: u8, Share)
+  | spend_and_refund(Month, Cents, Kind, received: Month, Share)
+  | refund(which: u8, Month, Share)
+  | correct_refund(Month, Share)
+  | replace_refund_by_cost(Month, Cents, Kind)
   | amend(Deal)
-  | file_claim(through: Month, repeats_old_rows: Bool)
+  | file_claim(Filing)
 
-data Expense { id: Text, month: Month, left: Int, kind: Kind, row: Text }
+type Status = new | left_out | taken_in
+
+data Expense { id: Text, month: Month, cents: Int, kind: Kind, status: Status = :new }
+data Credit { id: Text, month: Month, cents: Int, cost_id: Text, status: Status = :new }
 
 data Model {
   deal: Deal,
-  waiting: List<Expense> = [],
+  unclaimed: List<Expense> = [],
   claimed: List<Expense> = [],
-  refund_rows: List<Text> = [],
-  old_rows: List<Text> = [],
+  credits: List<Credit> = [],
+  replaced_ids: List<Text> = [],
   paid: Int = 0,
   next_id: Int = 1000,
 }
@@ -47,63 +73,135 @@ table cells(kind: Kind) -> (Str, Str) {
   :south         => ("travel", "claim,south")
   :matched       => ("travel", "match,")
   :north_matched => ("travel", "match,north")
-  :banned        => ("meals", ",")
+  :meal          => ("meals", ",")
+}
+
+table covers(scope: Scope, kind: Kind) -> Bool {
+  :meals_too or :meals_only | :meal            => true
+  _                         | :meal            => false
+  :meals_only               | _                => false
+  :no_south                 | :south           => false
+  :partners_only            | :own or :matched => false
+  _                         | _                => true
+}
+
+table lists(scope: Scope) -> Str {
+  :usual or :no_south => `"categories": ["travel"]`
+  :meals_too          => `"categories": ["travel", "meals"]`
+  :meals_only         => `"categories": ["meals"]`
+  :partners_only      => `"categories": ["travel"], "subaward_categories": ["travel"]`
 }
 
 fn Deal.json(self) -> Text {
   cap = Usd.units(@cap)
+  second_partner = if @scope is :no_south { "west" } else { "south" }
   """
-    \{"award": "A", "start": "2026-01-01", "end": "2026-12-01", "categories": ["travel"],
+    \{"award": "A", "start": "{date_in(@start)}", "end": "{date_in(@end)}", {lists(@scope)},
     "ceiling": {Usd.units(@ceiling * 8)}, "match_percent": {@match_share}, "overhead_rates": [
     \{"from": "2026-01-01", "percent": {@early_rate}},
-    \{"from": "2026-04-01", "percent": {@late_rate}}],
-    "subawards": [\{"name": "north", "cap": {cap}}, \{"name": "south", "cap": {cap}}]}
+    \{"from": "{date_in(@late_from)}", "percent": {@late_rate}}],
+    "subawards": [\{"name": "north", "cap": {cap}}, \{"name": "{second_partner}", "cap": {cap}}]}
     """
 }
 
-fn Model.spend(edit self, month: Month, cents: Cents, kind: Kind) {
-  @next_id += 1
-  (category, use_and_subaward) = cells(kind)
-  row = "e{@next_id},{date_in(month)},{category},{Usd.units(cents)},{use_and_subaward},"
-  @waiting.push(Expense { id: "e{@next_id}", month, left: cents, kind, row })
+fn Deal.allows(self, expense: Expense) -> Bool {
+  @start <= expense.month <= @end and covers(@scope, expense.kind)
 }
 
-fn Model.refund(edit self, which: u8, share: Share) {
-  if @claimed.is_empty() { return }
-  @next_id += 1
-  edit expense = @claimed[Int(which) % @claimed.size]
-  cents = expense.left * share / 100
-  expense.left -= cents
-  @refund_rows.push("r{@next_id},2025-12-31,,{Usd.units(-cents)},,,{expense.id}")
+fn Expense.row(self) -> Text {
+  (category, use_and_subaward) = cells(@kind)
+  "{@id},{date_in(@month)},{category},{Usd.units(@cents)},{use_and_subaward},"
 }
 
-// Returns the amount of the next claim.
-fn Model.file_claim(edit self, through: Month) -> Int {
-  for month in 1..=min(through, 12) {
-    for expense in @waiting {
-      if expense.month == month and expense.kind is not :banned {
-        @claimed.push(expense)
-        @old_rows.push(expense.row)
-      }
+fn Credit.row(self) -> Text { "{@id},{date_in(@month)},,{Usd.units(-@cents)},,,{@cost_id}" }
+
+fn Model.new_id(edit self) -> Text {
+  @next_id += 1
+  "id{@next_id}"
+}
+
+fn Model.spend(edit self, month: Month, cents: Cents, kind: Kind) -> ignorable Expense {
+  expense = Expense { id: @new_id(), month, cents, kind }
+  @unclaimed.push(expense)
+  expense
+}
+
+// Refunds a share of what no other refund has, whether or not the cost has been claimed.
+fn Model.refund(edit self, expense: Expense, month: Month, share: Share) {
+  left = expense.cents - @credits.filter(each => each.cost_id == expense.id).sum(each => each.cents)
+  @credits.push(Credit { id: @new_id(), month, cents: left * share / 100, cost_id: expense.id })
+}
+
+fn Model.take_waiting_credit(edit self) -> Credit? {
+  @credits.remove(try @credits.find_where(credit => credit.status is :left_out))
+}
+
+// Returns the rows of the next file, and what should become of each one and of each waiting refund.
+fn Model.file_claim(edit self, filing: Filing) -> (List<Text>, List<Text>) {
+  var rows = List<Text>()
+  var fates = replace(edit @replaced_ids, []).map(id => "{id} replaced_by_cost")
+  if filing.repeats_old_rows {
+    rows = @claimed.map(expense => expense.row())
+    fates.append(@claimed.map(expense => "{expense.id} already_in_claim"))
+  }
+
+  for expense in replace(edit @unclaimed, []).sorted_by(each => (each.month, each.id[..])) {
+    if expense.status is :left_out and filing.drops_excluded_rows {
+      @unclaimed.push(expense)
+      continue
+    }
+
+    rows.push(expense.row())
+    if @deal.allows(expense) and expense.month <= filing.through {
+      @claimed.push(expense)
+      fates.push("{expense.id} taken_in")
+    } else {
+      @unclaimed.push(Expense { ..expense, status: :left_out })
+      fates.push("{expense.id} {if @deal.allows(expense) { "after_period" } else { "ineligible" }}")
     }
   }
 
-  taken = @claimed.map(expense => expense.id)
-  @waiting.retain(expense => not taken.has(expense.id))
-  @old_rows.append(replace(edit @refund_rows, []))
-  @owed_to_date() - replace(edit @paid, @owed_to_date())
+  for edit credit in @credits {
+    is_in_file = match credit.status {
+      :new => true
+      :left_out => not filing.drops_excluded_rows
+      :taken_in => filing.repeats_old_rows
+    }
+
+    fate = if credit.status is :taken_in {
+      "already_in_claim"
+    } else if not @claimed.any(expense => expense.id == credit.cost_id) {
+      "cost_not_claimed"
+    } else if credit.month > filing.through {
+      "after_period"
+    } else {
+      "taken_in"
+    }
+
+    if is_in_file { rows.push(credit.row()) }
+    if is_in_file or fate == "taken_in" { fates.push("{credit.id} {fate}") }
+    credit.status = if fate is "taken_in" | "already_in_claim" { :taken_in } else { :left_out }
+  }
+
+  (rows.reversed(), fates)
+}
+
+fn Model.left_of(self, expense: Expense) -> Int {
+  applied = @credits.filter(credit => credit.cost_id == expense.id and credit.status is :taken_in)
+  expense.cents - applied.sum(credit => credit.cents)
 }
 
 fn Model.owed_to_date(self) -> Int {
   var asked = 0, matched = 0, north = 0, south = 0
-  for expense in @claimed {
+  for expense in @claimed.filter(each => @deal.allows(each)) {
+    left = @left_of(expense)
     if expense.kind is :matched | :north_matched {
-      matched += expense.left
+      matched += left
       continue
     }
 
     var earning = 0
-    for _ in 0..expense.left {
+    for _ in 0..left {
       if expense.kind is :north { north += 1 }
       if expense.kind is :south { south += 1 }
       is_over =
@@ -111,8 +209,8 @@ fn Model.owed_to_date(self) -> Int {
       if not is_over { earning += 1 }
     }
 
-    rate = if expense.month < 4 { @deal.early_rate } else { @deal.late_rate }
-    asked += expense.left + earning * rate / 100
+    rate = if expense.month < @deal.late_from { @deal.early_rate } else { @deal.late_rate }
+    asked += left + earning * rate / 100
   }
 
   all_costs = asked + matched
@@ -121,19 +219,25 @@ fn Model.owed_to_date(self) -> Int {
   owed
 }
 
-fn check_claim(edit model: Model, edit real: Ledger, through: Month, repeats_old_rows: Bool) {
-  var rows = model.refund_rows + model.waiting.map(expense => expense.row).reversed()
-  if repeats_old_rows { rows.extend(model.old_rows) }
-  file = expenses.read("{header}{rows.join("\n")}")
-  next = real.draft(terms.read(model.deal.json()), file, day(date_in(through)))
-  expect next.amount().units == model.file_claim(through)
+// Says what became of each cost and refund, in the model's words.
+fn fates_in(next: Claim) -> List<Text> {
+  new_lines = next.lines.filter(line => line.before is none)
+  fates = new_lines.map(line => "{line.spending.cost.id} taken_in")
+    + next.excluded.map(each => "{each.cost.id} {each.reason}")
+    + next.refunds.applied.map(refund => "{refund.id} taken_in")
+    + next.refunds.excluded.map(each => "{each.refund.id} {each.reason}")
+  fates.map(fate => Text(fate.cut('(').0))
+}
 
-  // Every row is in the claim exactly once, as an item or with a reason.
-  listed = next.lines.filter(line => line.before is none).map(line => line.spending.cost.id.text())
-    + next.excluded.map(each => each.cost.id.text())
-    + next.refunds.applied.map(refund => refund.id.text())
-    + next.refunds.excluded.map(each => each.refund.id.text())
-  expect listed.sorted() == rows.map(row => Text(row.cut(',').0)).sorted()
+fn check_claim(edit model: Model, edit real: Ledger, filing: Filing) {
+  (rows, fates) = model.file_claim(filing)
+  file = expenses.read("{header}{rows.join("\n")}")
+  next = real.draft(terms.read(model.deal.json()), file, day(date_in(filing.through)))
+  amount = model.owed_to_date() - replace(edit model.paid, model.owed_to_date())
+  expect next.amount().units == amount
+
+  // Every row is in the claim exactly once, as an item or with the right reason.
+  expect fates_in(next).sorted() == fates.sorted()
 
   // Whatever is adjusted or reduced says why.
   for line in next.lines {
@@ -145,19 +249,49 @@ fn check_claim(edit model: Model, edit real: Ledger, through: Month, repeats_old
   }
 
   real = real.with_claim(next)
+  if filing.reloads { real = claims_file.decode(claims_file.encode(real)) }
+}
+
+fn check_event(edit model: Model, edit real: Ledger, event: Event) {
+  match event {
+    :spend(month, cents, kind) => model.spend(month, cents, kind)
+    :spend_twice(month, cents, kind) => for _ in 0..2 { model.spend(month, cents, kind) }
+    :spend_and_refund(month, cents, kind, received, share) => {
+      expense = model.spend(month, cents, kind)
+      model.refund(expense, received, share)
+    }
+    :refund(which, month, share) => {
+      known = model.claimed + model.unclaimed
+      if not known.is_empty() { model.refund(known[Int(which) % known.size], month, share) }
+    }
+    :correct_refund(month, share) => if model.take_waiting_credit() is some(credit) {
+      cents = credit.cents * share / 100
+      model.credits.push(Credit { ..credit, month, cents, status: :new })
+    }
+    :replace_refund_by_cost(month, cents, kind) => if model.take_waiting_credit() is some(credit) {
+      model.unclaimed.push(Expense { id: credit.id, month, cents, kind })
+      model.replaced_ids.push(credit.id)
+    }
+    :amend(amended) => model.deal = amended
+    :file_claim(filing) => check_claim(edit model, edit real, filing)
+  }
+}
+
+fn check_award(deal: Deal, events: [Event]) {
+  var model = Model { deal }, real = Ledger(name("A"))
+  for event in events { check_event(edit model, edit real, event) }
+  last = Filing { through: 13, repeats_old_rows: true, drops_excluded_rows: false, reloads: true }
+  check_claim(edit model, edit real, last)
 }
 
 test "every claim of an award agrees with the model" (deal: Deal, events: List<Event>) {
-  var model = Model { deal }, real = Ledger(name("A"))
-  for event in events {
-    match event {
-      :spend(month, cents, kind) => model.spend(month, cents, kind)
-      :spend_twice(month, cents, kind) => for _ in 0..2 { model.spend(month, cents, kind) }
-      :refund(which, share) => model.refund(which, share)
-      :amend(amended) => model.deal = amended
-      :file_claim(through, repeats) => check_claim(edit model, edit real, through, repeats)
-    }
-  }
+  check_award(deal, events)
+}
 
-  check_claim(edit model, edit real, 13, true)
+// A refund only waits, or a cap is only shared, if there are several claims with rows between them.
+test "so does every claim of a busy award" (deal: Deal, quarters: [([Event; 5], Filing); 4]) {
+  check_award(
+    deal,
+    quarters.flat_map(((events, filing)) => copy events[..] + [:file_claim(filing)]),
+  )
 }

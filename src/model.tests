@@ -5,6 +5,7 @@ import ./expenses
 import ./ledger { Claim, Ledger }
 import ./money { Usd }
 import ./reasons
+import ./report
 import ./samples { day, header, name }
 import ./terms
 
@@ -229,6 +230,64 @@ fn fates_in(next: Claim) -> List<Text> {
   fates.map(fate => Text(fate.cut('(').0))
 }
 
+// A row of the printed report, in the section with this title.
+data Printed { title: Text, words: List<Text>, has_reason: Bool = false }
+
+fn printed_rows(page: Str) -> List<Printed> {
+  var rows = List<Printed>(), title = ""
+  for line in page.lines() {
+    if line.starts_with("    * ") {
+      rows[rows.size - 1].has_reason = true
+    } else if line.starts_with("  ") {
+      rows.push(Printed { title, words: line.words().map(word => Text(word)) })
+    } else {
+      title = line
+    }
+  }
+
+  rows
+}
+
+// Adds up the figure that's this far from the end of each row that's wanted.
+fn column(rows: [Printed], from_end: Int, is_wanted: fn(Printed) -> Bool) -> Int {
+  rows.filter(is_wanted).sum(row => {
+    digits = row.words[row.words.size - from_end].replace(",", "").replace(".", "")
+    digits.to_int() else panic("that's a figure")
+  })
+}
+
+// The funder only sees what's printed.
+fn check_report(next: Claim, fates: [Text], amount: Int) {
+  page = report.render(next, :draft)
+  label = if amount < 0 { "Amount owed to the funder" } else { "Amount claimed" }
+  expect page.ends_with("\n{label}: ${Usd.units(amount.abs())}\n")
+
+  rows = printed_rows(page)
+  items = rows.filter(row => row.words[0].starts_with("id"))
+  is_adjustment = items.group_by(row => row.title.starts_with("Adjustments"))
+  expect (is_adjustment.get(true) else []).all(row => row.has_reason)
+  expect (is_adjustment.get(false) else [])
+      .map(row => {
+        "{row.words[0]} {row.title.starts_with("Excluded") and row.has_reason}"
+      })
+      .sorted()
+    == fates.map(fate => "{fate.cut(' ').0} {not fate.ends_with("taken_in")}").sorted()
+
+  // The items add up to the summary's column for this claim, and that adds up to the amount.
+  for (title, from_end, adjusted_from_end, total) in [
+    ("Costs claimed", 4, 3, "Direct costs"),
+    ("Costs claimed", 1, 2, "Overhead"),
+    ("Costs put up as match", 1, 1, "Match put up"),
+  ] {
+    itemized = column(items, from_end, row => row.title == title)
+      + column(items, adjusted_from_end, row => row.title.starts_with("Adjustments"))
+    expect itemized == column(rows, 2, row => row.words.join(" ").starts_with(total))
+  }
+
+  summary = rows.filter(row => row.title.starts_with("Summary"))
+  expect column(summary[..4], 2, _ => true) == amount
+}
+
 fn check_claim(edit model: Model, edit real: Ledger, filing: Filing) {
   (rows, fates) = model.file_claim(filing)
   file = expenses.read("{header}{rows.join("\n")}")
@@ -248,6 +307,7 @@ fn check_claim(edit model: Model, edit real: Ledger, filing: Filing) {
     expect is_whole or not reasons.for_line(next.terms, line, refunds).is_empty()
   }
 
+  check_report(next, fates, amount)
   real = real.with_claim(next)
   if filing.reloads { real = claims_file.decode(claims_file.encode(real)) }
 }

@@ -17,16 +17,30 @@ pub type Book {
   gross: Amount = 0,
 }
   claim every key, booked in @costs { booked.spending.cost.id.key == key }
+  claim every key, booked in @refunds { booked.refund.id.key == key and not @costs.has(key) }
   claim every _, booked in @refunds { @costs.has(booked.refund.cost_id.key) }
+  claim @gross == @costs.values().sum(booked => booked.spending.cost.amount)
 
   // Each refund has been taken off its own cost, exactly once.
   claim every key, booked in @costs {
-    booked.spending.net == booked.spending.cost.amount - refunded(@refunds, key)
+    booked.spending.net == booked.spending.cost.amount - refunded(refund_list(@refunds), key)
   }
 
-spec fn refunded(refunds: Map<Text, BookedRefund>, key: Str) -> money.Usd {
-  refunds.values().sum(each => if each.refund.cost_id.key == key { each.refund.amount } else { 0 })
+spec fn refund_list(refunds: Map<Text, BookedRefund>) -> [Refund] {
+  refunds.values().map(booked => booked.refund)
 }
+
+// These two are in the order that they were added.
+pub spec fn Book.all_costs(self) -> [Cost] { @costs.values().map(booked => booked.spending.cost) }
+
+pub spec fn Book.all_refunds(self) -> [Refund] { refund_list(@refunds) }
+
+// What has come back on the cost with this key.
+pub spec fn refunded(refunds: [Refund], key: Str) -> money.Usd {
+  refunds.sum(refund => if refund.cost_id.key == key { refund.amount } else { 0 })
+}
+
+pub spec fn Book.has_id(self, id: Name) -> Bool { @costs.has(id.key) or @refunds.has(id.key) }
 
 pub type Conflict =
   | id_taken(id: Name, claim_number: Int)
@@ -47,10 +61,14 @@ pub Conflict is Shown {
   }
 }
 
-pub fn Book.new() -> Book { Book {} }
+pub fn Book.new() -> Book {
+  claim result.costs.size == 0 and result.refunds.size == 0
+
+  Book {}
+}
 
 fn Book.check_is_free(self, id: Name) {
-  claim succeeds == not (@costs.has(id.key) or @refunds.has(id.key))
+  claim succeeds == not @has_id(id)
 
   if @costs.get(id.key) is some(booked) { fail Conflict.id_taken(id, booked.claim_number) }
   if @refunds.get(id.key) is some(booked) { fail Conflict.id_taken(id, booked.claim_number) }
@@ -91,8 +109,23 @@ fn is_same_refund(a: Refund, b: Refund) -> Bool {
 }
 
 pub fn Book.add_cost(edit self, cost: Cost, claim_number: Int) {
-  claim if (old @costs).has(cost.id.key) { fails }
-  claim if succeeds { @costs.get(cost.id.key)?.spending.cost == cost }
+  claim succeeds
+    == (not (old self).has_id(cost.id) and old @gross + cost.amount <= money.max_amount)
+  claim if fails { identical(self, old self) }
+
+  // It goes after the other costs, and they and the refunds stay as they were.
+  claim if succeeds { @all_costs() == (old self).all_costs() + [cost] }
+  claim if succeeds {
+    @costs.get(cost.id.key) is some(booked)
+      and booked.spending.cost == cost
+      and booked.claim_number == claim_number
+  }
+
+  claim every other: Text {
+    other == cost.id.key or @costs.get(other) == (old @costs).get(other)
+  }
+
+  claim identical(@refunds, old @refunds)
 
   @check_is_free(cost.id)
   @gross = Amount.of(@gross + cost.amount) else fail Conflict.total_too_large(cost.id)
@@ -100,8 +133,31 @@ pub fn Book.add_cost(edit self, cost: Cost, claim_number: Int) {
 }
 
 pub fn Book.add_refund(edit self, refund: Refund, claim_number: Int) {
-  claim if (old @refunds).has(refund.id.key) { fails }
-  claim if succeeds { @refunds.get(refund.id.key)?.refund == refund }
+  claim succeeds
+    == (not (old self).has_id(refund.id)
+      and (old @costs).get(refund.cost_id.key) is some(booked)
+      and refund.amount <= booked.spending.net)
+  claim if fails { identical(self, old self) }
+
+  // It goes after the other refunds, and they stay as they were.
+  claim if succeeds { @all_refunds() == (old self).all_refunds() + [refund] }
+  claim if succeeds {
+    @refunds.get(refund.id.key) == BookedRefund { refund, claim_number }
+  }
+
+  claim every other: Text {
+    other == refund.id.key or @refunds.get(other) == (old @refunds).get(other)
+  }
+
+  // The costs keep their order and details, and only its own has less left.
+  claim @all_costs() == (old self).all_costs()
+  claim every key: Text {
+    @costs.get(key)?.claim_number == (old @costs).get(key)?.claim_number
+  }
+
+  claim every other: Text {
+    other == refund.cost_id.key or @costs.get(other) == (old @costs).get(other)
+  }
 
   @check_is_free(refund.id)
   edit booked = @costs.get(refund.cost_id.key) else fail Conflict.no_such_cost(refund)
@@ -112,7 +168,11 @@ pub fn Book.add_refund(edit self, refund: Refund, claim_number: Int) {
 }
 
 pub fn Book.spending(self) -> List<Spending> {
-  claim result == @costs.values().map(booked => booked.spending)
+  // It has every cost in order, less its own refunds.
+  claim result.map(each => each.cost) == @all_costs()
+  claim every each in result {
+    each.net == each.cost.amount - refunded(@all_refunds(), each.cost.id.key)
+  }
 
   // No id appears twice.
   claim every i in 0..result.size {

@@ -9,6 +9,7 @@ import ./expenses { Expenses, Purpose }
 import ./intake { ExcludedCost, LeftOut, Period, Refunds }
 import ./money { Total, Usd }
 import ./names { Name }
+import ./rules { Figure, change_in, costs_in, figure_of, itemized, new_costs, refunds_in }
 import ./settlement { Costs, Settlement }
 import ./terms { Terms }
 import ./valuation { Spending, Value, Valued }
@@ -42,6 +43,18 @@ pub type Ledger {
   left_out: LeftOut = LeftOut {},
 }
   claim @to_date.reimbursable == @claims.sum(each => each.amount())
+
+  // The book holds just what the claims took in, in their order.
+  claim @book.all_costs() == costs_in(@claims)
+  claim @book.all_refunds() == refunds_in(@claims)
+
+  // Each of its costs has a value, which is what the claims have itemized for it.
+  claim every key: Text { @values.has(key) == @book.costs.has(key) }
+  claim every key: Text {
+    every figure: Figure {
+      figure_of(@values.get(key), figure) == itemized(@claims, key, figure)
+    }
+  }
 
 pub type Mismatch = other_award(terms: Name, claims: Name) | does_not_add_up(claim_number: Int)
 
@@ -124,14 +137,31 @@ pub fn Ledger.with_claim(take self, next: Claim) -> Ledger {
   if next.terms.award.key != @award.key { fail Mismatch.other_award(next.terms.award, @award) }
 
   var costs = @to_date.costs
-  for line in next.lines {
+  for at, line in next.lines {
+    invariant @book.all_costs() == costs_in(@claims) + new_costs(next.lines[..at])
+    invariant identical(@book.refunds, (old @book).refunds)
+    invariant every key: Text { @values.has(key) == @book.costs.has(key) }
+    invariant every key: Text {
+      every figure: Figure {
+        figure_of(@values.get(key), figure)
+          == itemized(@claims, key, figure) + change_in(next.lines[..at], key, figure)
+      }
+    }
+
     cost = line.spending.cost
     if line.before is none { @book.add_cost(cost, number) }
     if @values.put(cost.id.key, line.after) != line.before { fail wrong }
     costs = after_line(costs, line) else fail wrong
   }
 
-  for refund in next.refunds.applied { @book.add_refund(refund, number) }
+  for at, refund in next.refunds.applied {
+    invariant @book.all_costs() == costs_in(@claims) + new_costs(next.lines)
+    invariant @book.all_refunds() == refunds_in(@claims) + next.refunds.applied[..at]
+    invariant every key: Text { @values.has(key) == @book.costs.has(key) }
+
+    @book.add_refund(refund, number)
+  }
+
   if next.lines.any(line => @book.costs[line.spending.cost.id.key].spending != line.spending) {
     fail wrong
   }

@@ -42,6 +42,18 @@ pub spec fn refunded(refunds: [Refund], key: Str) -> money.Usd {
 
 pub spec fn Book.has_id(self, id: Name) -> Bool { @costs.has(id.key) or @refunds.has(id.key) }
 
+pub proof fn lists_agree(book: Book) {
+  claim book.all_costs().all_distinct(cost => cost.id.key)
+  claim book.all_refunds().all_distinct(refund => refund.id.key)
+  claim every key: Text {
+    book.costs.has(key) == book.all_costs().any(cost => cost.id.key == key)
+  }
+
+  claim every key: Text {
+    book.refunds.has(key) == book.all_refunds().any(refund => refund.id.key == key)
+  }
+}
+
 pub type Conflict =
   | id_taken(id: Name, claim_number: Int)
   | no_such_cost(Refund)

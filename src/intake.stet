@@ -33,9 +33,14 @@ pub fn admit_costs(
     book.costs.size + result.size == (old book).costs.size + costs.size
   }
 
+  claim (old book).all_costs().is_prefix_of(book.all_costs())
+  claim identical(book.refunds, (old book).refunds)
+
   var excluded = List<ExcludedCost>()
   for at, cost in costs.sorted_by(each => (each.incurred, each.id.key[..])) {
     invariant book.costs.size + excluded.size == (old book).costs.size + at
+    invariant (old book).all_costs().is_prefix_of(book.all_costs())
+    invariant identical(book.refunds, (old book).refunds)
 
     if reason_to_exclude(book, terms, period, cost) is some(reason) {
       excluded.push(ExcludedCost { cost, reason })
@@ -68,6 +73,11 @@ pub fn admit_refunds(
   period: Period,
   file: Expenses,
 ) -> Refunds {
+  claim book.all_costs() == (old book).all_costs()
+  claim if succeeds {
+    book.all_refunds() == (old book).all_refunds() + result.applied
+  }
+
   // A row in the file replaces a remembered refund with the same id.
   var candidates = copy left_out.refunds
   for refund in file.refunds { candidates[refund.id.key] = refund }
@@ -76,6 +86,9 @@ pub fn admit_refunds(
 
   var outcome = Refunds {}
   for refund in candidates.values().sorted_by(each => (each.received, each.id.key[..])) {
+    invariant book.all_costs() == (old book).all_costs()
+    invariant book.all_refunds() == (old book).all_refunds() + outcome.applied
+
     if cost_ids.has(refund.id.key) {
       // The funder won't get this money back, so the claim has to say so.
       outcome.excluded.push(ExcludedRefund { refund, reason: :replaced_by_cost })

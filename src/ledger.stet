@@ -2,10 +2,12 @@
 //
 // A draft values every cost to date under today's terms, and asks for the difference from what has
 // already been claimed. So refunds, amendments and late match need no rules of their own.
+part proofs/ledger
+
 import json { Json }
 import time { Date }
 import ./book { Book }
-import ./expenses { Expenses, Purpose }
+import ./expenses { Expenses }
 import ./intake { ExcludedCost, LeftOut, Period, Refunds }
 import ./money { Total, Usd }
 import ./names { Name }
@@ -70,6 +72,14 @@ pub Mismatch is Shown {
 pub fn Ledger.new(award: Name) -> Ledger { Ledger { award } }
 
 pub fn Ledger.draft(self, terms: Terms, expenses: Expenses, through: Date) -> Claim {
+  // With every earlier claim, this itemizes each eligible dollar once, as a direct cost or as
+  // match.
+  claim if succeeds { rules.has_each_id_once(@claims + [result]) }
+  claim if succeeds { rules.counts_each_dollar_once(@claims + [result], terms) }
+
+  // Its totals to date are those of all their items.
+  claim if succeeds { rules.adds_up_to(@claims + [result], result.after.costs) }
+
   // Together with every earlier claim, this asks for all that the funder may pay, and no more.
   claim if succeeds {
     cents = @claims.sum(each => each.amount()).units + result.amount().units
@@ -85,23 +95,26 @@ pub fn Ledger.draft(self, terms: Terms, expenses: Expenses, through: Date) -> Cl
   refunds = intake.admit_refunds(edit book, left_out, period, expenses)
 
   (valued, costs) = appraise(terms, book.spending())
-  lookalikes = book.lookalikes()
-  Claim {
+  next = Claim {
     number: period.claim_number,
     through,
     terms,
-    lines: valued.filter_map(each => @line_for(each, lookalikes)),
+    lines: lines_for(valued, @values, book.lookalikes()),
     excluded,
     refunds,
     before: @to_date,
     after: settlement.settle(costs, terms.ceiling, terms.match_percent),
   }
+
+  proof itemizes_book(self, book, valued, next)
+  proof rules.dollars_follow(@claims + [next], terms, valued)
+  next
 }
 
 fn appraise(terms: Terms, all: [Spending]) -> (List<Valued>, Costs) {
-  // Each eligible dollar is in one total, once.
-  claim result.1.direct == all.sum(each => counted_for(:reimbursement, terms, each))
-  claim result.1.matched == all.sum(each => counted_for(:matching, terms, each))
+  claim result.0 == valuation.value_all(terms, all)
+  claim result.1.direct == result.0.sum(each => each.value.direct)
+  claim result.1.matched == result.0.sum(each => each.value.matched)
   claim result.1.overhead == result.0.sum(each => each.value.overhead)
 
   valued = valuation.value_all(terms, all)
@@ -114,17 +127,36 @@ fn appraise(terms: Terms, all: [Spending]) -> (List<Valued>, Costs) {
   (valued, costs)
 }
 
-spec fn counted_for(purpose: Purpose, terms: Terms, spending: Spending) -> Usd {
-  is_counted = spending.cost.purpose == purpose and valuation.is_eligible(terms, spending.cost)
-  if is_counted { spending.net } else { 0 }
+// Itemizes each cost whose value isn't the one that it has in `earlier`.
+fn lines_for(all: [Valued], earlier: Map<Text, Value>, lookalikes: Map<Text, Name>) -> List<Line> {
+  claim itemizes_changes(result, all, earlier)
+
+  var lines = List<Line>()
+  for at, valued in all {
+    invariant itemizes_changes(lines, all[..at], earlier)
+
+    key = valued.spending.cost.id.key
+    before: Value? = earlier.get(key)
+    if before == valued.value { continue }
+    resembles = lookalikes.get(key)
+    lines.push(Line { spending: valued.spending, before, after: valued.value, resembles })
+  }
+
+  lines
 }
 
-// Returns none if the cost's value is as it was.
-fn Ledger.line_for(self, valued: Valued, lookalikes: Map<Text, Name>) -> Line? {
-  key = valued.spending.cost.id.key
-  before: Value? = @values.get(key)
-  if before == valued.value { return none }
-  Line { spending: valued.spending, before, after: valued.value, resembles: lookalikes.get(key) }
+spec fn itemizes_changes(lines: [Line], all: [Valued], earlier: Map<Text, Value>) -> Bool {
+  new_costs(lines)
+      == all.map(each => each.spending.cost).filter(cost => not earlier.has(cost.id.key))
+    and every key: Text {
+      every figure: Figure {
+        change_in(lines, key, figure) == all.sum(each => if each.spending.cost.id.key == key {
+          figure_of(each.value, figure) - figure_of(earlier.get(key), figure)
+        } else {
+          0
+        })
+      }
+    }
 }
 
 // Makes a claim final. Saved claims come back through here too, so it trusts none of the figures.

@@ -1,9 +1,14 @@
 // What an award's claims say when they're read together, as an auditor would read them. These are
 // for proofs, and look only at the claims, and never at the ledger's own running records.
-import ./expenses { Cost, Refund }
+part proofs/rules
+
+import ./book { refunded }
+import ./expenses { Cost, Purpose, Refund }
 import ./ledger { Claim, Line }
 import ./money { Usd }
-import ./valuation { Value }
+import ./settlement { Costs }
+import ./terms { Terms }
+import ./valuation { Value, Valued, follows_terms, is_eligible }
 
 pub spec fn new_costs(lines: [Line]) -> [Cost] {
   lines.filter(line => line.before is none).map(line => line.spending.cost)
@@ -40,4 +45,37 @@ pub spec fn change_in(lines: [Line], key: Str, figure: Figure) -> Usd {
 // One figure of a cost, added up over its item and all of its adjustments.
 pub spec fn itemized(claims: [Claim], key: Str, figure: Figure) -> Usd {
   claims.sum(each => change_in(each.lines, key, figure))
+}
+
+// No cost or refund is taken in twice, and nothing is itemized for an id that wasn't taken in.
+pub spec fn has_each_id_once(claims: [Claim]) -> Bool {
+  costs_in(claims).all_distinct(cost => cost.id.key)
+    and refunds_in(claims).all_distinct(refund => refund.id.key)
+    and every key: Text {
+      costs_in(claims).any(cost => cost.id.key == key)
+        or every figure: Figure { itemized(claims, key, figure) == 0 }
+    }
+}
+
+// All that's left of an eligible cost counts toward its own purpose, and none toward the other.
+pub spec fn counted_for(purpose: Purpose, claims: [Claim], terms: Terms, cost: Cost) -> Usd {
+  if cost.purpose != purpose or not is_eligible(terms, cost) { return 0 }
+  cost.amount - refunded(refunds_in(claims), cost.id.key)
+}
+
+pub spec fn counts_each_dollar_once(claims: [Claim], terms: Terms) -> Bool {
+  every cost in costs_in(claims) {
+    itemized(claims, cost.id.key, :direct) == counted_for(:reimbursement, claims, terms, cost)
+      and itemized(claims, cost.id.key, :matched) == counted_for(:matching, claims, terms, cost)
+  }
+}
+
+pub spec fn total_of(claims: [Claim], figure: Figure) -> Usd {
+  costs_in(claims).sum(cost => itemized(claims, cost.id.key, figure))
+}
+
+pub spec fn adds_up_to(claims: [Claim], totals: Costs) -> Bool {
+  totals.direct == total_of(claims, :direct)
+    and totals.overhead == total_of(claims, :overhead)
+    and totals.matched == total_of(claims, :matched)
 }

@@ -1,0 +1,87 @@
+// Why a draft, added to the earlier claims, itemizes the book that it was made from.
+part of ledger
+
+proof fn itemizes_book(history: Ledger, grown: Book, valued: [Valued], next: Claim) {
+  require history.book.all_costs().is_prefix_of(grown.all_costs())
+  require grown.all_refunds() == history.book.all_refunds() + next.refunds.applied
+  require valued.map(each => each.spending.cost) == grown.all_costs()
+  require every each in valued {
+    each.spending.net
+      == each.spending.cost.amount - book.refunded(grown.all_refunds(), each.spending.cost.id.key)
+  }
+
+  require itemizes_changes(next.lines, valued, history.values)
+  claim rules.itemizes(history.claims + [next], valued)
+  claim rules.has_each_id_once(history.claims + [next])
+
+  book.lists_agree(history.book)
+  book.lists_agree(grown)
+  claims = history.claims + [next]
+  (earlier, all) = (history.book.all_costs(), grown.all_costs())
+  added = all[earlier.size..]
+  prove all == earlier + added
+  prove every cost in earlier { history.values.has(cost.id.key) }
+  prove every cost in added { not history.values.has(cost.id.key) }
+  filter_none(earlier, cost => not history.values.has(cost.id.key))
+  filter_all(added, cost => not history.values.has(cost.id.key))
+  prove new_costs(next.lines) == added
+  prove costs_in(claims) == all
+  prove refunds_in(claims) == grown.all_refunds()
+  prove every key: Text {
+    every figure: Figure {
+      itemized(claims, key, figure)
+        == figure_of(history.values.get(key), figure) + change_in(next.lines, key, figure)
+    }
+  }
+
+  prove valued.all_distinct(each => each.spending.cost.id.key)
+  prove every at in 0..valued.size {
+    every figure: Figure {
+      itemized(claims, valued[at].spending.cost.id.key, figure)
+        == figure_of(valued[at].value, figure)
+    }
+  } by {
+    one_change(next.lines, valued, history.values, at)
+  }
+
+  prove every key: Text {
+    all.any(cost => cost.id.key == key)
+      or every figure: Figure { itemized(claims, key, figure) == 0 }
+  } by {
+    no_change(next.lines, valued, history.values, key)
+  }
+}
+
+proof fn one_change(lines: [Line], all: [Valued], earlier: Map<Text, Value>, at: Int) {
+  require itemizes_changes(lines, all, earlier)
+  require 0 <= at < all.size, all.all_distinct(each => each.spending.cost.id.key)
+  claim every figure: Figure {
+    key = all[at].spending.cost.id.key
+    change_in(lines, key, figure)
+      == figure_of(all[at].value, figure) - figure_of(earlier.get(key), figure)
+  }
+
+  key = all[at].spending.cost.id.key
+  prove every figure: Figure {
+    change_in(lines, key, figure)
+      == figure_of(all[at].value, figure) - figure_of(earlier.get(key), figure)
+  } by {
+    sum_of_one(all, at, each => if each.spending.cost.id.key == key {
+      figure_of(each.value, figure) - figure_of(earlier.get(key), figure)
+    } else {
+      0
+    })
+  }
+}
+
+proof fn sum_of_one(all: [Valued], at: Int, term: fn(Valued) -> Usd) {
+  require 0 <= at < all.size, every other in 0..all.size { other == at or term(all[other]) == 0 }
+  claim all.sum(term) == term(all[at])
+}
+
+proof fn no_change(lines: [Line], all: [Valued], earlier: Map<Text, Value>, key: Text) {
+  require itemizes_changes(lines, all, earlier)
+  claim if every each in all { each.spending.cost.id.key != key } {
+    every figure: Figure { change_in(lines, key, figure) == 0 }
+  }
+}

@@ -77,6 +77,11 @@ pub fn Ledger.draft(self, terms: Terms, expenses: Expenses, through: Date) -> Cl
   claim if succeeds { rules.has_each_id_once(@claims + [result]) }
   claim if succeeds { rules.counts_each_dollar_once(@claims + [result], terms) }
 
+  // Overhead is at each cost's own rate, and a subaward's cap counts across all of them.
+  claim if succeeds { rules.has_right_bases(@claims + [result], terms) }
+  claim if succeeds { rules.has_right_overhead(@claims + [result], terms) }
+  claim if succeeds { rules.keeps_caps(@claims + [result], terms) }
+
   // Its totals to date are those of all their items.
   claim if succeeds { rules.adds_up_to(@claims + [result], result.after.costs) }
 
@@ -108,6 +113,7 @@ pub fn Ledger.draft(self, terms: Terms, expenses: Expenses, through: Date) -> Cl
 
   proof itemizes_book(self, book, valued, next)
   proof rules.dollars_follow(@claims + [next], terms, valued)
+  proof rules.overhead_follows(@claims + [next], terms, valued)
   next
 }
 

@@ -5,7 +5,7 @@ part proofs/rules
 import ./book { refunded }
 import ./expenses { Cost, Purpose, Refund }
 import ./ledger { Claim, Line }
-import ./money { Usd }
+import ./money { Usd, whole }
 import ./settlement { Costs }
 import ./terms { Terms }
 import ./valuation { Value, Valued, follows_terms, is_eligible }
@@ -67,6 +67,48 @@ pub spec fn counts_each_dollar_once(claims: [Claim], terms: Terms) -> Bool {
   every cost in costs_in(claims) {
     itemized(claims, cost.id.key, :direct) == counted_for(:reimbursement, claims, terms, cost)
       and itemized(claims, cost.id.key, :matched) == counted_for(:matching, claims, terms, cost)
+  }
+}
+
+// Adds up one figure over those of `costs` that are in the subaward with this key.
+pub spec fn total_under(key: Str, claims: [Claim], costs: [Cost], figure: Figure) -> Usd {
+  costs.sum(cost => if cost.subaward is some(name) and name.key == key {
+    itemized(claims, cost.id.key, figure)
+  } else {
+    0
+  })
+}
+
+// A cost's base is all of it, or in a subaward, the part that the costs before it left room for.
+pub spec fn has_right_bases(claims: [Claim], terms: Terms) -> Bool {
+  every at, cost in costs_in(claims) {
+    direct = itemized(claims, cost.id.key, :direct)
+    itemized(claims, cost.id.key, :base)
+      == if cost.subaward is some(name) {
+        spent = total_under(name.key, claims, costs_in(claims)[..at], :direct)
+        min(direct, max((terms.cap_of(name.key) else 0) - spent, 0))
+      } else {
+        direct
+      }
+  }
+}
+
+// A cost's overhead is its base at the rate of the day that it was incurred, rounded down.
+pub spec fn has_right_overhead(claims: [Claim], terms: Terms) -> Bool {
+  every cost in costs_in(claims) {
+    itemized(claims, cost.id.key, :overhead).units
+      == if is_eligible(terms, cost) {
+        itemized(claims, cost.id.key, :base).units * terms.rate_on(cost.incurred).percent.units
+          / whole
+      } else {
+        0
+      }
+  }
+}
+
+pub spec fn keeps_caps(claims: [Claim], terms: Terms) -> Bool {
+  every key: Text {
+    total_under(key, claims, costs_in(claims), :base) <= (terms.cap_of(key) else 0)
   }
 }
 

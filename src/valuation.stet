@@ -57,18 +57,7 @@ pub fn value_all(terms: Terms, all: [Spending]) -> List<Valued> {
   claim result.size == all.size
   claim every at, each in result { each.spending == all[at] }
   claim every each in result { follows_terms(terms, each.spending, each.value) }
-
-  // Outside a subaward, the whole direct cost earns overhead.
-  claim every each in result {
-    if each.spending.cost.subaward is none { each.value.base == each.value.direct }
-  }
-
-  // Inside one, the part below the cap does, counting all that was spent before it.
-  claim every at, each in result {
-    if each.spending.cost.subaward is some(name) and terms.cap_of(name.key) is some(cap) {
-      each.value.base == min(each.value.direct, max(cap - spent_on(result[..at], name.key), 0))
-    }
-  }
+  claim fills_caps_in_order(terms, result)
 
   // No subaward earns overhead on more than its cap.
   claim every key: Text { base_of(result, key) <= (terms.cap_of(key) else 0) }
@@ -123,6 +112,22 @@ pub spec fn follows_terms(terms: Terms, spending: Spending, value: Value) -> Boo
     and value.base <= value.direct
     and value.rate == terms.rate_on(spending.cost.incurred).percent
     and value.overhead.units == value.base.units * value.rate.units / whole
+}
+
+// Outside a subaward, the whole direct cost earns overhead. Inside one, the part below the cap
+// does, counting all that was spent before it.
+pub spec fn fills_caps_in_order(terms: Terms, valued: [Valued]) -> Bool {
+  every at, each in valued {
+    each.value.base
+      == if each.spending.cost.subaward is some(name) {
+        min(
+          each.value.direct,
+          max((terms.cap_of(name.key) else 0) - spent_on(valued[..at], name.key), 0),
+        )
+      } else {
+        each.value.direct
+      }
+  }
 }
 
 spec fn is_under(each: Valued, key: Str) -> Bool {

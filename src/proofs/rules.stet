@@ -20,3 +20,34 @@ pub proof fn dollars_follow(claims: [Claim], terms: Terms, valued: [Valued]) {
   claim total_of(claims, :matched) == valued.sum(each => each.value.matched)
   claim total_of(claims, :overhead) == valued.sum(each => each.value.overhead)
 }
+
+pub proof fn overhead_follows(claims: [Claim], terms: Terms, valued: [Valued]) {
+  require itemizes(claims, valued)
+  require every each in valued { follows_terms(terms, each.spending, each.value) }
+  require valuation.fills_caps_in_order(terms, valued)
+  require every key: Text { valuation.base_of(valued, key) <= (terms.cap_of(key) else 0) }
+  claim has_right_bases(claims, terms)
+  claim has_right_overhead(claims, terms)
+  claim keeps_caps(claims, terms)
+
+  costs = costs_in(claims)
+  prove every at in 0..=valued.size {
+    every key: Text {
+      total_under(key, claims, costs[..at], :direct) == valuation.spent_on(valued[..at], key)
+        and total_under(key, claims, costs[..at], :base) == valuation.base_of(valued[..at], key)
+    }
+  } by {
+    same_totals_under(claims, valued, at)
+  }
+
+  prove costs[..valued.size] == costs and valued[..valued.size] == valued
+}
+
+proof fn same_totals_under(claims: [Claim], valued: [Valued], count: Int) {
+  require itemizes(claims, valued), 0 <= count <= valued.size
+  claim every key: Text {
+    costs = costs_in(claims)[..count]
+    total_under(key, claims, costs, :direct) == valuation.spent_on(valued[..count], key)
+      and total_under(key, claims, costs, :base) == valuation.base_of(valued[..count], key)
+  }
+}

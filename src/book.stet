@@ -89,6 +89,9 @@ fn Book.check_is_free(self, id: Name) {
 // Returns the number of the claim that has this cost, or none if it's new. Fails if its id was used
 // for something else, since that's either a new expense or an edit, and we can't tell which.
 pub fn Book.find_cost(self, cost: Cost) -> Int? {
+  claim if succeeds { (result is none) == not @costs.has(cost.id.key) }
+  claim if succeeds and result is not none { repeats_cost(cost, @all_costs()) }
+
   if @costs.get(cost.id.key) is some(booked) and is_same_cost(booked.spending.cost, cost) {
     return booked.claim_number
   }
@@ -105,6 +108,15 @@ pub fn Book.find_refund(self, refund: Refund) -> Int? {
 
   @check_is_free(refund.id)
   none
+}
+
+pub spec fn repeats_cost(cost: Cost, taken: [Cost]) -> Bool {
+  any each in taken {
+    (each.id.key, each.incurred, each.amount, each.purpose)
+        == (cost.id.key, cost.incurred, cost.amount, cost.purpose)
+      and each.category.key == cost.category.key
+      and each.subaward?.key == cost.subaward?.key
+  }
 }
 
 // A description may be reworded.

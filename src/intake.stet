@@ -1,6 +1,6 @@
 // Sorts a file's expenses into those that a claim takes in, and those that it leaves out and why.
 import time { Date }
-import ./book { Book, Conflict }
+import ./book { Book, Conflict, repeats_cost }
 import ./expenses { Cost, Expenses, Refund }
 import ./terms { Terms }
 import ./valuation { Ineligibility }
@@ -28,28 +28,84 @@ pub fn admit_costs(
   period: Period,
   costs: [Cost],
 ) -> List<ExcludedCost> {
-  // Each cost is either taken in or given a reason.
-  claim if succeeds {
-    book.costs.size + result.size == (old book).costs.size + costs.size
-  }
-
   claim (old book).all_costs().is_prefix_of(book.all_costs())
   claim identical(book.refunds, (old book).refunds)
+  claim if succeeds {
+    added = book.all_costs()[(old book).all_costs().size..]
+    sorts_costs(costs, added, result, book.all_costs(), terms, period.through)
+  }
 
   var excluded = List<ExcludedCost>()
-  for at, cost in costs.sorted_by(each => (each.incurred, each.id.key[..])) {
-    invariant book.costs.size + excluded.size == (old book).costs.size + at
-    invariant (old book).all_costs().is_prefix_of(book.all_costs())
+  in_order = costs.sorted_by(each => (each.incurred, each.id.key[..]))
+  spec var added = List<Cost>()
+  for at, cost in in_order {
+    invariant book.all_costs() == (old book).all_costs() + added
+    invariant sorts_costs(in_order[..at], added, excluded, book.all_costs(), terms, period.through)
     invariant identical(book.refunds, (old book).refunds)
 
     if reason_to_exclude(book, terms, period, cost) is some(reason) {
       excluded.push(ExcludedCost { cost, reason })
     } else {
+      proof cost_reasons_last(excluded, book.all_costs(), cost, terms, period.through)
       book.add_cost(cost, period.claim_number)
+      spec added = added + [cost]
     }
   }
 
+  prove added == book.all_costs()[(old book).all_costs().size..]
   excluded
+}
+
+// Each row is either added, being eligible and in the period, or excluded for a reason that's true.
+// `taken` has the costs of every claim, with those that were added.
+pub spec fn sorts_costs(
+  rows: [Cost],
+  added: [Cost],
+  excluded: [ExcludedCost],
+  taken: [Cost],
+  terms: Terms,
+  through: Date,
+) -> Bool {
+  (every cost: Cost {
+    added.count_of(cost) + excluded.count(each => each.cost == cost) == rows.count_of(cost)
+  })
+    and (every cost in added {
+      valuation.is_eligible(terms, cost) and cost.incurred <= through
+    })
+    and every each in excluded {
+      is_true_of_cost(each.reason, each.cost, taken, terms, through)
+    }
+}
+
+spec fn is_true_of_cost(
+  reason: CostReason,
+  cost: Cost,
+  taken: [Cost],
+  terms: Terms,
+  through: Date,
+) -> Bool {
+  opaque
+  match reason {
+    :already_in_claim(_) => repeats_cost(cost, taken)
+    :after_period => cost.incurred > through
+    :ineligible(why) => valuation.is_true_of(why, terms, cost)
+  }
+}
+
+proof fn cost_reasons_last(
+  excluded: [ExcludedCost],
+  taken: [Cost],
+  next: Cost,
+  terms: Terms,
+  through: Date,
+) {
+  require every each in excluded {
+    is_true_of_cost(each.reason, each.cost, taken, terms, through)
+  }
+
+  claim every each in excluded {
+    is_true_of_cost(each.reason, each.cost, taken + [next], terms, through)
+  }
 }
 
 fn reason_to_exclude(book: Book, terms: Terms, period: Period, cost: Cost) -> CostReason? {
@@ -58,6 +114,10 @@ fn reason_to_exclude(book: Book, terms: Terms, period: Period, cost: Cost) -> Co
       == (not book.costs.has(cost.id.key)
         and valuation.is_eligible(terms, cost)
         and cost.incurred <= period.through)
+  }
+
+  claim if succeeds and result is some(reason) {
+    is_true_of_cost(reason, cost, book.all_costs(), terms, period.through)
   }
 
   if book.find_cost(cost) is some(number) { return :already_in_claim(number) }

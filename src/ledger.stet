@@ -72,6 +72,12 @@ pub Mismatch is Shown {
 pub fn Ledger.new(award: Name) -> Ledger { Ledger { award } }
 
 pub fn Ledger.draft(self, terms: Terms, expenses: Expenses, through: Date) -> Claim {
+  // Each row is taken in, or else left out for a true reason.
+  claim if succeeds {
+    (added, taken) = (new_costs(result.lines), costs_in(@claims + [result]))
+    intake.sorts_costs(expenses.costs, added, result.excluded, taken, terms, through)
+  }
+
   // With every earlier claim, this itemizes each eligible dollar once, as a direct cost or as
   // match.
   claim if succeeds { rules.has_each_id_once(@claims + [result]) }

@@ -15,6 +15,7 @@ pub type Ineligibility =
 // Goes by the day that the cost was incurred. Nothing here knows when it was submitted.
 pub fn ineligibility(terms: Terms, cost: Cost) -> Ineligibility? {
   claim (result is none) == is_eligible(terms, cost)
+  claim if result is some(why) { is_true_of(why, terms, cost) }
 
   if cost.incurred < terms.start { return :before_start(terms.start) }
   if cost.incurred > terms.end { return :after_end(terms.end) }
@@ -36,6 +37,18 @@ pub spec fn is_eligible(terms: Terms, cost: Cost) -> Bool {
     } else {
       terms.subaward_categories.all(category => category.key != cost.category.key)
     }
+}
+
+pub spec fn is_true_of(why: Ineligibility, terms: Terms, cost: Cost) -> Bool {
+  match why {
+    :before_start(start) => cost.incurred < start and start == terms.start
+    :after_end(end) => cost.incurred > end and end == terms.end
+    :category_not_allowed => terms.categories.all(category => category.key != cost.category.key)
+    :subaward_not_named => cost.subaward is none
+      and terms.subaward_categories.any(category => category.key == cost.category.key)
+    :unknown_subaward(name) =>
+      cost.subaward == name and terms.subawards.all(subaward => subaward.name.key != name.key)
+  }
 }
 
 // A cost, and what's left of it after refunds.

@@ -12,6 +12,7 @@ proof fn itemizes_book(history: Ledger, grown: Book, valued: [Valued], next: Cla
 
   require itemizes_changes(next.lines, valued, history.values)
   claim rules.itemizes(history.claims + [next], valued)
+  claim new_costs(next.lines) == grown.all_costs()[history.book.all_costs().size..]
   claim rules.has_each_id_once(history.claims + [next])
 
   book.lists_agree(history.book)

@@ -102,6 +102,9 @@ pub fn Book.find_cost(self, cost: Cost) -> Int? {
 
 // Like `find_cost`.
 pub fn Book.find_refund(self, refund: Refund) -> Int? {
+  claim if succeeds { (result is none) == not @refunds.has(refund.id.key) }
+  claim if succeeds and result is not none { repeats_refund(refund, @all_refunds()) }
+
   if @refunds.get(refund.id.key) is some(booked) and is_same_refund(booked.refund, refund) {
     return booked.claim_number
   }
@@ -116,6 +119,13 @@ pub spec fn repeats_cost(cost: Cost, taken: [Cost]) -> Bool {
         == (cost.id.key, cost.incurred, cost.amount, cost.purpose)
       and each.category.key == cost.category.key
       and each.subaward?.key == cost.subaward?.key
+  }
+}
+
+pub spec fn repeats_refund(refund: Refund, taken: [Refund]) -> Bool {
+  any each in taken {
+    (each.id.key, each.received, each.amount, each.cost_id.key)
+      == (refund.id.key, refund.received, refund.amount, refund.cost_id.key)
   }
 }
 

@@ -1,12 +1,14 @@
 // Sorts a file's expenses into those that a claim takes in, and those that it leaves out and why.
 import time { Date }
-import ./book { Book, Conflict, repeats_cost }
+import ./book { Book, Conflict, lists_agree, repeats_cost, repeats_refund }
 import ./expenses { Cost, Expenses, Refund }
 import ./terms { Terms }
 import ./valuation { Ineligibility }
 
 pub type CostReason = already_in_claim(Int) | after_period | ineligible(Ineligibility)
 pub type RefundReason = already_in_claim(Int) | after_period | cost_not_claimed | replaced_by_cost
+
+fn RefundReason.is_waiting(self) -> Bool { self is :after_period | :cost_not_claimed }
 
 pub data ExcludedCost { cost: Cost, reason: CostReason }
 pub data ExcludedRefund { refund: Refund, reason: RefundReason }
@@ -138,23 +140,66 @@ pub fn admit_refunds(
     book.all_refunds() == (old book).all_refunds() + result.applied
   }
 
+  claim if succeeds {
+    waiting = left_out.refunds.values()
+    sorts_refunds(file, waiting, result, book.all_costs(), book.all_refunds(), period.through)
+  }
+
   // A row in the file replaces a remembered refund with the same id.
-  var candidates = copy left_out.refunds
-  for refund in file.refunds { candidates[refund.id.key] = refund }
-  in_file = Set.of(file.refunds.map(refund => refund.id.key))
+  refund_ids = Set.of(file.refunds.map(refund => refund.id.key))
   cost_ids = Set.of(file.costs.map(cost => cost.id.key))
+  remembered = left_out.refunds.values().filter(refund => not refund_ids.has(refund.id.key))
+  in_order = (file.refunds + remembered).sorted_by(each => (each.received, each.id.key[..]))
+  prove every key: Text { refund_ids.has(key) == has_refund(file.refunds, key) }
+  prove every key: Text { cost_ids.has(key) == has_cost(file.costs, key) }
+  prove every each: Refund {
+    in_order.count_of(each) == times_given(each, file, left_out.refunds.values())
+  }
 
   var outcome = Refunds {}
-  for refund in candidates.values().sorted_by(each => (each.received, each.id.key[..])) {
+  for at, refund in in_order {
     invariant book.all_costs() == (old book).all_costs()
     invariant book.all_refunds() == (old book).all_refunds() + outcome.applied
+    invariant every each: Refund {
+      is_listed_rightly(
+        each,
+        in_order[..at].count_of(each),
+        file,
+        outcome,
+        book.all_costs(),
+        period.through,
+      )
+    }
 
-    if cost_ids.has(refund.id.key) {
-      // The funder won't get this money back, so the claim has to say so.
-      outcome.excluded.push(ExcludedRefund { refund, reason: :replaced_by_cost })
-    } else if reason_to_hold(book, left_out, period, refund) is some(reason) {
-      if in_file.has(refund.id.key) { outcome.excluded.push(ExcludedRefund { refund, reason }) }
+    invariant every each in outcome.applied {
+      is_due(each, book.all_costs(), period.through) and not has_cost(file.costs, each.id.key)
+    }
+
+    invariant every each in outcome.excluded {
+      is_true_of_refund(
+        each.reason,
+        each.refund,
+        file,
+        book.all_costs(),
+        book.all_refunds(),
+        period.through,
+      )
+    }
+
+    if reason_to_hold(book, left_out, cost_ids, period, refund) is some(reason) {
+      // A refund that goes on waiting was listed by the claim that left it out.
+      if refund_ids.has(refund.id.key) or not reason.is_waiting() {
+        outcome.excluded.push(ExcludedRefund { refund, reason })
+      }
     } else {
+      proof refund_reasons_last(
+        outcome.excluded,
+        file,
+        book.all_costs(),
+        book.all_refunds(),
+        refund,
+        period.through,
+      )
       book.add_refund(refund, period.claim_number)
       outcome.applied.push(refund)
     }
@@ -163,8 +208,122 @@ pub fn admit_refunds(
   outcome
 }
 
-// The award's dates don't matter here. Money that comes back after it ends is still owed.
-fn reason_to_hold(book: Book, left_out: LeftOut, period: Period, refund: Refund) -> RefundReason? {
+// Each row is either applied, being due, or excluded for a reason that's true. So is each refund
+// that was waiting, once it's due. `costs` and `taken` are those of every claim, with this one.
+pub spec fn sorts_refunds(
+  file: Expenses,
+  waiting: [Refund],
+  outcome: Refunds,
+  costs: [Cost],
+  taken: [Refund],
+  through: Date,
+) -> Bool {
+  (every refund: Refund {
+    is_listed_rightly(refund, times_given(refund, file, waiting), file, outcome, costs, through)
+  })
+    and (every refund in outcome.applied {
+      is_due(refund, costs, through) and not has_cost(file.costs, refund.id.key)
+    })
+    and every each in outcome.excluded {
+      is_true_of_refund(each.reason, each.refund, file, costs, taken, through)
+    }
+}
+
+spec fn has_cost(costs: [Cost], key: Str) -> Bool { costs.any(cost => cost.id.key == key) }
+
+spec fn has_refund(refunds: [Refund], key: Str) -> Bool {
+  refunds.any(refund => refund.id.key == key)
+}
+
+spec fn is_due(refund: Refund, costs: [Cost], through: Date) -> Bool {
+  has_cost(costs, refund.cost_id.key) and refund.received <= through
+}
+
+spec fn times_given(refund: Refund, file: Expenses, waiting: [Refund]) -> Int {
+  if has_refund(file.refunds, refund.id.key) {
+    file.refunds.count_of(refund)
+  } else {
+    waiting.count_of(refund)
+  }
+}
+
+// A refund can only go unlisted if it's not in the file, and still has to wait.
+spec fn is_listed_rightly(
+  refund: Refund,
+  times_given: Int,
+  file: Expenses,
+  outcome: Refunds,
+  costs: [Cost],
+  through: Date,
+) -> Bool {
+  listed = outcome.applied.count_of(refund) + outcome.excluded.count(each => each.refund == refund)
+  has_row = has_refund(file.refunds, refund.id.key) or has_cost(file.costs, refund.id.key)
+  if has_row or is_due(refund, costs, through) {
+    listed == times_given
+  } else {
+    listed <= times_given
+  }
+}
+
+spec fn is_true_of_refund(
+  reason: RefundReason,
+  refund: Refund,
+  file: Expenses,
+  costs: [Cost],
+  taken: [Refund],
+  through: Date,
+) -> Bool {
+  opaque
+  match reason {
+    :already_in_claim(_) => repeats_refund(refund, taken)
+    :after_period => refund.received > through
+    :cost_not_claimed => not has_cost(costs, refund.cost_id.key)
+    :replaced_by_cost => has_cost(file.costs, refund.id.key)
+  }
+}
+
+proof fn refund_reasons_last(
+  excluded: [ExcludedRefund],
+  file: Expenses,
+  costs: [Cost],
+  taken: [Refund],
+  next: Refund,
+  through: Date,
+) {
+  require every each in excluded {
+    is_true_of_refund(each.reason, each.refund, file, costs, taken, through)
+  }
+
+  claim every each in excluded {
+    is_true_of_refund(each.reason, each.refund, file, costs, taken + [next], through)
+  }
+}
+
+// `cost_ids` are those in the file. The award's dates don't matter here, since money that comes
+// back after it ends is still owed.
+fn reason_to_hold(
+  book: Book,
+  left_out: LeftOut,
+  cost_ids: Set<Text>,
+  period: Period,
+  refund: Refund,
+) -> RefundReason? {
+  claim if succeeds {
+    (result is some(:replaced_by_cost)) == cost_ids.has(refund.id.key)
+  }
+
+  claim if succeeds {
+    match result {
+      none => is_due(refund, book.all_costs(), period.through)
+      some(:already_in_claim(_)) => repeats_refund(refund, book.all_refunds())
+      some(:after_period) => refund.received > period.through
+      some(:cost_not_claimed) => not has_cost(book.all_costs(), refund.cost_id.key)
+      some(:replaced_by_cost) => true
+    }
+  }
+
+  proof lists_agree(book)
+  if cost_ids.has(refund.id.key) { return :replaced_by_cost }
   if book.find_refund(refund) is some(number) { return :already_in_claim(number) }
   if not book.costs.has(refund.cost_id.key) {
     if not left_out.cost_ids.has(refund.cost_id.key) { fail Conflict.no_such_cost(refund) }
@@ -176,6 +335,8 @@ fn reason_to_hold(book: Book, left_out: LeftOut, period: Period, refund: Refund)
 }
 
 pub fn LeftOut.note_costs(edit self, excluded: [ExcludedCost]) {
+  claim identical(@refunds, old @refunds)
+
   for each in excluded { @cost_ids.add(each.cost.id.key) }
 }
 

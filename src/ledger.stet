@@ -78,6 +78,18 @@ pub fn Ledger.draft(self, terms: Terms, expenses: Expenses, through: Date) -> Cl
     intake.sorts_costs(expenses.costs, added, result.excluded, taken, terms, through)
   }
 
+  claim if succeeds {
+    (costs, taken) = (costs_in(@claims + [result]), refunds_in(@claims + [result]))
+    intake.sorts_refunds(
+      expenses,
+      @left_out.refunds.values(),
+      result.refunds,
+      costs,
+      taken,
+      through,
+    )
+  }
+
   // With every earlier claim, this itemizes each eligible dollar once, as a direct cost or as
   // match.
   claim if succeeds { rules.has_each_id_once(@claims + [result]) }

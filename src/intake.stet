@@ -341,12 +341,46 @@ pub fn LeftOut.note_costs(edit self, excluded: [ExcludedCost]) {
 }
 
 pub fn LeftOut.note_refunds(edit self, refunds: Refunds) {
-  for refund in refunds.applied { @refunds.swap_remove(refund.id.key) }
-  for each in refunds.excluded {
+  claim every key: Text {
+    @refunds.get(key)
+      == waiting_after((old @refunds).get(key), refunds.applied, refunds.excluded, key)
+  }
+
+  for at, refund in refunds.applied {
+    invariant every key: Text {
+      @refunds.get(key) == waiting_after((old @refunds).get(key), refunds.applied[..at], [], key)
+    }
+
+    @refunds.swap_remove(refund.id.key)
+  }
+
+  for at, each in refunds.excluded {
+    invariant every key: Text {
+      @refunds.get(key)
+        == waiting_after((old @refunds).get(key), refunds.applied, refunds.excluded[..at], key)
+    }
+
     match each.reason {
       :after_period | :cost_not_claimed => @refunds[each.refund.id.key] = each.refund
       :replaced_by_cost => _ = @refunds.swap_remove(each.refund.id.key)
       :already_in_claim(_) => {}
     }
   }
+}
+
+// The refund with this key that's waiting after a claim. It starts to wait when it's left out as
+// too early, and goes on until it's applied or replaced.
+pub spec fn waiting_after(
+  before: Refund?,
+  applied: [Refund],
+  excluded: [ExcludedRefund],
+  key: Str,
+) -> Refund? {
+  last = excluded.last() else return if has_refund(applied, key) { none } else { before }
+  if last.refund.id.key == key and last.reason is :after_period | :cost_not_claimed {
+    return last.refund
+  }
+
+  if last.refund.id.key == key and last.reason is :replaced_by_cost { return none }
+  waiting_after(before, applied, excluded[..excluded.size - 1], key)
 }

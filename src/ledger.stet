@@ -50,7 +50,10 @@ pub type Ledger {
   claim @book.all_costs() == costs_in(@claims)
   claim @book.all_refunds() == refunds_in(@claims)
 
-  // Each of its costs has a value, which is what the claims have itemized for it.
+  // No refund that has to wait is forgotten.
+  claim every key: Text { @left_out.refunds.get(key) == rules.waiting_in(@claims, key) }
+
+  // Each cost in the book has a value, which is what the claims have itemized for it.
   claim every key: Text { @values.has(key) == @book.costs.has(key) }
   claim every key: Text {
     every figure: Figure {

@@ -4,6 +4,7 @@ part proofs/rules
 
 import ./book { refunded }
 import ./expenses { Cost, Purpose, Refund }
+import ./intake
 import ./ledger { Claim, Line }
 import ./money { Usd, whole }
 import ./settlement { Costs }
@@ -19,6 +20,13 @@ pub spec fn costs_in(claims: [Claim]) -> [Cost] { claims.flat_map(each => new_co
 
 pub spec fn refunds_in(claims: [Claim]) -> [Refund] {
   claims.flat_map(each => each.refunds.applied)
+}
+
+// The refund with this key that these claims have left waiting.
+pub spec fn waiting_in(claims: [Claim], key: Str) -> Refund? {
+  last = claims.last() else return none
+  before = waiting_in(claims[..claims.size - 1], key)
+  intake.waiting_after(before, last.refunds.applied, last.refunds.excluded, key)
 }
 
 pub type Figure = direct | matched | base | overhead

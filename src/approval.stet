@@ -25,9 +25,11 @@ pub fn finalize(
   through: Date,
   code: Str,
 ) -> Ledger {
-  // It adds one claim, which has that code, and leaves the earlier ones as they were.
+  // It adds the draft of these inputs, which has that code, and leaves the earlier ones as they
+  // were.
   claim if succeeds {
     result.claims.last() is some(added)
+      and added == (old history).draft(terms, expenses, through)
       and code_of(added) == code
       and result.claims == (old history).claims + [added]
   }

@@ -47,12 +47,23 @@ pub fn encode(history: Ledger) -> Text {
 
 // Fails unless the claims are as they were saved, and each adds up and follows the ones before it.
 pub fn decode(contents: [u8]) -> Ledger {
+  claim if succeeds and json.decode_saved<Saved>(contents) returns saved {
+    result.claims == saved.claims
+      and if saved.checksum is :sha256(sum) { sum == checksum_of(saved.award, result.claims) }
+  }
+
   saved = json.decode_saved<Saved>(contents)
   if saved.checksum is :sha256(sum) and sum != checksum_of(saved.award, saved.claims) {
     fail Altered {}
   }
 
   var history = Ledger(saved.award)
-  for each in take saved.claims { history = history.with_claim(each) }
+  spec all = saved.claims
+  for at, each in take saved.claims {
+    invariant history.claims == all[..at]
+
+    history = history.with_claim(each)
+  }
+
   history
 }

@@ -93,6 +93,11 @@ fn draft(inputs: Inputs) -> Text {
 
 // The draft is made again while other runs are kept waiting, so two can't claim the same expenses.
 fn finalize(code: Str, inputs: Inputs) -> Text {
+  // The claims that are saved begin with all those that were just loaded.
+  claim before claims_file.encode(saved) {
+    last decode_claims returned loaded and loaded.claims.is_prefix_of(saved.claims)
+  }
+
   (award, file) = (read_terms(inputs.terms), read_expenses(inputs.expenses))
   var output = ""
   io.update(inputs.claims.path(), contents => {

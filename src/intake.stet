@@ -1,4 +1,6 @@
 // Sorts a file's expenses into those that a claim takes in, and those that it leaves out and why.
+part intake_rules, proofs/intake
+
 import time { Date }
 import ./book { Book, Conflict, lists_agree, repeats_cost, repeats_refund }
 import ./expenses { Cost, Expenses, Refund }
@@ -48,7 +50,7 @@ pub fn admit_costs(
     if reason_to_exclude(book, terms, period, cost) is some(reason) {
       excluded.push(ExcludedCost { cost, reason })
     } else {
-      proof cost_reasons_last(excluded, book.all_costs(), cost, terms, period.through)
+      proof cost_reasons_stay_true(excluded, book.all_costs(), cost, terms, period.through)
       book.add_cost(cost, period.claim_number)
       spec added = added + [cost]
     }
@@ -56,58 +58,6 @@ pub fn admit_costs(
 
   prove added == book.all_costs()[(old book).all_costs().size..]
   excluded
-}
-
-// Each row is either added, being eligible and in the period, or excluded for a reason that's true.
-// `taken` has the costs of every claim, with those that were added.
-pub spec fn sorts_costs(
-  rows: [Cost],
-  added: [Cost],
-  excluded: [ExcludedCost],
-  taken: [Cost],
-  terms: Terms,
-  through: Date,
-) -> Bool {
-  (every cost: Cost {
-    added.count_of(cost) + excluded.count(each => each.cost == cost) == rows.count_of(cost)
-  })
-    and (every cost in added {
-      valuation.is_eligible(terms, cost) and cost.incurred <= through
-    })
-    and every each in excluded {
-      is_true_of_cost(each.reason, each.cost, taken, terms, through)
-    }
-}
-
-spec fn is_true_of_cost(
-  reason: CostReason,
-  cost: Cost,
-  taken: [Cost],
-  terms: Terms,
-  through: Date,
-) -> Bool {
-  opaque
-  match reason {
-    :already_in_claim(_) => repeats_cost(cost, taken)
-    :after_period => cost.incurred > through
-    :ineligible(why) => valuation.is_true_of(why, terms, cost)
-  }
-}
-
-proof fn cost_reasons_last(
-  excluded: [ExcludedCost],
-  taken: [Cost],
-  next: Cost,
-  terms: Terms,
-  through: Date,
-) {
-  require every each in excluded {
-    is_true_of_cost(each.reason, each.cost, taken, terms, through)
-  }
-
-  claim every each in excluded {
-    is_true_of_cost(each.reason, each.cost, taken + [next], terms, through)
-  }
 }
 
 fn reason_to_exclude(book: Book, terms: Terms, period: Period, cost: Cost) -> CostReason? {
@@ -192,7 +142,7 @@ pub fn admit_refunds(
         outcome.excluded.push(ExcludedRefund { refund, reason })
       }
     } else {
-      proof refund_reasons_last(
+      proof refund_reasons_stay_true(
         outcome.excluded,
         file,
         book.all_costs(),
@@ -206,97 +156,6 @@ pub fn admit_refunds(
   }
 
   outcome
-}
-
-// Each row is either applied, being due, or excluded for a reason that's true. So is each refund
-// that was waiting, once it's due. `costs` and `taken` are those of every claim, with this one.
-pub spec fn sorts_refunds(
-  file: Expenses,
-  waiting: [Refund],
-  outcome: Refunds,
-  costs: [Cost],
-  taken: [Refund],
-  through: Date,
-) -> Bool {
-  (every refund: Refund {
-    is_listed_rightly(refund, times_given(refund, file, waiting), file, outcome, costs, through)
-  })
-    and (every refund in outcome.applied {
-      is_due(refund, costs, through) and not has_cost(file.costs, refund.id.key)
-    })
-    and every each in outcome.excluded {
-      is_true_of_refund(each.reason, each.refund, file, costs, taken, through)
-    }
-}
-
-spec fn has_cost(costs: [Cost], key: Str) -> Bool { costs.any(cost => cost.id.key == key) }
-
-spec fn has_refund(refunds: [Refund], key: Str) -> Bool {
-  refunds.any(refund => refund.id.key == key)
-}
-
-spec fn is_due(refund: Refund, costs: [Cost], through: Date) -> Bool {
-  has_cost(costs, refund.cost_id.key) and refund.received <= through
-}
-
-spec fn times_given(refund: Refund, file: Expenses, waiting: [Refund]) -> Int {
-  if has_refund(file.refunds, refund.id.key) {
-    file.refunds.count_of(refund)
-  } else {
-    waiting.count_of(refund)
-  }
-}
-
-// A refund can only go unlisted if it's not in the file, and still has to wait.
-spec fn is_listed_rightly(
-  refund: Refund,
-  times_given: Int,
-  file: Expenses,
-  outcome: Refunds,
-  costs: [Cost],
-  through: Date,
-) -> Bool {
-  listed = outcome.applied.count_of(refund) + outcome.excluded.count(each => each.refund == refund)
-  has_row = has_refund(file.refunds, refund.id.key) or has_cost(file.costs, refund.id.key)
-  if has_row or is_due(refund, costs, through) {
-    listed == times_given
-  } else {
-    listed <= times_given
-  }
-}
-
-spec fn is_true_of_refund(
-  reason: RefundReason,
-  refund: Refund,
-  file: Expenses,
-  costs: [Cost],
-  taken: [Refund],
-  through: Date,
-) -> Bool {
-  opaque
-  match reason {
-    :already_in_claim(_) => repeats_refund(refund, taken)
-    :after_period => refund.received > through
-    :cost_not_claimed => not has_cost(costs, refund.cost_id.key)
-    :replaced_by_cost => has_cost(file.costs, refund.id.key)
-  }
-}
-
-proof fn refund_reasons_last(
-  excluded: [ExcludedRefund],
-  file: Expenses,
-  costs: [Cost],
-  taken: [Refund],
-  next: Refund,
-  through: Date,
-) {
-  require every each in excluded {
-    is_true_of_refund(each.reason, each.refund, file, costs, taken, through)
-  }
-
-  claim every each in excluded {
-    is_true_of_refund(each.reason, each.refund, file, costs, taken + [next], through)
-  }
 }
 
 // `cost_ids` are those in the file. The award's dates don't matter here, since money that comes
@@ -366,21 +225,4 @@ pub fn LeftOut.note_refunds(edit self, refunds: Refunds) {
       :already_in_claim(_) => {}
     }
   }
-}
-
-// The refund with this key that's waiting after a claim. It starts to wait when it's left out as
-// too early, and goes on until it's applied or replaced.
-pub spec fn waiting_after(
-  before: Refund?,
-  applied: [Refund],
-  excluded: [ExcludedRefund],
-  key: Str,
-) -> Refund? {
-  last = excluded.last() else return if has_refund(applied, key) { none } else { before }
-  if last.refund.id.key == key and last.reason is :after_period | :cost_not_claimed {
-    return last.refund
-  }
-
-  if last.refund.id.key == key and last.reason is :replaced_by_cost { return none }
-  waiting_after(before, applied, excluded[..excluded.size - 1], key)
 }

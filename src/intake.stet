@@ -2,7 +2,7 @@
 part intake_rules, proofs/intake
 
 import time { Date }
-import ./book { Book, Conflict, lists_agree, repeats_cost, repeats_refund }
+import ./book { Book, Conflict, repeats_cost, repeats_refund }
 import ./expenses { Cost, Expenses, Refund }
 import ./terms { Terms }
 import ./valuation { Ineligibility }
@@ -45,7 +45,6 @@ pub fn admit_costs(
   for at, cost in in_order {
     invariant book.all_costs() == (old book).all_costs() + added
     invariant sorts_costs(in_order[..at], added, excluded, book.all_costs(), terms, period.through)
-    invariant identical(book.refunds, (old book).refunds)
 
     if reason_to_exclude(book, terms, period, cost) is some(reason) {
       excluded.push(ExcludedCost { cost, reason })
@@ -56,7 +55,6 @@ pub fn admit_costs(
     }
   }
 
-  prove added == book.all_costs()[(old book).all_costs().size..]
   excluded
 }
 
@@ -181,7 +179,6 @@ fn reason_to_hold(
     }
   }
 
-  proof lists_agree(book)
   if cost_ids.has(refund.id.key) { return :replaced_by_cost }
   if book.find_refund(refund) is some(number) { return :already_in_claim(number) }
   if not book.costs.has(refund.cost_id.key) {

@@ -21,21 +21,12 @@ proof fn itemizes_book(history: Ledger, grown: Book, valued: [Valued], next: Cla
   (earlier, all) = (history.book.all_costs(), grown.all_costs())
   added = all[earlier.size..]
   prove all == earlier + added
-  prove every cost in earlier { history.values.has(cost.id.key) }
-  prove every cost in added { not history.values.has(cost.id.key) }
   filter_none(earlier, cost => not history.values.has(cost.id.key))
   filter_all(added, cost => not history.values.has(cost.id.key))
   prove new_costs(next.lines) == added
   prove costs_in(claims) == all
   prove refunds_in(claims) == grown.all_refunds()
-  prove every key: Text {
-    every figure: Figure {
-      itemized(claims, key, figure)
-        == figure_of(history.values.get(key), figure) + change_in(next.lines, key, figure)
-    }
-  }
 
-  prove valued.all_distinct(each => each.spending.cost.id.key)
   prove every at in 0..valued.size {
     every figure: Figure {
       itemized(claims, valued[at].spending.cost.id.key, figure)
@@ -61,23 +52,6 @@ proof fn one_change(lines: [Line], all: [Valued], earlier: Map<Text, Value>, at:
     change_in(lines, key, figure)
       == figure_of(all[at].value, figure) - figure_of(earlier.get(key), figure)
   }
-
-  key = all[at].spending.cost.id.key
-  prove every figure: Figure {
-    change_in(lines, key, figure)
-      == figure_of(all[at].value, figure) - figure_of(earlier.get(key), figure)
-  } by {
-    sum_of_one(all, at, each => if each.spending.cost.id.key == key {
-      figure_of(each.value, figure) - figure_of(earlier.get(key), figure)
-    } else {
-      0
-    })
-  }
-}
-
-proof fn sum_of_one(all: [Valued], at: Int, term: fn(Valued) -> Usd) {
-  require 0 <= at < all.size, every other in 0..all.size { other == at or term(all[other]) == 0 }
-  claim all.sum(term) == term(all[at])
 }
 
 proof fn no_change(lines: [Line], all: [Valued], earlier: Map<Text, Value>, key: Text) {

@@ -61,7 +61,15 @@ pub fn for_line(terms: Terms, line: Line, refunds: [Refund]) -> List<Text> {
 
 // Explains what refunds of the cost itself don't.
 fn changes(before: Value, after: Value) -> List<Text> {
-  if before == Value {} { return ["Eligible again under the amended terms."] }
+  if before == Value {} {
+    // With nothing left, an eligible cost at a rate of 0% had this value too.
+    if after.direct + after.matched == 0 {
+      return ["The terms have been amended, but nothing is left of it to claim."]
+    }
+
+    return ["Eligible again under the amended terms."]
+  }
+
   var reasons = List<Text>()
   if before.rate != after.rate {
     reasons.push(

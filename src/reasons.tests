@@ -74,6 +74,15 @@ test "each change to a cost says why" {
   expect first_line_reasons(edit history, terms, "") == ["Eligible again under the amended terms."]
 }
 
+test "a cost with nothing left isn't called eligible again when only its rate has changed" {
+  var history = Ledger(name("RIVER-26"))
+  no_overhead = [Rate { from: day("2026-01-01"), percent: 0 }]
+  terms = Terms { ..sample_terms(), overhead_rates: no_overhead }
+  _ = submit(edit history, terms, "a,2026-02-01,travel,9,,,\nr,2026-03-01,,-9,,,a")
+  expect first_line_reasons(edit history, sample_terms(), "")
+    == ["The terms have been amended, but nothing is left of it to claim."]
+}
+
 test "what's withheld or released says why" {
   var history = Ledger(name("RIVER-26"))
   expect for_totals(submit(edit history, sample_terms(), "a,2026-02-01,travel,100000,,,")) == [

@@ -56,6 +56,8 @@ data Model {
   claimed: List<Expense> = [],
   credits: List<Credit> = [],
   replaced_ids: List<Text> = [],
+  claim_numbers: Map<Text, Int> = Map(),  // the claim that took in each id
+  claims: Int = 0,
   paid: Int = 0,
   next_id: Int = 1000,
 }
@@ -139,11 +141,14 @@ fn Model.take_waiting_credit(edit self) -> Credit? {
 
 // Returns the rows of the next file, and what should become of each one and of each waiting refund.
 fn Model.file_claim(edit self, filing: Filing) -> (List<Text>, List<Text>) {
+  @claims += 1
   var rows = List<Text>()
   var fates = replace(edit @replaced_ids, []).map(id => "{id} replaced_by_cost")
   if filing.repeats_old_rows {
     rows = @claimed.map(expense => expense.row())
-    fates.append(@claimed.map(expense => "{expense.id} already_in_claim"))
+    fates.append(
+      @claimed.map(expense => "{expense.id} already_in_claim({@claim_numbers[expense.id]})")
+    )
   }
 
   for expense in replace(edit @unclaimed, []).sorted_by(each => (each.month, each.id[..])) {
@@ -155,6 +160,7 @@ fn Model.file_claim(edit self, filing: Filing) -> (List<Text>, List<Text>) {
     rows.push(expense.row())
     if @deal.allows(expense) and expense.month <= filing.through {
       @claimed.push(expense)
+      @claim_numbers[expense.id] = @claims
       fates.push("{expense.id} taken_in")
     } else {
       @unclaimed.push(Expense { ..expense, status: :left_out })
@@ -170,7 +176,7 @@ fn Model.file_claim(edit self, filing: Filing) -> (List<Text>, List<Text>) {
     }
 
     fate = if credit.status is :taken_in {
-      "already_in_claim"
+      "already_in_claim({@claim_numbers[credit.id]})"
     } else if not @claimed.any(expense => expense.id == credit.cost_id) {
       "cost_not_claimed"
     } else if credit.month > filing.through {
@@ -181,7 +187,8 @@ fn Model.file_claim(edit self, filing: Filing) -> (List<Text>, List<Text>) {
 
     if is_in_file { rows.push(credit.row()) }
     if is_in_file or fate == "taken_in" { fates.push("{credit.id} {fate}") }
-    credit.status = if fate is "taken_in" | "already_in_claim" { :taken_in } else { :left_out }
+    if fate == "taken_in" { @claim_numbers[credit.id] = @claims }
+    credit.status = if @claim_numbers.has(credit.id) { :taken_in } else { :left_out }
   }
 
   (rows.reversed(), fates)
@@ -227,7 +234,7 @@ fn fates_in(next: Claim) -> List<Text> {
     + next.excluded.map(each => "{each.cost.id} {each.reason}")
     + next.refunds.applied.map(refund => "{refund.id} taken_in")
     + next.refunds.excluded.map(each => "{each.refund.id} {each.reason}")
-  fates.map(fate => Text(fate.cut('(').0))
+  fates.map(fate => if fate.contains("ineligible") { Text(fate.cut('(').0) } else { fate })
 }
 
 // A row of the printed report, in the section with this title.

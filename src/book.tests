@@ -50,3 +50,12 @@ test "the total stays in range" {
   book.add_cost(cost("b,2026-02-01,travel,999999999999900,,,"), 3)
   expect book.add_cost(cost("c,2026-02-01,travel,0.01,,,"), 3) fails :total_too_large(_)
 }
+
+test "a cost only looks like another if its date, amount and description all do" {
+  var book = sample_book()
+  book.add_cost(cost("b,2026-02-02,travel,100,,,"), 3)
+  book.add_cost(cost("c,2026-02-01,travel,70,,,"), 3)
+  book.add_cost(Cost { ..cost("d,2026-02-01,travel,100,,,"), description: "Bus" }, 3)
+  book.add_cost(Cost { ..cost("e,2026-02-01,salaries,100,match,,"), description: "BUS " }, 3)
+  expect book.lookalikes() == Map.of_pairs([(Text("e"), name("d"))])
+}

@@ -68,16 +68,21 @@ test "a claim can't be made final twice, or with figures that don't add up" {
   first = new_ledger().draft(no_match(), rows("a,2026-02-01,travel,100,,,"), day("2026-03-31"))
   expect new_ledger().with_claim(first).with_claim(first) fails Mismatch.does_not_add_up(2)
 
-  var edited = first
-  match each(0..5) {
+  var edited = copy first
+  match each(0..9) {
     0 => edited.after.reimbursable += 1
     1 => edited.lines.clear()
     2 => edited.lines[0].after.overhead += 1
     3 => edited.lines[0].spending.cost.amount = 99
-    else => edited.lines[0].before = Value {}
+    4 => edited.lines[0].before = Value {}
+    5 => edited.number = 2
+    6 => edited.before.reimbursable = 10
+    7 => edited.after.costs.matched = 10
+    else => (edited.lines[0].after.matched, edited.after.costs.matched) = (100, 100)
   }
 
   expect new_ledger().with_claim(edited) fails Mismatch.does_not_add_up(1)
+  expect Ledger(name("LAKE-25")).with_claim(first) fails Mismatch.other_award(_, _)
 }
 
 test "the largest costs at the highest rate stay in range" {

@@ -12,7 +12,7 @@ Build it with `stet build`, which writes tmp/main, and put that on your PATH as 
     grantclaim show --claims claims.json
     grantclaim show 1 --claims claims.json
 
-- `init` starts an award's claims file. That's the record of what has been claimed, so back it up and don't edit it.
+- `init` starts an award's claims file. That's the record of what has been claimed, so back it up and don't edit it. It has a checksum, and is refused if it has been changed.
 - `draft` prints the next claim and its CODE, and changes nothing.
 - `finalize` adds that claim to the claims file. It refuses if the claim is no longer the one that had this code.
 - `show` lists the final claims, or prints one. [example/claim-2.txt](example/claim-2.txt) is the example's second.
@@ -56,17 +56,28 @@ They're CSV in UTF-8, as in [example/q2.csv](example/q2.csv). The file can hold 
 [NOTES.md](NOTES.md) has the finer rules, and the questions that the spec left open.
 
 ## What's proved and what's tested
-Proved, for every input:
-- A cost counts just when its own date, category and subaward are eligible. It then counts once, as either a direct cost or match, and its overhead is at its own date's rate.
-- The record of costs holds each id once, and each refund in it has been taken off its cost exactly once.
-- When a list of costs is valued, each subaward earns overhead on exactly the part of its spending that's below its cap.
-- A claim and all the earlier ones add up to the most that the funder may pay on the costs that it states, within the ceiling and leaving the organization its match and its share.
-- Finalizing adds one claim, which has the code that was given, and leaves the earlier ones as they were.
+Proved of every draft, taken together with all the earlier claims, under the terms that it's given. src/rules.stet and src/intake_rules.stet have the exact rules.
+- No cost's id is taken in twice, and no refund's. A cost's item and its adjustments add up to the cost less its refunds if its own date, category and subaward are eligible, and otherwise to nothing.
+- That amount is all a direct cost or all match, as its row says.
+- A direct cost's overhead is at its own date's rate. In a subaward, it's on exactly the part that the costs before it left below the cap, so no subaward earns overhead on more than its cap.
+- The totals to date are the sums of those items. The claims add up to the most that the funder may pay on them, within the ceiling and leaving the organization its match and its share.
+- Each cost in the file is either taken in, being eligible and incurred by the last day, or excluded for a reason that's true. Each refund is either applied, being due, or excluded for a reason that's true.
+- A refund that has to wait is remembered, and the first claim in which it's due lists it, unless another refund's row has replaced it.
 
-Checked whenever a claim is finalized or loaded: its items add up to its totals, and it starts where the last one ended.
+Proved of final claims:
+- Finalizing adds one claim, which is that draft and has the code that was given.
+- Loading keeps every claim that's read from the file, and the claims that `finalize` encodes to save begin with those.
+
+The proofs start from the rows and terms as they were read, and end at the claim's figures, before they're printed. They know an expense by its id, so one that's entered again under a new id is claimed again, and at most flagged. They say nothing about a draft that's refused.
+
+Checked as it runs:
+- Whenever a claim is finalized or loaded, its items add up to its totals, and it starts where the last one ended.
+- Whenever the claims file is loaded, it matches its checksum. That catches an edit or damage. It doesn't catch an older copy of the whole file, or someone who rewrites the checksum or marks the file as having none. A file from before there were checksums has only the first check, until its next `finalize`.
 
 Only tested:
-- That those parts are joined up rightly, so that every earlier claim's costs are in the list that's valued, and every row is either itemized or given a reason. Generated awards are compared with a separate, slow model.
-- Reading the files, matching names, remembering refunds that have to wait, and the wording and layout of the report.
+- That valid files are accepted, the order in which one claim's costs use up a cap, which claim a repeated row is said to be in, and that each adjustment or reduction is explained. Generated awards are compared with a separate, slow model. They have refunds that wait, amended terms, and trips through the claims file.
+- That the printed report has every row and its reason, and that its columns add up, for those same awards.
+- Reading the files, matching names, flagging possible duplicates, and the report's wording and layout.
+- That the code changes with any part of a draft, and that the claims file reads back as it was saved.
 - Saving the claims file, including two runs at once, a crash, a power loss and a failing disk.
 - Size: a draft with 100,000 expenses on record takes about a second and 500 MB.

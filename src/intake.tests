@@ -70,6 +70,16 @@ test "so does a cost that's excluded, even once the refund is due" {
   expect desk.book.spending().map(each => each.net) == [9, 5]
 }
 
+test "so does another refund, but not the same one again" {
+  var desk = Desk {}
+  costs = "a,2026-02-01,travel,1000,,,\nb,2026-02-01,travel,500,,,"
+  _ = desk.submit("2026-03-31", "{costs}\nr,2026-07-02,,-900,,,a")
+  expect desk.submit("2026-06-30", "R,2026-07-02,,-900,,,A") == ["R after_period"]
+  expect desk.submit("2026-09-30", "r,2026-08-02,,-10,,,b") == ["R replaced_by_refund"]
+  expect desk.submit("2026-12-31", "").is_empty()
+  expect desk.book.spending().map(each => each.net) == [1000, 490]
+}
+
 test "a cost can't take the id of a refund that has been applied" {
   var desk = Desk {}
   _ = desk.submit("2026-03-31", "a,2026-02-01,travel,9,,,\nr,2026-03-01,,-2,,,a")

@@ -68,15 +68,13 @@ spec fn is_due(refund: Refund, costs: [Cost], through: Date) -> Bool {
   has_cost(costs, refund.cost_id.key) and refund.received <= through
 }
 
+// A waiting refund counts too, unless a row says just the same.
 spec fn times_given(refund: Refund, file: Expenses, waiting: [Refund]) -> Int {
-  if has_refund(file.refunds, refund.id.key) {
-    file.refunds.count_of(refund)
-  } else {
-    waiting.count_of(refund)
-  }
+  file.refunds.count_of(refund)
+    + if repeats_refund(refund, file.refunds) { 0 } else { waiting.count_of(refund) }
 }
 
-// A refund can only go unlisted if it's not in the file, and still has to wait.
+// A refund can only go unlisted if no row has its id, and it still has to wait.
 spec fn is_listed_rightly(
   refund: Refund,
   times_given: Int,

@@ -62,7 +62,7 @@ Proved of every draft, taken together with all the earlier claims, under the ter
 - A direct cost's overhead is at its own date's rate. In a subaward, it's on exactly the part that the costs before it left below the cap, so no subaward earns overhead on more than its cap.
 - The totals to date are the sums of those items. The claims add up to the most that the funder may pay on them, within the ceiling and leaving the organization its match and its share.
 - Each cost in the file is either taken in, being eligible and incurred by the last day, or excluded for a reason that's true. Each refund is either applied, being due, or excluded for a reason that's true.
-- A refund that has to wait is remembered, and the first claim in which it's due lists it, unless another refund's row has replaced it.
+- A refund that has to wait is remembered, until a claim either applies it or lists it as replaced by a row with its id.
 
 Proved of final claims:
 - Finalizing adds one claim, which is that draft and has the code that was given.

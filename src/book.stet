@@ -105,7 +105,7 @@ pub fn Book.find_refund(self, refund: Refund) -> Int? {
   claim if succeeds { (result is none) == not @refunds.has(refund.id.key) }
   claim if succeeds and result is not none { repeats_refund(refund, @all_refunds()) }
 
-  if @refunds.get(refund.id.key) is some(booked) and is_same_refund(booked.refund, refund) {
+  if @refunds.get(refund.id.key) is some(booked) and booked.refund.details() == refund.details() {
     return booked.claim_number
   }
 
@@ -136,10 +136,6 @@ fn is_same_cost(a: Cost, b: Cost) -> Bool {
     and a.purpose == b.purpose
     and a.category.key == b.category.key
     and a.subaward?.key == b.subaward?.key
-}
-
-fn is_same_refund(a: Refund, b: Refund) -> Bool {
-  a.received == b.received and a.amount == b.amount and a.cost_id.key == b.cost_id.key
 }
 
 pub fn Book.add_cost(edit self, cost: Cost, claim_number: Int) {

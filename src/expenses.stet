@@ -24,6 +24,11 @@ pub data Cost {
 // Money that came back on a cost. It shares that cost's eligibility, rate, purpose and subaward.
 pub data Refund { id: Name, received: Date, cost_id: Name, amount: Amount }
 
+// Two rows are the same refund if these are equal.
+pub fn Refund.details(self) -> (Text, Date, Amount, Text) {
+  (@id.key, @received, @amount, @cost_id.key)
+}
+
 pub data Expenses { costs: List<Cost> = [], refunds: List<Refund> = [] }
 
 // Only `description` may be missing from the header. If a misspelled `use` or `subaward` were taken

@@ -8,7 +8,13 @@ import ./terms { Terms }
 import ./valuation { Ineligibility }
 
 pub type CostReason = already_in_claim(Int) | after_period | ineligible(Ineligibility)
-pub type RefundReason = already_in_claim(Int) | after_period | cost_not_claimed | replaced_by_cost
+
+pub type RefundReason =
+  | already_in_claim(Int)
+  | after_period
+  | cost_not_claimed
+  | replaced_by_cost
+  | replaced_by_refund
 
 fn RefundReason.is_waiting(self) -> Bool { self is :after_period | :cost_not_claimed }
 
@@ -93,11 +99,16 @@ pub fn admit_refunds(
     sorts_refunds(file, waiting, result, book.all_costs(), book.all_refunds(), period.through)
   }
 
-  // A row in the file replaces a remembered refund with the same id.
+  // A remembered refund that's in the file again is only listed once.
+  rows = Set.of(file.refunds.map(refund => refund.details()))
   refund_ids = Set.of(file.refunds.map(refund => refund.id.key))
   cost_ids = Set.of(file.costs.map(cost => cost.id.key))
-  remembered = left_out.refunds.values().filter(refund => not refund_ids.has(refund.id.key))
+  remembered = left_out.refunds.values().filter(refund => not rows.has(refund.details()))
   in_order = (file.refunds + remembered).sorted_by(each => (each.received, each.id.key[..]))
+  prove every each: Refund {
+    rows.has(each.details()) == repeats_refund(each, file.refunds)
+  }
+
   prove every key: Text { refund_ids.has(key) == has_refund(file.refunds, key) }
   prove every key: Text { cost_ids.has(key) == has_cost(file.costs, key) }
   prove every each: Refund {
@@ -120,7 +131,7 @@ pub fn admit_refunds(
     }
 
     invariant every each in outcome.applied {
-      is_due(each, book.all_costs(), period.through) and not has_cost(file.costs, each.id.key)
+      is_due(each, book.all_costs(), period.through) and not is_replaced(each, file)
     }
 
     invariant every each in outcome.excluded {
@@ -134,7 +145,9 @@ pub fn admit_refunds(
       )
     }
 
-    if reason_to_hold(book, left_out, cost_ids, period, refund) is some(reason) {
+    if refund_ids.has(refund.id.key) and not rows.has(refund.details()) {
+      outcome.excluded.push(ExcludedRefund { refund, reason: :replaced_by_refund })
+    } else if reason_to_hold(book, left_out, cost_ids, period, refund) is some(reason) {
       // A refund that goes on waiting was listed by the claim that left it out.
       if refund_ids.has(refund.id.key) or not reason.is_waiting() {
         outcome.excluded.push(ExcludedRefund { refund, reason })
@@ -176,6 +189,7 @@ fn reason_to_hold(
       some(:after_period) => refund.received > period.through
       some(:cost_not_claimed) => not has_cost(book.all_costs(), refund.cost_id.key)
       some(:replaced_by_cost) => true
+      some(:replaced_by_refund) => false
     }
   }
 
@@ -219,6 +233,7 @@ pub fn LeftOut.note_refunds(edit self, refunds: Refunds) {
     match each.reason {
       :after_period | :cost_not_claimed => @refunds[each.refund.id.key] = each.refund
       :replaced_by_cost => _ = @refunds.swap_remove(each.refund.id.key)
+      :replaced_by_refund => {}  // The one that replaced it has its own entry.
       :already_in_claim(_) => {}
     }
   }

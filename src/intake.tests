@@ -43,7 +43,8 @@ test "a refund waits for its date, even past the award's end, and can be correct
   var desk = Desk {}
   expect desk.submit("2026-03-31", "a,2026-02-01,travel,9,,,\nr,2027-02-01,,-20,,,a")
     == ["r after_period"]
-  expect desk.submit("2026-06-30", "r,2027-02-01,,-2,,,a") == ["r after_period"]
+  expect desk.submit("2026-06-30", "r,2027-02-01,,-2,,,a")
+    == ["r after_period", "r replaced_by_refund"]
   expect desk.submit("2027-03-31", "").is_empty()
   expect desk.book.spending().map(each => each.net) == [7]
 }

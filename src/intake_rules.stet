@@ -51,7 +51,7 @@ pub spec fn sorts_refunds(
     is_listed_rightly(refund, times_given(refund, file, waiting), file, outcome, costs, through)
   })
     and (every refund in outcome.applied {
-      is_due(refund, costs, through) and not has_cost(file.costs, refund.id.key)
+      is_due(refund, costs, through) and not is_replaced(refund, file)
     })
     and every each in outcome.excluded {
       is_true_of_refund(each.reason, each.refund, file, costs, taken, through)
@@ -66,6 +66,12 @@ spec fn has_refund(refunds: [Refund], key: Str) -> Bool {
 
 spec fn is_due(refund: Refund, costs: [Cost], through: Date) -> Bool {
   has_cost(costs, refund.cost_id.key) and refund.received <= through
+}
+
+// A row has its id, and says something else.
+spec fn is_replaced(refund: Refund, file: Expenses) -> Bool {
+  has_cost(file.costs, refund.id.key)
+    or has_refund(file.refunds, refund.id.key) and not repeats_refund(refund, file.refunds)
 }
 
 // A waiting refund counts too, unless a row says just the same.
@@ -103,9 +109,11 @@ spec fn is_true_of_refund(
   opaque
   match reason {
     :already_in_claim(_) => repeats_refund(refund, taken)
-    :after_period => refund.received > through
-    :cost_not_claimed => not has_cost(costs, refund.cost_id.key)
+    :after_period => refund.received > through and not is_replaced(refund, file)
+    :cost_not_claimed => not has_cost(costs, refund.cost_id.key) and not is_replaced(refund, file)
     :replaced_by_cost => has_cost(file.costs, refund.id.key)
+    :replaced_by_refund =>
+      has_refund(file.refunds, refund.id.key) and not repeats_refund(refund, file.refunds)
   }
 }
 

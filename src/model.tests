@@ -55,7 +55,7 @@ data Model {
   unclaimed: List<Expense> = [],
   claimed: List<Expense> = [],
   credits: List<Credit> = [],
-  replaced_ids: List<Text> = [],
+  replaced: List<Credit> = [],            // those that were waiting, and whose id a new row has
   claim_numbers: Map<Text, Int> = Map(),  // the claim that took in each id
   claims: Int = 0,
   paid: Int = 0,
@@ -136,14 +136,24 @@ fn Model.refund(edit self, expense: Expense, month: Month, share: Share) {
 }
 
 fn Model.take_waiting_credit(edit self) -> Credit? {
-  @credits.remove(try @credits.find_where(credit => credit.status is :left_out))
+  credit = @credits.remove(try @credits.find_where(each => each.status is :left_out))
+  @replaced.push(credit)
+  credit
 }
 
 // Returns the rows of the next file, and what should become of each one and of each waiting refund.
 fn Model.file_claim(edit self, filing: Filing) -> (List<Text>, List<Text>) {
   @claims += 1
   var rows = List<Text>()
-  var fates = replace(edit @replaced_ids, []).map(id => "{id} replaced_by_cost")
+  var fates = List<Text>()
+  for earlier in replace(edit @replaced, []) {
+    match @credits.first_where(credit => credit.id == earlier.id) {
+      none => fates.push("{earlier.id} replaced_by_cost")
+      some(credit) if credit.row() != earlier.row() => fates.push("{earlier.id} replaced_by_refund")
+      else => {}
+    }
+  }
+
   if filing.repeats_old_rows {
     rows = @claimed.map(expense => expense.row())
     fates.append(
@@ -337,7 +347,6 @@ fn check_event(edit model: Model, edit real: Ledger, event: Event) {
     }
     :replace_refund_by_cost(month, cents, kind) => if model.take_waiting_credit() is some(credit) {
       model.unclaimed.push(Expense { id: credit.id, month, cents, kind })
-      model.replaced_ids.push(credit.id)
     }
     :amend(amended) => model.deal = amended
     :file_claim(filing) => check_claim(edit model, edit real, filing)

@@ -21,6 +21,8 @@ pub fn for_excluded_refund(refund: Refund, reason: RefundReason) -> Text {
     :cost_not_claimed => "Refunds {refund.cost_id}, which hasn't been claimed. If it ever is, "
       + "this will be applied."
     :replaced_by_cost => "Was waiting to be applied, but a cost with the same id has replaced it."
+    :replaced_by_refund =>
+      "Was waiting to be applied, but another refund with the same id has replaced it."
   }
 }
 

@@ -45,7 +45,12 @@ test "a refund that's waiting, or is then replaced, says why" {
       "Received after this claim's last day. A later claim will apply it.",
     ),
     (
-      "r,2026-05-01,travel,5,,,",
+      "r,2026-05-01,,-3,,,a",
+      "Was waiting to be applied, but another refund with the same id has replaced it.",
+    ),
+    ("s,2026-12-01,,-2,,,a", "Received after this claim's last day. A later claim will apply it."),
+    (
+      "s,2026-05-01,travel,5,,,",
       "Was waiting to be applied, but a cost with the same id has replaced it.",
     ),
   ] {

@@ -100,6 +100,13 @@ test "what's withheld or released says why" {
     == "12,000.00 that earlier claims withheld is released."
 }
 
+test "what was withheld on a cost isn't called released when the cost is refunded" {
+  var history = Ledger(name("RIVER-26"))
+  _ = submit(edit history, sample_terms(), "a,2026-02-01,travel,1000,,,")
+  expect for_totals(submit(edit history, sample_terms(), "r,2026-03-01,,-1000,,,a"))
+    == ["220.00 that earlier claims withheld is offset by the fall in costs, and isn't paid."]
+}
+
 test "a cost that comes back under a new id is flagged, unless the first was refunded in full" {
   var history = Ledger(name("RIVER-26"))
   expect first_line_reasons(edit history, sample_terms(), "a,2026-02-01,travel,9,,,").is_empty()

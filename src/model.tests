@@ -267,10 +267,11 @@ fn printed_rows(page: Str) -> List<Printed> {
 
 // Adds up the figure that's this far from the end of each row that's wanted.
 fn column(rows: [Printed], from_end: Int, is_wanted: fn(Printed) -> Bool) -> Int {
-  rows.filter(is_wanted).sum(row => {
-    digits = row.words[row.words.size - from_end].replace(",", "").replace(".", "")
-    digits.to_int() else panic("that's a figure")
-  })
+  rows.filter(is_wanted).sum(row => cents_in(row.words[row.words.size - from_end]))
+}
+
+fn cents_in(figure: Str) -> Int {
+  figure.replace(",", "").replace(".", "").to_int() else panic("that's a figure")
 }
 
 // The funder only sees what's printed.
@@ -303,6 +304,17 @@ fn check_report(next: Claim, fates: [Text], amount: Int) {
 
   summary = rows.filter(row => row.title.starts_with("Summary"))
   expect column(summary[..4], 2, _ => true) == amount
+
+  // Any fall in what's withheld is explained, and it's only called released if it's asked for.
+  fall = max(column(summary[2..4], 2, _ => true), 0)
+  expect noted(page, "that earlier claims withheld") == fall
+  expect noted(page, "withheld is released") == min(fall, max(amount, 0))
+}
+
+// Adds up the figures that begin the notes with these words.
+fn noted(page: Str, words: Str) -> Int {
+  notes = page.lines().filter(line => line.contains(words))
+  notes.sum(note => cents_in(note.words().list()[1]))
 }
 
 fn check_claim(edit model: Model, edit real: Ledger, filing: Filing) {

@@ -111,11 +111,17 @@ pub fn for_totals(request: Claim) -> List<Text> {
     )
   }
 
-  withheld_before = before.over_ceiling + before.shortfall
-  withheld_now = after.over_ceiling + after.shortfall
-  if withheld_now < withheld_before {
+  // Less is also withheld once a cost is refunded or ineligible, but that releases nothing.
+  fall = before.over_ceiling + before.shortfall - after.over_ceiling - after.shortfall
+  released = max(min(fall, request.amount()), 0)
+  if released > 0 {
+    reasons.push("{dollars(released)} that earlier claims withheld is released.")
+  }
+
+  if fall > released {
     reasons.push(
-      "{dollars(withheld_before - withheld_now)} that earlier claims withheld is released."
+      "{dollars(fall - released)} that earlier claims withheld is offset by the fall in costs, "
+        + "and isn't paid."
     )
   }
 

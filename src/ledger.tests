@@ -111,3 +111,54 @@ test "the largest costs at the highest rate stay in range" {
   var ledger = new_ledger()
   expect ledger.submit(terms, "a,2026-02-01,travel,1000000000000000,,,") == money.max_amount
 }
+
+// The ways that each part of an id can come out, once it has been pasted or exported.
+table Glyph | spellings: List<Text> {
+  letter    | ["e", "E", "\u{ff25}", "e\u{200b}", "\u{1}e", "e\u{fff9}"]
+  one       | ["1", "\u{ff11}", "1\u{ad}"]
+  ten       | ["10", "\u{ff11}\u{ff10}"]
+  dash      | ["-", "\u{2010}", "\u{2011}", "\u{2013}", "\u{2014}", "\u{2212}"]
+  spaced    | ["x y", "x  y", "x\u{a0}y", "x\ty", "x\u{202f}y", "x \u{200b} y"]
+}
+
+// A number may gain or lose its leading zeros too.
+fn spell(id: [Glyph; 3], ways: [u8; 4]) -> Name {
+  var text = if id.all(glyph => glyph is :one | :ten) { "0".repeat(Int(ways[3]) % 3) } else { "" }
+  for at, glyph in id {
+    text.add(glyph.spellings[Int(ways[at]) % glyph.spellings.size])
+  }
+
+  name(text)
+}
+
+type Place = claimed_cost | applied_refund | waiting_refund | awaited_cost | same_file
+
+// Says whether a cost can have the second id, when the first is in this place. It goes around
+// `expenses.read`, since an earlier build may have taken in an id that's now refused.
+fn accepts_both(first: Name, place: Place, second: Name) -> Bool {
+  var earlier = rows("a,2026-02-01,travel,9,,,\nr,2026-03-01,,-2,,,a")
+  var later = rows("b,2026-02-01,travel,5,,,\nc,2026-02-01,travel,7,,,")
+  later.costs[0].id = second
+  match place {
+    :claimed_cost | :awaited_cost =>
+      (earlier.costs[0].id, earlier.refunds[0].cost_id) = (first, first)
+    :applied_refund | :waiting_refund => earlier.refunds[0].id = first
+    :same_file => later.costs[1].id = first
+  }
+
+  if place is :awaited_cost { earlier.costs[0].category = name("meals") }
+  through = day(if place is :waiting_refund { "2026-02-28" } else { "2026-03-31" })
+  ledger = new_ledger().with_claim(new_ledger().draft(no_match(), earlier, through))
+  _ = ledger.draft(no_match(), later, day("2026-06-30")) catch _ { return false }
+  true
+}
+
+test "one id is never taken for two, however it's written" (id: [Glyph; 3], ways: [[u8; 4]; 2]) {
+  (first, second) = (spell(id, ways[0]), spell(id, ways[1]))
+  if first.key != second.key { expect not accepts_both(first, each(Place.all), second) }
+}
+
+test "but ids that read differently are accepted" (ids: [[Glyph; 3]; 2], ways: [[u8; 4]; 2]) {
+  (first, second) = (spell(ids[0], ways[0]), spell(ids[1], ways[1]))
+  if ids[0] != ids[1] { expect accepts_both(first, each(Place.all), second) }
+}

@@ -17,6 +17,7 @@
 ## Other rules
 - Ids, categories, subawards and the award's name are compared without regard to case, or to spaces around them.
 - An id with an invisible character in it, such as a zero-width space, stops the draft, since it could pass a claimed expense off as a new one.
+- So does a new id that's one on record, or another row's, but for the kind or number of its spaces, the kind of dash, invisible or full-width characters, or a number's leading zeros. Pasting, or saving from a spreadsheet, can make such changes.
 - Costs use up a cap in the order that they were claimed, and within a claim by date and then id. A refund frees its part of the cap for the costs after it.
 - A row that's unreadable, an id that's twice in one file, or a claimed id whose details have changed stops the draft. Only a description may change. To correct a final cost, or move it to or from match, refund it in full and enter it under a new id.
 - A new cost with the same date, amount and description as another is claimed, and flagged as a possible duplicate.

@@ -56,6 +56,7 @@ pub proof fn lists_agree(book: Book) {
 
 pub type Conflict =
   | id_taken(id: Name, claim_number: Int)
+  | mistakable_id(id: Name, other: Name)
   | no_such_cost(Refund)
   | refund_too_large(Refund, left: Amount)
   | total_too_large(Name)
@@ -65,6 +66,9 @@ pub Conflict is Shown {
     match self {
       :id_taken(id, number) => "{id} is in claim {number} with other details. Give a new expense a "
         + "new id, and to correct an old one, refund it and enter it again"
+      :mistakable_id(id, other) => "{id} is the id {other} but for its spaces, dashes, leading "
+        + "zeros or special characters. If it's the same expense, write the id as before or drop "
+        + "the row. If not, give it a new id"
       :no_such_cost(refund) => "{refund.id} refunds {refund.cost_id}, but no cost has that id"
       :refund_too_large(refund, left) => "{refund.id} refunds {dollars(refund.amount)}, but only "
         + "{dollars(left)} is left of {refund.cost_id}"

@@ -1,7 +1,6 @@
 // Reads the accountant's file of costs and refunds.
 import csv
 import time { Date }
-import unicode
 import ./money { Amount, Usd }
 import ./names { Name }
 
@@ -90,7 +89,7 @@ pub fn read(text: Str) -> Expenses {
 
 fn Expenses.add(edit self, row: Row) {
   // An id that was pasted with one of these would look like a claimed one, and be claimed again.
-  if row.id.key.chars.any(unicode.is_default_ignorable) { fail Mistake.invisible_in_id }
+  if row.id.key.chars.any(names.is_invisible) { fail Mistake.invisible_in_id }
   if not -money.max_amount <= row.amount <= money.max_amount { fail Mistake.too_large }
   if row.refund_of is some(cost_id) {
     if row.amount > 0 { fail Mistake.positive_refund }

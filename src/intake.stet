@@ -30,6 +30,25 @@ pub data LeftOut { cost_ids: Set<Text> = Set(), refunds: Map<Text, Refund> = Map
 
 pub data Refunds { applied: List<Refund> = [], excluded: List<ExcludedRefund> = [] }
 
+// Fails if a new id in the file could be one that's on record, or another row's, written another
+// way.
+pub fn check_ids(book: Book, left_out: LeftOut, file: Expenses) {
+  on_record = book.costs.map((_, booked) => booked.spending.cost.id)
+    + book.refunds.map((_, booked) => booked.refund.id)
+    + left_out.refunds.map((_, refund) => refund.id)
+  keys = Set.of(on_record.map(id => id.key))
+  var by_outline = Map.of(on_record, id => (id.outline(), id))
+  for _, refund in left_out.refunds {
+    _ = by_outline.get_or_insert(refund.cost_id.outline(), refund.cost_id)
+  }
+
+  for id in file.costs.map(cost => cost.id) + file.refunds.map(refund => refund.id) {
+    if keys.has(id.key) { continue }
+    other = by_outline.get_or_insert(id.outline(), id)
+    if other.key != id.key { fail Conflict.mistakable_id(id, other) }
+  }
+}
+
 // Adds costs to the book in order of date and then id, so that the order of a file's rows can't
 // decide which of them crosses a cap. Returns the ones that it left out.
 pub fn admit_costs(

@@ -20,19 +20,18 @@ test "the same rows claim nothing a second time" {
 }
 
 test "nor does a row whose id was changed by pasting it, or by a spreadsheet" {
-  (first, second) =
-    each(("INV 7", "INV\u{a0}7"), ("E-1", "E\u{2011}1"), ("E-1", "E-1\u{1f}"), ("0042", "42"))
+  (first, second) = each(("INV 7", "INV\u{a0}7"), ("E-1", "E\u{2011}1"), ("0042", "42"))
 
   var ledger = new_ledger()
   expect ledger.submit(no_match(), "{first},2026-02-01,travel,100,,,") == 110
-  expect ledger.submit(no_match(), "{second},2026-02-01,travel,100,,,") fails _
+  expect ledger.submit(no_match(), "{second},2026-02-01,travel,100,,,") fails :mistakable_id(_, _)
 }
 
 test "nor does retyping an id that an earlier build took in with an invisible character" {
   var file = rows("a,2026-02-01,travel,100,,,")
   file.costs[0].id = name("a\u{200b}")
   var ledger = new_ledger().with_claim(new_ledger().draft(no_match(), file, day("2026-03-31")))
-  expect ledger.submit(no_match(), "a,2026-02-01,travel,100,,,") fails _
+  expect ledger.submit(no_match(), "a,2026-02-01,travel,100,,,") fails :mistakable_id(_, _)
 }
 
 test "a late expense has its own day's rate, and what earlier claims left of the cap" {

@@ -49,6 +49,11 @@ test "a refund gives back its cost's overhead, and frees that much of the cap" {
   expect ledger.claims[2].lines.map(line => line.after.base) == [600, 300]
 }
 
+test "a refund that's more than its cost stops the draft, even before it's due" {
+  file = rows("a,2026-02-01,travel,1000,,,\nr,2026-04-02,,-9000,,,a")
+  expect new_ledger().draft(no_match(), file, day("2026-03-31")) fails :refund_too_large(_, 1000)
+}
+
 test "later match releases a shortfall, and a refund of that match takes it back" {
   var ledger = new_ledger()
   expect ledger.submit(sample_terms(), "a,2026-02-01,travel,1000,,,") == 880

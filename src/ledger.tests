@@ -54,6 +54,23 @@ test "a refund that's more than its cost stops the draft, even before it's due" 
   expect new_ledger().draft(no_match(), file, day("2026-03-31")) fails :refund_too_large(_, 1000)
 }
 
+// Each refund may be of any size, early or late, and new or a correction of one that's waiting.
+test "no final claim leaves a later one that can't be drafted" (files: [[(u8, Bool); 2]; 3]) {
+  var ledger = new_ledger()
+  for number, refunds in files {
+    var text = "a,2026-02-01,travel,300,,,"
+    for at, (amount, is_late) in refunds {
+      text.add(
+        "\nr{number + at},{if is_late { "2026-09-01" } else { "2026-03-01" }},,-{amount},,,a"
+      )
+    }
+
+    next = ledger.draft(no_match(), rows(text), day("2026-03-31")) catch _ { continue }
+    ledger = ledger.with_claim(next)
+    expect ledger.draft(no_match(), rows(""), day("2026-12-31")).amount() <= 0
+  }
+}
+
 test "later match releases a shortfall, and a refund of that match takes it back" {
   var ledger = new_ledger()
   expect ledger.submit(sample_terms(), "a,2026-02-01,travel,1000,,,") == 880

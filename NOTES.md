@@ -22,7 +22,7 @@
 - A row that's unreadable, an id that's twice in one file, or a claimed id whose details have changed stops the draft. Only a description may change. To correct a final cost, or move it to or from match, refund it in full and enter it under a new id.
 - A new cost with the same date, amount and description as another is claimed, and flagged as a possible duplicate.
 - An excluded cost doesn't use up its id, and is only claimed if it's submitted again.
-- A refund follows its cost, so its own category, use and subaward are ignored, and it applies even after the award ends. One that names no known cost, or is more than what's left of its cost, stops the draft.
+- A refund follows its cost, so its own category, use and subaward are ignored, and it applies even after the award ends. One that names no known cost, or is more than what's left of a claimed cost, stops the draft, even before it's due.
 - A refund that a final claim left out is remembered, and is applied once its date has come and its cost is claimed. Until then, a row with the same id replaces it. If that row says anything else, even as an excluded cost, the claim lists the refund as replaced. To cancel one, enter it again with an amount of 0.
 - A final claim counts as paid, or if it's negative as repaid. It may be for nothing, and its last day needn't be after the previous claim's.
 - A claims file that no longer matches its checksum is refused, though its layout and line endings may change. One from before there were checksums gets one at its next `finalize`.

@@ -71,7 +71,8 @@ pub Conflict is Shown {
         + "the row. If not, give it a new id"
       :no_such_cost(refund) => "{refund.id} refunds {refund.cost_id}, but no cost has that id"
       :refund_too_large(refund, left) => "{refund.id} refunds {dollars(refund.amount)}, but only "
-        + "{dollars(left)} is left of {refund.cost_id}"
+        + "{dollars(left)} is left of {refund.cost_id}. If an earlier claim left {refund.id} "
+        + "waiting, correct it with a row that has its id"
       :total_too_large(id) => "with {id}, the award's costs add up to over a quadrillion"
     }
   }

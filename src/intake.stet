@@ -4,6 +4,7 @@ part intake_rules, proofs/intake
 import time { Date }
 import ./book { Book, Conflict, repeats_cost, repeats_refund }
 import ./expenses { Cost, Expenses, Refund }
+import ./money { Usd }
 import ./terms { Terms }
 import ./valuation { Ineligibility }
 
@@ -221,6 +222,18 @@ fn reason_to_hold(
 
   if refund.received > period.through { return :after_period }
   none
+}
+
+// Fails unless each claimed cost has enough left for the refunds that wait to come off it.
+pub fn LeftOut.check_refunds_fit(self, book: Book) {
+  var promised = Map<Text, Usd>()
+  for refund in @refunds.values().sorted_by(each => (each.received, each.id.key[..])) {
+    booked = book.costs.get(refund.cost_id.key) else continue
+    edit so_far = promised.get_or_insert(refund.cost_id.key, 0)
+    left = booked.spending.net - so_far
+    if refund.amount > left { fail Conflict.refund_too_large(refund, left) }
+    so_far += refund.amount
+  }
 }
 
 pub fn LeftOut.note_costs(edit self, excluded: [ExcludedCost]) {

@@ -120,6 +120,8 @@ pub fn Ledger.draft(self, terms: Terms, expenses: Expenses, through: Date) -> Cl
   excluded = intake.admit_costs(edit book, terms, period, expenses.costs)
   left_out.note_costs(excluded)
   refunds = intake.admit_refunds(edit book, left_out, period, expenses)
+  left_out.note_refunds(refunds)
+  left_out.check_refunds_fit(book)
 
   (valued, costs) = appraise(terms, book.spending())
   next = Claim {

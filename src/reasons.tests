@@ -1,5 +1,6 @@
+import ./expenses
 import ./ledger { Ledger }
-import ./samples { day, name, rows, sample_terms }
+import ./samples { day, header, name, rows, sample_terms }
 import ./terms { Rate, Subaward }
 
 // Makes the next claim final, and returns it.
@@ -115,4 +116,19 @@ test "a cost that comes back under a new id is flagged, unless the first was ref
 
   _ = submit(edit history, sample_terms(), "r,2026-03-01,,-9,,,a\ns,2026-03-01,,-9,,,b")
   expect first_line_reasons(edit history, sample_terms(), "c,2026-02-01,travel,9,,,").is_empty()
+}
+
+// Each row is an id and a description, for costs with one date and amount.
+fn draft_alike(history: Ledger, costs: [(Str, Str)]) -> Claim {
+  lines = costs.map(((id, description)) => "{description},{id},2026-02-01,travel,9,,,")
+  file = expenses.read("description,{header}{lines.join("\n")}")
+  history.draft(sample_terms(), file, day("2026-09-30"))
+}
+
+test "it's flagged too if the first one's description has been reworded" {
+  var history = Ledger(name("RIVER-26"))
+  history = history.with_claim(draft_alike(history, [("a", "Misc")]))
+  next = draft_alike(history, [("a", "Flights"), ("b", "Flights")])
+  expect for_line(next.terms, next.lines[0], [])
+    == ["Check for a duplicate: a has the same date, amount and description."]
 }

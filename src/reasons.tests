@@ -132,3 +132,20 @@ test "it's flagged too if the first one's description has been reworded" {
   expect for_line(next.terms, next.lines[0], [])
     == ["Check for a duplicate: a has the same date, amount and description."]
 }
+
+type Wording = bus | taxi | train
+
+test "a cost is flagged just if an earlier one matches it, as claimed or as it is in the file" (
+  claimed: [Wording; 2],
+  in_file: [Wording; 4],
+) {
+  var history = Ledger(name("RIVER-26"))
+  first = [("a", claimed[0].name), ("b", claimed[1].name)]
+  history = history.with_claim(draft_alike(history, first))
+  second = [("a", 0), ("b", 1), ("c", 2), ("d", 3)].map(((id, at)) => (id, in_file[at].name))
+  next = draft_alike(history, second)
+  for at in 2..4 {
+    is_flagged = not for_line(next.terms, next.lines[at - 2], []).is_empty()
+    expect is_flagged == (claimed.has(in_file[at]) or in_file[..at].has(in_file[at]))
+  }
+}

@@ -20,7 +20,7 @@
 - So does a new id that's one on record, or another row's, but for the kind or number of its spaces, the kind of dash, invisible or full-width characters, or a number's leading zeros. Pasting, or saving from a spreadsheet, can make such changes.
 - Costs use up a cap in the order that they were claimed, and within a claim by date and then id. A refund frees its part of the cap for the costs after it.
 - A row that's unreadable, an id that's twice in one file, or a claimed id whose details have changed stops the draft. Only a description may change. To correct a final cost, or move it to or from match, refund it in full and enter it under a new id.
-- A new cost with the same date, amount and description as another is claimed, and flagged as a possible duplicate.
+- A new cost with the same date, amount and description as another is claimed, and flagged as a possible duplicate. The other's description counts both as it was claimed and as it is in the file.
 - An excluded cost doesn't use up its id, and is only claimed if it's submitted again.
 - A refund follows its cost, so its own category, use and subaward are ignored, and it applies even after the award ends. One that names no known cost, or is more than what's left of a claimed cost, stops the draft, even before it's due.
 - A refund that a final claim left out is remembered, and is applied once its date has come and its cost is claimed. Until then, a row with the same id replaces it. If that row says anything else, even as an excluded cost, the claim lists the refund as replaced. To cancel one, enter it again with an amount of 0.

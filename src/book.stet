@@ -219,15 +219,21 @@ pub fn Book.spending(self) -> List<Spending> {
 
 // Finds costs that may be an earlier one under a new id, and returns that one's id by their keys.
 // They aren't excluded, since two people can buy the same ticket on the same day.
-pub fn Book.lookalikes(self) -> Map<Text, Name> {
+// An earlier cost also goes by the description that it has in `rows`, which may have been reworded.
+pub fn Book.lookalikes(self, rows: [Cost]) -> Map<Text, Name> {
+  in_file = Map.of(rows, row => (row.id.key, appearance(row)))
   var first_ids = Map<(Date, Amount, Text), Name>(), found = Map<Text, Name>()
   for key, booked in @costs {
     if booked.spending.net == 0 { continue }
     cost = booked.spending.cost
-    details = (cost.incurred, cost.amount, unicode.name_key(cost.description))
-    first_id = first_ids.get_or_insert(details, cost.id)
+    first_id = first_ids.get_or_insert(appearance(cost), cost.id)
     if first_id.key != key { found[key] = first_id }
+    if in_file.get(key) is some(today) { _ = first_ids.get_or_insert(today, cost.id) }
   }
 
   found
+}
+
+fn appearance(cost: Cost) -> (Date, Amount, Text) {
+  (cost.incurred, cost.amount, unicode.name_key(cost.description))
 }

@@ -57,5 +57,5 @@ test "a cost only looks like another if its date, amount and description all do"
   book.add_cost(cost("c,2026-02-01,travel,70,,,"), 3)
   book.add_cost(Cost { ..cost("d,2026-02-01,travel,100,,,"), description: "Bus" }, 3)
   book.add_cost(Cost { ..cost("e,2026-02-01,salaries,100,match,,"), description: "BUS " }, 3)
-  expect book.lookalikes() == Map.of_pairs([(Text("e"), name("d"))])
+  expect book.lookalikes([]) == Map.of_pairs([(Text("e"), name("d"))])
 }

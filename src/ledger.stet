@@ -128,7 +128,7 @@ pub fn Ledger.draft(self, terms: Terms, expenses: Expenses, through: Date) -> Cl
     number: period.claim_number,
     through,
     terms,
-    lines: lines_for(valued, @values, book.lookalikes()),
+    lines: lines_for(valued, @values, book.lookalikes(expenses.costs)),
     excluded,
     refunds,
     before: @to_date,

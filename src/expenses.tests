@@ -24,6 +24,11 @@ test "reads a spreadsheet's export, with its own columns and blank rows" {
   ]
 }
 
+test "columns that aren't used may share a heading" {
+  row = "a,2026-02-01,travel,10,,,"
+  expect read("Name,Name,{header}Acme,Kim,{row}") == rows(row)
+}
+
 test "a blank use means claim, and a negative amount is a refund" {
   found = rows("a,2026-02-01,travel,10,,,\nr,2026-03-01,,-4,,,a\n")
   expect found.costs[0].purpose is :reimbursement

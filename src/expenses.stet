@@ -69,8 +69,8 @@ pub MissingColumn is Shown {
 
 // Fails at the first row that's unclear, since skipping a refund would overcharge the funder.
 pub fn read(text: Str) -> Expenses {
-  var reader = csv.named_reader(text, ',')
-  reader.rename_columns(heading => heading.trim().lower_ascii())
+  tidied = with_tidy_headings(text)
+  var reader = csv.named_reader(tidied, ',')
   options = csv.RecordOptions { allow_missing: ["description"], trim_cells: true }
   for name in csv.column_names<Row>() {
     if name != "description" and not reader.names.has(name) { fail MissingColumn { name } }
@@ -85,6 +85,19 @@ pub fn read(text: Str) -> Expenses {
   }
 
   expenses
+}
+
+// Spells our columns as Row does, and numbers the others, since the reader refuses a repeated name.
+fn with_tidy_headings(text: Str) -> Text {
+  var header = csv.reader(text, ','), changes = List<csv.Change>()
+  if not header.next() { return text }
+  for at, heading in header.row {
+    name = heading.trim().lower_ascii()
+    tidy = if csv.column_names<Row>().has(name) { name } else { "{at}:{heading}" }
+    changes.push(:set(header.row_number, at, tidy))
+  }
+
+  csv.with_changes(text, csv.Writer.for_programs(','), changes)
 }
 
 fn Expenses.add(edit self, row: Row) {

@@ -68,6 +68,7 @@ test "an unclear row is refused with its line" {
     ("\u{feff}a,2026-02-01,travel,1,,,", Mistake.invisible_in_id),
     ("r\u{ad}1,2026-02-01,,-1,,,a", Mistake.invisible_in_id),
     ("a\u{1f},2026-02-01,travel,1,,,", Mistake.invisible_in_id),
+    ("a\u{2800},2026-02-01,travel,1,,,", Mistake.invisible_in_id),
     ("b,2026-02-01,,1,,,", Mistake.no_category),
     ("b,2026-02-01,travel,1,both,,", Mistake.unknown_use),
     ("b,2026-02-01,travel,-1,,,", Mistake.unlinked_refund),

@@ -30,10 +30,10 @@ pub fn Name.outline(self) -> Text {
   if text.bytes.all(byte => byte.is_digit()) { text[text.skip(0, "0")..] } else { text }
 }
 
-// Spaces don't count, since they leave a gap.
+// Spaces don't count, since they leave a gap. Unicode calls the blank Braille pattern a symbol.
 pub fn is_invisible(c: Char) -> Bool {
-  not c.is_space()
-    and (unicode.is_default_ignorable(c) or unicode.category(c) is :control | :format)
+  if c.is_space() { return false }
+  unicode.is_default_ignorable(c) or unicode.category(c) is :control | :format or c == '\u{2800}'
 }
 
 fn is_dash(c: Char) -> Bool { c == '\u{2212}' or unicode.category(c) is :dash_punctuation }

@@ -75,6 +75,9 @@ pub Mismatch is Shown {
 pub fn Ledger.new(award: Name) -> Ledger { Ledger { award } }
 
 pub fn Ledger.draft(self, terms: Terms, expenses: Expenses, through: Date) -> Claim {
+  // It records the terms and the day that it was given, since its reasons are worded from them.
+  claim if succeeds { result.terms == terms and result.through == through }
+
   // Each row is taken in, or else left out for a true reason.
   claim if succeeds {
     (added, taken) = (new_costs(result.lines), costs_in(@claims + [result]))
@@ -103,6 +106,10 @@ pub fn Ledger.draft(self, terms: Terms, expenses: Expenses, through: Date) -> Cl
   claim if succeeds { rules.has_right_overhead(@claims + [result], terms) }
   claim if succeeds { rules.keeps_caps(@claims + [result], terms) }
 
+  claim if succeeds {
+    every line in result.lines { valuation.follows_terms(terms, line.spending, line.after) }
+  }
+
   // Its totals to date are those of all their items.
   claim if succeeds { rules.adds_up_to(@claims + [result], result.after.costs) }
 
@@ -111,6 +118,14 @@ pub fn Ledger.draft(self, terms: Terms, expenses: Expenses, through: Date) -> Cl
     cents = @claims.sum(each => each.amount()).units + result.amount().units
     settlement.may_pay(cents, result.after.costs, terms.ceiling, terms.match_percent)
       and not settlement.may_pay(cents + 1, result.after.costs, terms.ceiling, terms.match_percent)
+  }
+
+  // The rest of the costs are withheld as over the ceiling if they are, and otherwise as shortfall.
+  claim if succeeds {
+    requested = result.after.costs.direct + result.after.costs.overhead
+    paid = @claims.sum(each => each.amount()) + result.amount()
+    result.after.over_ceiling == max(requested - terms.ceiling, 0)
+      and result.after.shortfall == requested - paid - result.after.over_ceiling
   }
 
   if terms.award.key != @award.key { fail Mismatch.other_award(terms.award, @award) }
@@ -160,6 +175,9 @@ fn appraise(terms: Terms, all: [Spending]) -> (List<Valued>, Costs) {
 // Itemizes each cost whose value isn't the one that it has in `earlier`.
 fn lines_for(all: [Valued], earlier: Map<Text, Value>, lookalikes: Map<Text, Name>) -> List<Line> {
   claim itemizes_changes(result, all, earlier)
+  claim every line in result {
+    all.has(Valued { spending: line.spending, value: line.after })
+  }
 
   var lines = List<Line>()
   for at, valued in all {

@@ -98,6 +98,11 @@ fn finalize(code: Str, inputs: Inputs) -> Text {
     last decode_claims returned loaded and loaded.claims.is_prefix_of(saved.claims)
   }
 
+  // The last of them has the code that was given.
+  claim before claims_file.encode(saved) {
+    saved.claims.last() is some(added) and approval.code_of(added) == code
+  }
+
   (award, file) = (read_terms(inputs.terms), read_expenses(inputs.expenses))
   var output = ""
   io.update(inputs.claims.path(), contents => {

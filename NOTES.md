@@ -4,6 +4,9 @@
 - **Is a match shortfall lost for good?** We take the match as a share of the whole award's costs to date. A shortfall is withheld, and is released by a later claim once other dollars have been put up as match. A funder that wants the match met quarter by quarter would not release it.
 - **Does match earn overhead, or use up a subaward's cap?** We do neither, since funders usually have to approve counting overhead as match.
 - **Do amended terms reach back?** We apply today's terms to every cost on record, by the date that it was incurred, and put any difference in the next claim.
+- **Is the claims file enough of a record?** With an older copy of it, or one whose checksum was rewritten or marked as missing, a draft claims the lost claims' costs again, and only its number and its earlier totals show that. The alternative is to have the accountant give the amount claimed so far, from the funder's records.
+- **Should a likely duplicate stop the draft?** A cost under a new id is claimed again. It's flagged only if its description matches too, and a refund under a new id isn't flagged at all. Matching on date and amount alone would catch more, with more false alarms.
+- **Should a waiting refund be harder to lose?** Any row with its id replaces it, even one for another cost, and the claim just lists that. Until it's due it isn't listed again, so it's never applied if its cost is claimed under a new id. We could stop the draft for the first, and list every waiting refund in every claim.
 
 ## What must always hold
 1. No dollar is claimed twice.
@@ -19,11 +22,12 @@
 - An id with an invisible character in it, such as a zero-width space, stops the draft, since it could pass a claimed expense off as a new one.
 - So does a new id that's one on record, or another row's, but for the kind or number of its spaces, the kind of dash, invisible or full-width characters, or a number's leading zeros. Pasting, or saving from a spreadsheet, can make such changes.
 - Costs use up a cap in the order that they were claimed, and within a claim by date and then id. A refund frees its part of the cap for the costs after it.
-- A row that's unreadable, an id that's twice in one file, or a claimed id whose details have changed stops the draft. Only a description may change. To correct a final cost, or move it to or from match, refund it in full and enter it under a new id.
+- A row that's unreadable, an id that's twice in one file, or a claimed id whose details have changed stops the draft. Only a description may change. To correct a final cost, or move it to or from match, refund it in full and enter it under a new id. Date that refund by the claim's last day, or both will count until a later claim.
 - A new cost with the same date, amount and description as another is claimed, and flagged as a possible duplicate. The other's description counts both as it was claimed and as it is in the file.
 - An excluded cost doesn't use up its id, and is only claimed if it's submitted again.
 - A refund follows its cost, so its own category, use and subaward are ignored, and it applies even after the award ends. One that names no known cost, or is more than what's left of a claimed cost, stops the draft, even before it's due.
 - A refund that a final claim left out is remembered, and is applied once its date has come and its cost is claimed. Until then, a row with the same id replaces it. If that row says anything else, even as an excluded cost, the claim lists the refund as replaced. To cancel one, enter it again with an amount of 0.
+- When less is withheld than before, it's called released only as far as the claim asks for it. The rest is offset by the fall in costs.
 - A final claim counts as paid, or if it's negative as repaid. It may be for nothing, and its last day needn't be after the previous claim's.
 - A claims file that no longer matches its checksum is refused, though its layout and line endings may change. One from before there were checksums gets one at its next `finalize`.
 - Running the last `finalize` again prints that claim, and adds nothing.

@@ -12,7 +12,7 @@ Build it with `stet build`, which writes tmp/main, and put that on your PATH as 
     grantclaim show --claims claims.json
     grantclaim show 1 --claims claims.json
 
-- `init` starts an award's claims file. That's the record of what has been claimed, so back it up and don't edit it. It has a checksum, and is refused if it has been changed.
+- `init` starts an award's claims file. That's the record of what has been claimed, so back it up after each `finalize` and don't edit it. If you restore it, check with `show` that it has your last claim, or those costs will be claimed again. It has a checksum, and is refused if it has been changed.
 - `draft` prints the next claim and its CODE, and changes nothing.
 - `finalize` adds that claim to the claims file. It refuses if the claim is no longer the one that had this code.
 - `show` lists the final claims, or prints one. [example/claim-2.txt](example/claim-2.txt) is the example's second.
@@ -60,13 +60,13 @@ Proved of every draft, taken together with all the earlier claims, under the ter
 - No cost's id is taken in twice, and no refund's. A cost's item and its adjustments add up to the cost less its refunds if its own date, category and subaward are eligible, and otherwise to nothing.
 - That amount is all a direct cost or all match, as its row says.
 - A direct cost's overhead is at its own date's rate. In a subaward, it's on exactly the part that the costs before it left below the cap, so no subaward earns overhead on more than its cap.
-- The totals to date are the sums of those items. The claims add up to the most that the funder may pay on them, within the ceiling and leaving the organization its match and its share.
+- The totals to date are the sums of those items. The claims add up to the most that the funder may pay on them, within the ceiling and leaving the organization its match and its share. The rest is shown as over the ceiling or as a shortfall.
 - Each cost in the file is either taken in, being eligible and incurred by the last day, or excluded for a reason that's true. Each refund is either applied, being due, or excluded for a reason that's true.
-- A refund that has to wait is remembered, until a claim either applies it or lists it as replaced by a row with its id.
+- A refund that has to wait is remembered until the first claim in which it's due, or in which a row with its id replaces it. That claim lists it.
 
 Proved of final claims:
 - Finalizing adds one claim, which is that draft and has the code that was given.
-- Loading keeps every claim that's read from the file, and the claims that `finalize` encodes to save begin with those.
+- Loading keeps every claim that's read from the file, and the claims that `finalize` encodes to save begin with those, and end with one that has that code.
 
 The proofs start from the rows and terms as they were read, and end at the claim's figures, before they're printed. They know an expense by its id, so one that's entered again under a new id is claimed again, and at most flagged. They say nothing about a draft that's refused.
 
@@ -77,7 +77,7 @@ Checked as it runs:
 Only tested:
 - That valid files are accepted, the order in which one claim's costs use up a cap, which claim a repeated row is said to be in, and that each adjustment or reduction is explained. Generated awards are compared with a separate, slow model. They have refunds that wait, amended terms, and trips through the claims file.
 - That the printed report has every row and its reason, and that its columns add up, for those same awards.
-- Reading the files, matching names, flagging possible duplicates, and the report's wording and layout.
+- Reading the files, matching names, refusing an id that could be another, flagging possible duplicates, that waiting refunds fit their costs, and the report's wording and layout.
 - That the code changes with any part of a draft, and that the claims file reads back as it was saved.
 - Saving the claims file, including two runs at once, a crash, a power loss and a failing disk.
-- Size: a draft with 100,000 expenses on record takes about a second and 500 MB.
+- Size: a draft with 100,000 expenses on record takes about a second and 500 MB. Each claim records the rows that it excluded as repeats, so after 20 quarters of whole-award files, the claims file is 380 MB and `finalize` takes 3 seconds and 1.6 GB.

@@ -58,6 +58,22 @@ pub spec fn sorts_refunds(
     }
 }
 
+// No cost counts for money that's known to have come back. Each refund of a cost that was taken in,
+// whether it's in the file or was waiting, has been applied, unless a row has replaced it.
+pub spec fn misses_no_refund(
+  file: Expenses,
+  waiting: [Refund],
+  costs: [Cost],
+  taken: [Refund],
+) -> Bool {
+  every refund: Refund {
+    is_known = file.refunds.has(refund) or waiting.has(refund)
+    if is_known and not is_replaced(refund, file) and has_cost(costs, refund.cost_id.key) {
+      repeats_refund(refund, taken)
+    }
+  }
+}
+
 spec fn has_cost(costs: [Cost], key: Str) -> Bool { costs.any(cost => cost.id.key == key) }
 
 spec fn has_refund(refunds: [Refund], key: Str) -> Bool {

@@ -101,6 +101,12 @@ pub fn Ledger.draft(self, terms: Terms, expenses: Expenses, through: Date) -> Cl
   claim if succeeds { rules.has_each_id_once(@claims + [result]) }
   claim if succeeds { rules.counts_each_dollar_once(@claims + [result], terms) }
 
+  // Those dollars leave out all that any refund, in the file or on record, has taken back.
+  claim if succeeds {
+    (costs, taken) = (costs_in(@claims + [result]), refunds_in(@claims + [result]))
+    intake.misses_no_refund(expenses, @left_out.refunds.values(), costs, taken)
+  }
+
   // Overhead is at each cost's own rate, and a subaward's cap counts across all of them.
   claim if succeeds { rules.has_right_bases(@claims + [result], terms) }
   claim if succeeds { rules.has_right_overhead(@claims + [result], terms) }

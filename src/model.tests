@@ -2,6 +2,7 @@
 // The model counts in cents, and gives each row a month, where 1 to 12 are those of 2026.
 import ./claims_file
 import ./expenses
+import ./intake { ExcludedRefund }
 import ./ledger { Claim, Ledger }
 import ./money { Usd }
 import ./reasons
@@ -33,7 +34,14 @@ data Deal {
 }
 
 // Which rows the file has besides the new ones, and whether the ledger is saved and loaded after.
-data Filing { through: Month, repeats_old_rows: Bool, drops_excluded_rows: Bool, reloads: Bool }
+// With `leaves_waiting`, the claim is recorded as an earlier build's that held back such a refund.
+data Filing {
+  through: Month,
+  repeats_old_rows: Bool,
+  drops_excluded_rows: Bool,
+  reloads: Bool,
+  leaves_waiting: (u8, Share)? = none,
+}
 
 type Event =
   | spend(Month, Cents, Kind)
@@ -135,6 +143,16 @@ fn Model.refund(edit self, expense: Expense, month: Month, share: Share) {
   @credits.push(Credit { id: @new_id(), month, cents: left * share / 100, cost_id: expense.id })
 }
 
+// Earlier builds left a refund of a claimed cost waiting, if it was dated after the last day.
+fn Model.leave_waiting(edit self, filing: Filing) -> ExcludedRefund? {
+  (which, share) = try filing.leaves_waiting
+  if @claimed.is_empty() or filing.through == 13 { return none }
+  @refund(@claimed[Int(which) % @claimed.size], 13, share)
+  edit credit = @credits[@credits.size - 1]
+  credit.status = :left_out
+  ExcludedRefund { refund: samples.rows(credit.row()).refunds[0], reason: :after_period }
+}
+
 fn Model.take_waiting_credit(edit self) -> Credit? {
   credit = @credits.remove(try @credits.find_where(each => each.status is :left_out))
   @replaced.push(credit)
@@ -189,8 +207,6 @@ fn Model.file_claim(edit self, filing: Filing) -> (List<Text>, List<Text>) {
       "already_in_claim({@claim_numbers[credit.id]})"
     } else if not @claimed.any(expense => expense.id == credit.cost_id) {
       "cost_not_claimed"
-    } else if credit.month > filing.through {
-      "after_period"
     } else {
       "taken_in"
     }
@@ -320,7 +336,7 @@ fn noted(page: Str, words: Str) -> Int {
 fn check_claim(edit model: Model, edit real: Ledger, filing: Filing) {
   (rows, fates) = model.file_claim(filing)
   file = expenses.read("{header}{rows.join("\n")}")
-  next = real.draft(terms.read(model.deal.json()), file, day(date_in(filing.through)))
+  var next = real.draft(terms.read(model.deal.json()), file, day(date_in(filing.through)))
   amount = model.owed_to_date() - replace(edit model.paid, model.owed_to_date())
   expect next.amount().units == amount
 
@@ -337,6 +353,7 @@ fn check_claim(edit model: Model, edit real: Ledger, filing: Filing) {
   }
 
   check_report(next, fates, amount)
+  if model.leave_waiting(filing) is some(held) { next.refunds.excluded.push(held) }
   real = real.with_claim(next)
   if filing.reloads { real = claims_file.decode(claims_file.encode(real)) }
 }

@@ -16,17 +16,21 @@
 5. Across all claims, the funder is never asked for more than the ceiling, or for any of our share of the costs.
 6. Every expense is accounted for: whatever is excluded or reduced comes with its reason.
 7. A final claim is the draft that I reviewed, and it's never changed or lost.
+8. No claim asks for, or counts as match, money that a refund in its file or on record has taken back.
+9. A refund is applied only once.
+10. Every claims file that an earlier build saved still loads.
 
 ## Other rules
 - Ids, categories, subawards and the award's name are compared without regard to case, or to spaces around them.
 - An id with an invisible character in it, such as a zero-width space, stops the draft, since it could pass a claimed expense off as a new one.
 - So does a new id that's one on record, or another row's, but for the kind or number of its spaces, the kind of dash, invisible or full-width characters, or a number's leading zeros. Pasting, or saving from a spreadsheet, can make such changes.
 - Costs use up a cap in the order that they were claimed, and within a claim by date and then id. A refund frees its part of the cap for the costs after it.
-- A row that's unreadable, an id that's twice in one file, or a claimed id whose details have changed stops the draft. Only a description may change. To correct a final cost, or move it to or from match, refund it in full and enter it under a new id. Date that refund by the claim's last day, or both will count until a later claim.
+- A row that's unreadable, an id that's twice in one file, or a claimed id whose details have changed stops the draft. Only a description may change. To correct a final cost, or move it to or from match, refund it in full and enter it under a new id.
 - A new cost with the same date, amount and description as another is claimed, and flagged as a possible duplicate. The other's description counts both as it was claimed and as it is in the file.
 - An excluded cost doesn't use up its id, and is only claimed if it's submitted again.
-- A refund follows its cost, so its own category, use and subaward are ignored, and it applies even after the award ends. One that names no known cost, or is more than what's left of a claimed cost, stops the draft, even before it's due.
-- A refund that a final claim left out is remembered, and is applied once its date has come and its cost is claimed. Until then, a row with the same id replaces it. If that row says anything else, even as an excluded cost, the claim lists the refund as replaced. To cancel one, enter it again with an amount of 0.
+- A refund follows its cost, so its own category, use and subaward are ignored. One that names no known cost, or is more than what's left of a claimed cost, stops the draft.
+- A refund waits only for its cost. It's applied even if it's dated after the claim's last day, or after the award ends. One that an earlier build left waiting for its date is applied in the next claim, and the claim that left it out still gives that reason.
+- A refund that a final claim left out is remembered, and is applied once its cost is claimed. Until then, a row with the same id replaces it. If that row says anything else, even as an excluded cost, the claim lists the refund as replaced. To cancel one, enter it again with an amount of 0.
 - When less is withheld than before, it's called released only as far as the claim asks for it. The rest is offset by the fall in costs.
 - A final claim counts as paid, or if it's negative as repaid. It may be for nothing, and its last day needn't be after the previous claim's.
 - A claims file that no longer matches its checksum is refused, though its layout and line endings may change. One from before there were checksums gets one at its next `finalize`.

@@ -48,7 +48,7 @@ They're CSV in UTF-8, as in [example/q2.csv](example/q2.csv). The file can hold 
 | `description` | Any text |
 
 ## How a claim is worked out
-1. New costs are taken in if they're eligible, and were incurred by the `--through` date.
+1. New costs are taken in if they're eligible, and were incurred by the `--through` date. A refund is applied as soon as its cost has been taken in, even if it's dated after that day.
 2. Every cost to date, less its refunds, earns overhead at the rate of the day that it was incurred, rounded down to the cent. In a subaward, only the part below the cap does, and the report calls that the base. Match earns none.
 3. Whatever is over the ceiling is withheld. If that and the match come to less than the organization's share, rounded up to the cent, the shortfall is withheld too.
 4. The claim is what's left, less what earlier claims asked for. So later match releases a shortfall, and a refund or an amendment shows as an adjustment. A claim can come out as money owed to the funder.
@@ -61,8 +61,9 @@ Proved of every draft, taken together with all the earlier claims, under the ter
 - That amount is all a direct cost or all match, as its row says.
 - A direct cost's overhead is at its own date's rate. In a subaward, it's on exactly the part that the costs before it left below the cap, so no subaward earns overhead on more than its cap.
 - The totals to date are the sums of those items. The claims add up to the most that the funder may pay on them, within the ceiling and leaving the organization its match and its share. The rest is shown as over the ceiling or as a shortfall.
-- Each cost in the file is either taken in, being eligible and incurred by the last day, or excluded for a reason that's true. Each refund is either applied, being due, or excluded for a reason that's true.
-- A refund that has to wait is remembered until the first claim in which it's due, or in which a row with its id replaces it. That claim lists it.
+- Each cost in the file is either taken in, being eligible and incurred by the last day, or excluded for a reason that's true. Each refund is either applied, its cost having been taken in, or excluded for a reason that's true.
+- Every refund of a cost that has been taken in is applied, whatever its date, and whether it's in the file or was left waiting. The one exception is a waiting refund that a row with its id replaces.
+- A refund that has to wait is remembered until the first claim in which it can be applied, or in which a row with its id replaces it. That claim lists it.
 
 Proved of final claims:
 - Finalizing adds one claim, which is that draft and has the code that was given.
@@ -75,9 +76,9 @@ Checked as it runs:
 - Whenever the claims file is loaded, it matches its checksum. That catches an edit or damage. It doesn't catch an older copy of the whole file, or someone who rewrites the checksum or marks the file as having none. A file from before there were checksums has only the first check, until its next `finalize`.
 
 Only tested:
-- That valid files are accepted, the order in which one claim's costs use up a cap, which claim a repeated row is said to be in, and that each adjustment or reduction is explained. Generated awards are compared with a separate, slow model. They have refunds that wait, amended terms, and trips through the claims file.
+- That valid files are accepted, the order in which one claim's costs use up a cap, which claim a repeated row is said to be in, and that each adjustment or reduction is explained. Generated awards are compared with a separate, slow model. They have refunds that wait, including those that an earlier build left waiting for their date, amended terms, and trips through the claims file.
 - That the printed report has every row and its reason, and that its columns add up, for those same awards.
-- Reading the files, matching names, refusing an id that could be another, flagging possible duplicates, that waiting refunds fit their costs, and the report's wording and layout.
+- Reading the files, matching names, refusing an id that could be another, flagging possible duplicates, and the report's wording and layout.
 - That the code changes with any part of a draft, and that the claims file reads back as it was saved.
 - Saving the claims file, including two runs at once, a crash, a power loss and a failing disk.
 - Size: a draft with 100,000 expenses on record takes about a second and 500 MB. Each claim records the rows that it excluded as repeats, so after 20 quarters of whole-award files, the claims file is 380 MB and `finalize` takes 3 seconds and 1.6 GB.

@@ -14,7 +14,7 @@ test "a draft's code depends on what's in it, and not on the order of the rows" 
 }
 
 test "the code covers every part of a claim" {
-  file = rows("a,2026-02-01,travel,9,,,\nx,2026-02-01,meals,5,,,\nr,2026-09-01,,-1,,,a")
+  file = rows("a,2026-02-01,travel,9,,,\nx,2026-02-01,meals,5,,,\nr,2026-09-01,,-1,,,x")
   reviewed = Ledger(name("RIVER-26")).draft(sample_terms(), file, day("2026-03-31"))
   var edited = copy reviewed
   match each(0..8) {

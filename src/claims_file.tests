@@ -11,6 +11,7 @@ const first_rows = """
   m,2026-02-01,travel,1200,match,,
   r,2026-03-01,,-100,,,a
   s,2026-04-01,,-50,,,a
+  u,2026-04-01,,-2,,,b
   """
 
 fn draft(history: Ledger, text: Str) -> Claim {

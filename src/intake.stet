@@ -4,20 +4,18 @@ part intake_rules, proofs/intake
 import time { Date }
 import ./book { Book, Conflict, repeats_cost, repeats_refund }
 import ./expenses { Cost, Expenses, Refund }
-import ./money { Usd }
 import ./terms { Terms }
 import ./valuation { Ineligibility }
 
 pub type CostReason = already_in_claim(Int) | after_period | ineligible(Ineligibility)
 
+// Only claims from earlier builds give `after_period`, for a refund that waited for its date.
 pub type RefundReason =
   | already_in_claim(Int)
   | after_period
   | cost_not_claimed
   | replaced_by_cost
   | replaced_by_refund
-
-fn RefundReason.is_waiting(self) -> Bool { self is :after_period | :cost_not_claimed }
 
 pub data ExcludedCost { cost: Cost, reason: CostReason }
 pub data ExcludedRefund { refund: Refund, reason: RefundReason }
@@ -106,7 +104,7 @@ fn reason_to_exclude(book: Book, terms: Terms, period: Period, cost: Cost) -> Co
 pub fn admit_refunds(
   edit book: Book,
   left_out: LeftOut,
-  period: Period,
+  claim_number: Int,
   file: Expenses,
 ) -> Refunds {
   claim book.all_costs() == (old book).all_costs()
@@ -116,7 +114,8 @@ pub fn admit_refunds(
 
   claim if succeeds {
     waiting = left_out.refunds.values()
-    sorts_refunds(file, waiting, result, book.all_costs(), book.all_refunds(), period.through)
+    sorts_refunds(file, waiting, result, book.all_costs(), book.all_refunds())
+      and misses_no_refund(file, waiting, book.all_costs(), book.all_refunds())
   }
 
   // A remembered refund that's in the file again is only listed once.
@@ -140,36 +139,22 @@ pub fn admit_refunds(
     invariant book.all_costs() == (old book).all_costs()
     invariant book.all_refunds() == (old book).all_refunds() + outcome.applied
     invariant every each: Refund {
-      is_listed_rightly(
-        each,
-        in_order[..at].count_of(each),
-        file,
-        outcome,
-        book.all_costs(),
-        period.through,
-      )
+      is_listed_rightly(each, in_order[..at].count_of(each), file, outcome, book.all_costs())
     }
 
     invariant every each in outcome.applied {
-      is_due(each, book.all_costs(), period.through) and not is_replaced(each, file)
+      is_due(each, book.all_costs()) and not is_replaced(each, file)
     }
 
     invariant every each in outcome.excluded {
-      is_true_of_refund(
-        each.reason,
-        each.refund,
-        file,
-        book.all_costs(),
-        book.all_refunds(),
-        period.through,
-      )
+      is_true_of_refund(each.reason, each.refund, file, book.all_costs(), book.all_refunds())
     }
 
     if refund_ids.has(refund.id.key) and not rows.has(refund.details()) {
       outcome.excluded.push(ExcludedRefund { refund, reason: :replaced_by_refund })
-    } else if reason_to_hold(book, left_out, cost_ids, period, refund) is some(reason) {
+    } else if reason_to_hold(book, left_out, cost_ids, refund) is some(reason) {
       // A refund that goes on waiting was listed by the claim that left it out.
-      if refund_ids.has(refund.id.key) or not reason.is_waiting() {
+      if refund_ids.has(refund.id.key) or reason is not :cost_not_claimed {
         outcome.excluded.push(ExcludedRefund { refund, reason })
       }
     } else {
@@ -179,23 +164,28 @@ pub fn admit_refunds(
         book.all_costs(),
         book.all_refunds(),
         refund,
-        period.through,
       )
-      book.add_refund(refund, period.claim_number)
+      book.add_refund(refund, claim_number)
       outcome.applied.push(refund)
     }
   }
 
+  proof no_refund_is_missed(
+    file,
+    left_out.refunds.values(),
+    outcome,
+    book.all_costs(),
+    book.all_refunds(),
+  )
   outcome
 }
 
-// `cost_ids` are those in the file. The award's dates don't matter here, since money that comes
-// back after it ends is still owed.
+// `cost_ids` are those in the file. A refund's date doesn't matter here. Money that has come back
+// is owed, even if that was after the claim's last day or the award's.
 fn reason_to_hold(
   book: Book,
   left_out: LeftOut,
   cost_ids: Set<Text>,
-  period: Period,
   refund: Refund,
 ) -> RefundReason? {
   claim if succeeds {
@@ -204,12 +194,11 @@ fn reason_to_hold(
 
   claim if succeeds {
     match result {
-      none => is_due(refund, book.all_costs(), period.through)
+      none => is_due(refund, book.all_costs())
       some(:already_in_claim(_)) => repeats_refund(refund, book.all_refunds())
-      some(:after_period) => refund.received > period.through
       some(:cost_not_claimed) => not has_cost(book.all_costs(), refund.cost_id.key)
       some(:replaced_by_cost) => true
-      some(:replaced_by_refund) => false
+      some(:after_period | :replaced_by_refund) => false
     }
   }
 
@@ -220,20 +209,7 @@ fn reason_to_hold(
     return :cost_not_claimed
   }
 
-  if refund.received > period.through { return :after_period }
   none
-}
-
-// Fails unless each claimed cost has enough left for the refunds that wait to come off it.
-pub fn LeftOut.check_refunds_fit(self, book: Book) {
-  var promised = Map<Text, Usd>()
-  for refund in @refunds.values().sorted_by(each => (each.received, each.id.key[..])) {
-    booked = book.costs.get(refund.cost_id.key) else continue
-    edit so_far = promised.get_or_insert(refund.cost_id.key, 0)
-    left = booked.spending.net - so_far
-    if refund.amount > left { fail Conflict.refund_too_large(refund, left) }
-    so_far += refund.amount
-  }
 }
 
 pub fn LeftOut.note_costs(edit self, excluded: [ExcludedCost]) {

@@ -9,10 +9,16 @@ fn Desk.submit(edit self, through: Str, text: Str) -> List<Text> {
   file = rows(text)
   excluded = admit_costs(edit @book, sample_terms(), period, file.costs)
   @left_out.note_costs(excluded)
-  refunds = admit_refunds(edit @book, @left_out, period, file)
+  refunds = admit_refunds(edit @book, @left_out, @claims, file)
   @left_out.note_refunds(refunds)
   excluded.map(each => "{each.cost.id} {each.reason}")
     + refunds.excluded.map(each => "{each.refund.id} {each.reason}")
+}
+
+// Records this refund as an earlier build did, if it was dated after the claim's last day.
+fn Desk.leave_waiting(edit self, row: Str) {
+  held = ExcludedRefund { refund: rows(row).refunds[0], reason: :after_period }
+  @left_out.note_refunds(Refunds { excluded: [held] })
 }
 
 test "costs are taken in by date, and then by id" {
@@ -39,13 +45,28 @@ test "a refund waits for its cost, even if it isn't submitted again" {
   expect desk.book.spending().map(each => each.net) == [4]
 }
 
-test "a refund waits for its date, even past the award's end, and can be corrected meanwhile" {
+test "a refund doesn't wait for its date, even past the award's end" {
   var desk = Desk {}
-  expect desk.submit("2026-03-31", "a,2026-02-01,travel,9,,,\nr,2027-02-01,,-20,,,a")
-    == ["r after_period"]
+  expect desk.submit("2026-03-31", "a,2026-02-01,travel,9,,,\nr,2027-02-01,,-2,,,a").is_empty()
+  expect desk.book.spending().map(each => each.net) == [7]
+}
+
+test "a refund that's waiting for its cost can be corrected meanwhile" {
+  var desk = Desk {}
+  expect desk.submit("2026-03-31", "a,2026-07-01,travel,9,,,\nr,2027-02-01,,-20,,,a")
+    == ["a after_period", "r cost_not_claimed"]
   expect desk.submit("2026-06-30", "r,2027-02-01,,-2,,,a")
-    == ["r after_period", "r replaced_by_refund"]
-  expect desk.submit("2027-03-31", "").is_empty()
+    == ["r cost_not_claimed", "r replaced_by_refund"]
+  expect desk.submit("2026-09-30", "a,2026-07-01,travel,9,,,").is_empty()
+  expect desk.book.spending().map(each => each.net) == [7]
+}
+
+test "one that an earlier build left waiting, and that's too large, has to be corrected" {
+  var desk = Desk {}
+  _ = desk.submit("2026-03-31", "a,2026-02-01,travel,9,,,")
+  desk.leave_waiting("r,2027-02-01,,-20,,,a")
+  expect desk.submit("2026-06-30", "") fails Conflict.refund_too_large(_, 9)
+  expect desk.submit("2026-06-30", "r,2027-02-01,,-2,,,a") == ["r replaced_by_refund"]
   expect desk.book.spending().map(each => each.net) == [7]
 }
 
@@ -56,7 +77,8 @@ test "a refund of an id that was never seen stops the claim" {
 
 test "a cost replaces a waiting refund with the same id, and the claim says so" {
   var desk = Desk {}
-  _ = desk.submit("2026-03-31", "a,2026-02-01,travel,9,,,\nr,2026-12-01,,-2,,,a")
+  _ = desk.submit("2026-03-31", "a,2026-02-01,travel,9,,,")
+  desk.leave_waiting("r,2026-12-01,,-2,,,a")
   expect desk.submit("2026-06-30", "R,2026-05-01,travel,5,,,") == ["r replaced_by_cost"]
   expect desk.submit("2026-12-31", "").is_empty()
   expect desk.book.spending().map(each => each.net) == [9, 5]
@@ -64,7 +86,8 @@ test "a cost replaces a waiting refund with the same id, and the claim says so" 
 
 test "so does a cost that's excluded, even once the refund is due" {
   var desk = Desk {}
-  _ = desk.submit("2026-03-31", "a,2026-02-01,travel,9,,,\nr,2026-04-01,,-2,,,a")
+  _ = desk.submit("2026-03-31", "a,2026-02-01,travel,9,,,")
+  desk.leave_waiting("r,2026-04-01,,-2,,,a")
   expect desk.submit("2026-06-30", "r,2026-07-01,travel,5,,,")
     == ["r after_period", "r replaced_by_cost"]
   expect desk.submit("2026-09-30", "r,2026-07-01,travel,5,,,").is_empty()
@@ -73,12 +96,12 @@ test "so does a cost that's excluded, even once the refund is due" {
 
 test "so does another refund, but not the same one again" {
   var desk = Desk {}
-  costs = "a,2026-02-01,travel,1000,,,\nb,2026-02-01,travel,500,,,"
-  _ = desk.submit("2026-03-31", "{costs}\nr,2026-07-02,,-900,,,a")
-  expect desk.submit("2026-06-30", "R,2026-07-02,,-900,,,A") == ["R after_period"]
+  (early, late) = ("b,2026-02-01,travel,500,,,", "a,2026-10-01,travel,1000,,,")
+  _ = desk.submit("2026-03-31", "{early}\n{late}\nr,2026-07-02,,-900,,,a")
+  expect desk.submit("2026-06-30", "R,2026-07-02,,-900,,,A") == ["R cost_not_claimed"]
   expect desk.submit("2026-09-30", "r,2026-08-02,,-10,,,b") == ["R replaced_by_refund"]
-  expect desk.submit("2026-12-31", "").is_empty()
-  expect desk.book.spending().map(each => each.net) == [1000, 490]
+  expect desk.submit("2026-12-31", late).is_empty()
+  expect desk.book.spending().map(each => each.net) == [490, 1000]
 }
 
 test "a cost can't take the id of a refund that has been applied" {

@@ -45,16 +45,15 @@ pub spec fn sorts_refunds(
   outcome: Refunds,
   costs: [Cost],
   taken: [Refund],
-  through: Date,
 ) -> Bool {
   (every refund: Refund {
-    is_listed_rightly(refund, times_given(refund, file, waiting), file, outcome, costs, through)
+    is_listed_rightly(refund, times_given(refund, file, waiting), file, outcome, costs)
   })
     and (every refund in outcome.applied {
-      is_due(refund, costs, through) and not is_replaced(refund, file)
+      is_due(refund, costs) and not is_replaced(refund, file)
     })
     and every each in outcome.excluded {
-      is_true_of_refund(each.reason, each.refund, file, costs, taken, through)
+      is_true_of_refund(each.reason, each.refund, file, costs, taken)
     }
 }
 
@@ -80,9 +79,8 @@ spec fn has_refund(refunds: [Refund], key: Str) -> Bool {
   refunds.any(refund => refund.id.key == key)
 }
 
-spec fn is_due(refund: Refund, costs: [Cost], through: Date) -> Bool {
-  has_cost(costs, refund.cost_id.key) and refund.received <= through
-}
+// A refund waits only for its cost.
+spec fn is_due(refund: Refund, costs: [Cost]) -> Bool { has_cost(costs, refund.cost_id.key) }
 
 // A row has its id, and says something else.
 spec fn is_replaced(refund: Refund, file: Expenses) -> Bool {
@@ -103,15 +101,10 @@ spec fn is_listed_rightly(
   file: Expenses,
   outcome: Refunds,
   costs: [Cost],
-  through: Date,
 ) -> Bool {
   listed = outcome.applied.count_of(refund) + outcome.excluded.count(each => each.refund == refund)
   has_row = has_refund(file.refunds, refund.id.key) or has_cost(file.costs, refund.id.key)
-  if has_row or is_due(refund, costs, through) {
-    listed == times_given
-  } else {
-    listed <= times_given
-  }
+  if has_row or is_due(refund, costs) { listed == times_given } else { listed <= times_given }
 }
 
 spec fn is_true_of_refund(
@@ -120,12 +113,11 @@ spec fn is_true_of_refund(
   file: Expenses,
   costs: [Cost],
   taken: [Refund],
-  through: Date,
 ) -> Bool {
   opaque
   match reason {
     :already_in_claim(_) => repeats_refund(refund, taken)
-    :after_period => refund.received > through and not is_replaced(refund, file)
+    :after_period => false  // No refund waits for its date.
     :cost_not_claimed => not has_cost(costs, refund.cost_id.key) and not is_replaced(refund, file)
     :replaced_by_cost => has_cost(file.costs, refund.id.key)
     :replaced_by_refund =>

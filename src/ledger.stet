@@ -86,14 +86,7 @@ pub fn Ledger.draft(self, terms: Terms, expenses: Expenses, through: Date) -> Cl
 
   claim if succeeds {
     (costs, taken) = (costs_in(@claims + [result]), refunds_in(@claims + [result]))
-    intake.sorts_refunds(
-      expenses,
-      @left_out.refunds.values(),
-      result.refunds,
-      costs,
-      taken,
-      through,
-    )
+    intake.sorts_refunds(expenses, @left_out.refunds.values(), result.refunds, costs, taken)
   }
 
   // With every earlier claim, this itemizes each eligible dollar once, as a direct cost or as
@@ -140,9 +133,7 @@ pub fn Ledger.draft(self, terms: Terms, expenses: Expenses, through: Date) -> Cl
   var book = copy @book, left_out = copy @left_out
   excluded = intake.admit_costs(edit book, terms, period, expenses.costs)
   left_out.note_costs(excluded)
-  refunds = intake.admit_refunds(edit book, left_out, period, expenses)
-  left_out.note_refunds(refunds)
-  left_out.check_refunds_fit(book)
+  refunds = intake.admit_refunds(edit book, left_out, period.claim_number, expenses)
 
   (valued, costs) = appraise(terms, book.spending())
   next = Claim {

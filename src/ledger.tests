@@ -49,12 +49,12 @@ test "a refund gives back its cost's overhead, and frees that much of the cap" {
   expect ledger.claims[2].lines.map(line => line.after.base) == [600, 300]
 }
 
-test "a refund that's more than its cost stops the draft, even before it's due" {
+test "a refund that's more than its cost stops the draft, whatever its date" {
   file = rows("a,2026-02-01,travel,1000,,,\nr,2026-04-02,,-9000,,,a")
   expect new_ledger().draft(no_match(), file, day("2026-03-31")) fails :refund_too_large(_, 1000)
 }
 
-// Each refund may be of any size, early or late, and new or a correction of one that's waiting.
+// Each refund may be of any size, early or late, and new or with an earlier one's id.
 test "no final claim leaves a later one that can't be drafted" (files: [[(u8, Bool); 2]; 3]) {
   var ledger = new_ledger()
   for number, refunds in files {
@@ -167,9 +167,8 @@ fn accepts_both(first: Name, place: Place, second: Name) -> Bool {
     :same_file => later.costs[1].id = first
   }
 
-  if place is :awaited_cost { earlier.costs[0].category = name("meals") }
-  through = day(if place is :waiting_refund { "2026-02-28" } else { "2026-03-31" })
-  ledger = new_ledger().with_claim(new_ledger().draft(no_match(), earlier, through))
+  if place is :awaited_cost | :waiting_refund { earlier.costs[0].category = name("meals") }
+  ledger = new_ledger().with_claim(new_ledger().draft(no_match(), earlier, day("2026-03-31")))
   _ = ledger.draft(no_match(), later, day("2026-06-30")) catch _ { return false }
   true
 }

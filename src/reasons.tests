@@ -40,16 +40,14 @@ test "each exclusion says why" {
 
 test "a refund that's waiting, or is then replaced, says why" {
   var history = Ledger(name("RIVER-26"))
+  waits = "Refunds b, which hasn't been claimed. If it ever is, this will be applied."
   for (text, reason) in [
-    (
-      "a,2026-02-01,travel,9,,,\nr,2026-12-01,,-2,,,a",
-      "Received after this claim's last day. A later claim will apply it.",
-    ),
+    ("a,2026-02-01,travel,9,,,\nb,2026-11-01,travel,9,,,\nr,2026-12-01,,-2,,,b", waits),
     (
       "r,2026-05-01,,-3,,,a",
       "Was waiting to be applied, but another refund with the same id has replaced it.",
     ),
-    ("s,2026-12-01,,-2,,,a", "Received after this claim's last day. A later claim will apply it."),
+    ("s,2026-12-01,,-2,,,b", waits),
     (
       "s,2026-05-01,travel,5,,,",
       "Was waiting to be applied, but a cost with the same id has replaced it.",

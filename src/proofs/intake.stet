@@ -23,13 +23,63 @@ proof fn refund_reasons_stay_true(
   costs: [Cost],
   taken: [Refund],
   next: Refund,
-  through: Date,
 ) {
   require every each in excluded {
-    is_true_of_refund(each.reason, each.refund, file, costs, taken, through)
+    is_true_of_refund(each.reason, each.refund, file, costs, taken)
   }
 
   claim every each in excluded {
-    is_true_of_refund(each.reason, each.refund, file, costs, taken + [next], through)
+    is_true_of_refund(each.reason, each.refund, file, costs, taken + [next])
+  }
+}
+
+// A refund whose cost was taken in has to be listed, and only a repeat has a reason to be left out.
+proof fn no_refund_is_missed(
+  file: Expenses,
+  waiting: [Refund],
+  outcome: Refunds,
+  costs: [Cost],
+  taken: [Refund],
+) {
+  require sorts_refunds(file, waiting, outcome, costs, taken)
+  require every refund in outcome.applied { taken.has(refund) }
+  claim misses_no_refund(file, waiting, costs, taken)
+
+  prove every refund: Refund {
+    if times_given(refund, file, waiting) > 0
+        and is_due(refund, costs)
+        and not is_replaced(refund, file) {
+      repeats_refund(refund, taken)
+    }
+  } by {
+    listed_is_taken(refund, times_given(refund, file, waiting), file, outcome, costs, taken)
+  }
+
+  // A waiting refund that's in the file again is listed as that row.
+  prove every row in file.refunds {
+    if is_due(row, costs) and not has_cost(file.costs, row.id.key) { repeats_refund(row, taken) }
+  }
+}
+
+proof fn listed_is_taken(
+  refund: Refund,
+  times: Int,
+  file: Expenses,
+  outcome: Refunds,
+  costs: [Cost],
+  taken: [Refund],
+) {
+  require is_listed_rightly(refund, times, file, outcome, costs)
+  require every each in outcome.applied { taken.has(each) }
+  require every each in outcome.excluded {
+    is_true_of_refund(each.reason, each.refund, file, costs, taken)
+  }
+
+  claim if times > 0 and is_due(refund, costs) and not is_replaced(refund, file) {
+    repeats_refund(refund, taken)
+  }
+
+  if outcome.excluded.first_where(each => each.refund == refund) is some(found) {
+    unfold is_true_of_refund(found.reason, refund, file, costs, taken)
   }
 }

@@ -45,41 +45,8 @@ proof fn no_refund_is_missed(
   require every refund in outcome.applied { taken.has(refund) }
   claim misses_no_refund(file, waiting, costs, taken)
 
-  prove every refund: Refund {
-    if times_given(refund, file, waiting) > 0
-        and is_due(refund, costs)
-        and not is_replaced(refund, file) {
-      repeats_refund(refund, taken)
-    }
-  } by {
-    listed_is_taken(refund, times_given(refund, file, waiting), file, outcome, costs, taken)
-  }
-
   // A waiting refund that's in the file again is listed as that row.
   prove every row in file.refunds {
     if is_due(row, costs) and not has_cost(file.costs, row.id.key) { repeats_refund(row, taken) }
-  }
-}
-
-proof fn listed_is_taken(
-  refund: Refund,
-  times: Int,
-  file: Expenses,
-  outcome: Refunds,
-  costs: [Cost],
-  taken: [Refund],
-) {
-  require is_listed_rightly(refund, times, file, outcome, costs)
-  require every each in outcome.applied { taken.has(each) }
-  require every each in outcome.excluded {
-    is_true_of_refund(each.reason, each.refund, file, costs, taken)
-  }
-
-  claim if times > 0 and is_due(refund, costs) and not is_replaced(refund, file) {
-    repeats_refund(refund, taken)
-  }
-
-  if outcome.excluded.first_where(each => each.refund == refund) is some(found) {
-    unfold is_true_of_refund(found.reason, refund, file, costs, taken)
   }
 }

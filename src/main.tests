@@ -398,3 +398,27 @@ test "a late refund is applied with a new cost, and waits with an excluded one" 
       """)
   })
 }
+
+test "stray quotes can't hide the rows between them" with scenarios {
+  dittos = """
+    id,date,category,amount,use,subaward,refund_of,description
+    A-1,2026-04-01,travel,100.00,,,,Mileage
+    A-2,2026-04-02,travel,200.00,,,,"
+    A-3,2026-04-04,travel,300.00,,,,"
+
+    """
+  in_ignored_column = """
+    id,date,category,amount,use,subaward,refund_of,description,memo
+    A-1,2026-04-01,travel,100.00,,,,Mileage,"see receipt
+    R-1,2026-04-03,,-900.00,,,E-2,Credit,
+    A-2,2026-04-04,travel,300.00,,,,Tow chain,length 12"
+
+    """
+  (rows, line) = each((dittos, 3), (in_ignored_column, 2))
+  with_plain_award(before_correction, rows, () => {
+    expect run_command("{each("draft", "finalize 0")} {plain_inputs} 2026-06-30") == refused(
+      "rows: line {line}: a cell has a line break, and enough commas to be hiding a row. "
+        + "Look for a stray quote, or else take the line break out"
+    )
+  })
+}

@@ -19,6 +19,7 @@
 8. No claim asks for, or counts as match, money that a refund in its file or on record has taken back.
 9. A refund is applied only once.
 10. Every claims file that an earlier build saved still loads.
+11. Every row of the expenses file is listed in the claim, or else the draft is refused.
 
 ## Other rules
 - Ids, categories, subawards and the award's name are compared without regard to case, or to spaces around them.
@@ -26,6 +27,8 @@
 - So does a new id that's one on record, or another row's, but for the kind or number of its spaces, the kind of dash, invisible or full-width characters, or a number's leading zeros. Pasting, or saving from a spreadsheet, can make such changes.
 - Costs use up a cap in the order that they were claimed, and within a claim by date and then id. A refund frees its part of the cap for the costs after it.
 - A row that's unreadable, an id that's twice in one file, or a claimed id whose details have changed stops the draft. Only a description may change. To correct a final cost, or move it to or from match, refund it in full and enter it under a new id.
+- A lone carriage return in a cell counts as a line break.
+- A file with no rows also stops the draft if its headings run over two lines that each have six commas or more. A stray quote in a heading can hide a short file's rows that way, without any one cell having enough commas.
 - A new cost with the same date, amount and description as another is claimed, and flagged as a possible duplicate. The other's description counts both as it was claimed and as it is in the file.
 - An excluded cost doesn't use up its id, and is only claimed if it's submitted again.
 - A refund follows its cost, so its own category, use and subaward are ignored. One that names no known cost, or is more than what's left of a claimed cost, stops the draft.

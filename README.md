@@ -47,6 +47,8 @@ They're CSV in UTF-8, as in [example/q2.csv](example/q2.csv). The file can hold 
 | `refund_of` | For a refund, the id of its cost. Otherwise blank |
 | `description` | Any text |
 
+Two stray quotes, such as ditto marks, make one cell of the rows between them. So a cell stops the draft if it has a line break and also at least as many commas as the file has columns, less one. That goes for every column, used or ignored, and for the headings. The message gives the line on which the row begins. Look there for a stray quote, or else take the line break out.
+
 ## How a claim is worked out
 1. New costs are taken in if they're eligible, and were incurred by the `--through` date. A refund is applied as soon as its cost has been taken in, even if it's dated after that day.
 2. Every cost to date, less its refunds, earns overhead at the rate of the day that it was incurred, rounded down to the cent. In a subaward, only the part below the cap does, and the report calls that the base. Match earns none.
@@ -78,6 +80,7 @@ Checked as it runs:
 Only tested:
 - That valid files are accepted, the order in which one claim's costs use up a cap, which claim a repeated row is said to be in, and that each adjustment or reduction is explained. Generated awards are compared with a separate, slow model. They have refunds that wait, including those that an earlier build left waiting for their date, amended terms, and trips through the claims file.
 - That the printed report has every row and its reason, and that its columns add up, for those same awards.
+- That two stray quotes can't hide a row that has all of its cells.
 - Reading the files, matching names, refusing an id that could be another, flagging possible duplicates, and the report's wording and layout.
 - That the code changes with any part of a draft, and that the claims file reads back as it was saved.
 - Saving the claims file, including two runs at once, a crash, a power loss and a failing disk.

@@ -45,6 +45,9 @@ data Row {
 
 Row is csv.Csv
 
+const stray_quote_advice: Text = "a cell has a line break, and enough commas to be hiding a row. "
+  + "Look for a stray quote, or else take the line break out"
+
 pub table Mistake | message: Str {
   repeated_id     | "an earlier row has the same id"
   invisible_in_id | "the id has an invisible character in it"
@@ -53,6 +56,7 @@ pub table Mistake | message: Str {
   unlinked_refund | "a negative amount needs refund_of, the id of the cost that was refunded"
   positive_refund | "a refund's amount must be negative"
   too_large       | "the amount is over a quadrillion"
+  hidden_row      | stray_quote_advice
 }
 
 pub data BadRow { line: Int, mistake: Mistake }
@@ -69,6 +73,7 @@ pub MissingColumn is Shown {
 
 // Fails at the first row that's unclear, since skipping a refund would overcharge the funder.
 pub fn read(text: Str) -> Expenses {
+  check_no_row_is_hidden(text)
   tidied = with_tidy_headings(text)
   var reader = csv.named_reader(tidied, ',')
   options = csv.RecordOptions { allow_missing: ["description"], trim_cells: true }
@@ -85,6 +90,41 @@ pub fn read(text: Str) -> Expenses {
   }
 
   expenses
+}
+
+const line_breaks = ascii_set("\r\n")
+
+// Two stray quotes make one cell of the rows between them, which is valid CSV. This reads the text
+// as it was typed, so that a heading's line break is still there, and a row may be of any length.
+fn check_no_row_is_hidden(text: Str) {
+  var reader = csv.reader(text, ',')
+  if not reader.next() { return }
+  (headings, first_line) = (reader.row, reader.line)
+  var has_rows = false
+  loop {
+    if reader.row.any(cell => could_hide_row(cell, headings.size)) {
+      fail BadRow { line: reader.line, mistake: :hidden_row }
+    }
+
+    if not reader.next() { break }
+    has_rows = true
+  }
+
+  if not has_rows and could_hide_every_row(headings) {
+    fail BadRow { line: first_line, mistake: :hidden_row }
+  }
+}
+
+fn could_hide_row(cell: Str, columns: Int) -> Bool {
+  cell.find_in(line_breaks) is not none and cell.count(",") >= columns - 1
+}
+
+// A quote in the headings that's closed in an earlier column makes the rest of that row headings
+// too, so the file seems to have more columns. Any later row would be refused as too short.
+fn could_hide_every_row(headings: [Text]) -> Bool {
+  fewest_columns = csv.column_names<Row>().size - 1  // all but the description
+  typed = headings.join(",")
+  typed.split_in(line_breaks).filter(line => line.count(",") >= fewest_columns - 1).size > 1
 }
 
 // Spells our columns as Row does, and numbers the others, since the reader refuses a repeated name.

@@ -161,3 +161,22 @@ test "a cell is refused just if it has a line break, and the commas of a row" (
     expect read(text).costs.size == 2
   }
 }
+
+test "a heading's stray quote can't hide the only row by adding columns" {
+  text = "{header.trim()},description,\"memo\nr,2026-04-03,,-900,,,a,Chain 12\",\n"
+  expect read(text) fails BadRow { line: 1, mistake: :hidden_row }
+}
+
+test "but a file with no rows may have a heading of two lines" {
+  note = "\"Vendor,\nif any\""
+  expect read(each("{note},{header}", "{header.trim()},{note}\n")) == Expenses {}
+}
+
+test "quotes in different columns, or a third one, are reported as stray too" {
+  last = each(
+    "b,2026-02-01,travel,1,,,,,\"",
+    "b,2026-02-01,travel,1,,,,\",\nc,2026-02-01,travel,1,,,,\",",
+  )
+  text = "{header.trim()},description,memo\na,2026-02-01,travel,1,,,,\",\n{last}\n"
+  expect read(text) fails BadRow { line: 2, mistake: :hidden_row }
+}

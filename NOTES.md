@@ -1,12 +1,7 @@
 # Notes
 
 ## Open questions
-- **Is a match shortfall lost for good?** We take the match as a share of the whole award's costs to date. A shortfall is withheld, and is released by a later claim once other dollars have been put up as match. A funder that wants the match met quarter by quarter would not release it.
-- **Does match earn overhead, or use up a subaward's cap?** We do neither, since funders usually have to approve counting overhead as match.
-- **Do amended terms reach back?** We apply today's terms to every cost on record, by the date that it was incurred, and put any difference in the next claim.
-- **Is the claims file enough of a record?** With an older copy of it, or one whose checksum was rewritten or marked as missing, a draft claims the lost claims' costs again, and only its number and its earlier totals show that. The alternative is to have the accountant give the amount claimed so far, from the funder's records.
-- **Should a likely duplicate stop the draft?** A cost under a new id is claimed again. It's flagged only if its description matches too, and a refund under a new id isn't flagged at all. Matching on date and amount alone would catch more, with more false alarms.
-- **Should a waiting refund be harder to lose?** Any row with its id replaces it, even one for another cost, and the claim just lists that. Until it's due it isn't listed again, so it's never applied if its cost is claimed under a new id. We could stop the draft for the first, and list every waiting refund in every claim.
+- **Should a cell with fewer commas stop the draft too?** Two stray quotes can still hide a row that is also short of cells. The cell then has too few commas to tell it from a note of two lines, which we accept. Refusing every line break in a cell would close the gap.
 
 ## What must always hold
 1. No dollar is claimed twice.
@@ -22,6 +17,10 @@
 11. Every row of the expenses file is listed in the claim, or else the draft is refused.
 
 ## Other rules
+- The match is a share of the whole award's costs to date. A shortfall is withheld, and a later claim releases it once other dollars have been put up as match.
+- Match earns no overhead, and uses none of a subaward's cap.
+- Amended terms reach back. Today's terms apply to every cost on record, by the date that it was incurred, and any difference goes in the next claim.
+- The claims file is the only record, and the accountant doesn't give the amount claimed so far. With an older copy of it, or one whose checksum was rewritten or marked as missing, a draft claims the lost claims' costs again, and only its number and its earlier totals show that.
 - Ids, categories, subawards and the award's name are compared without regard to case, or to spaces around them.
 - An id with an invisible character in it, such as a zero-width space, stops the draft, since it could pass a claimed expense off as a new one.
 - So does a new id that's one on record, or another row's, but for the kind or number of its spaces, the kind of dash, invisible or full-width characters, or a number's leading zeros. Pasting, or saving from a spreadsheet, can make such changes.
@@ -29,11 +28,12 @@
 - A row that's unreadable, an id that's twice in one file, or a claimed id whose details have changed stops the draft. Only a description may change. To correct a final cost, or move it to or from match, refund it in full and enter it under a new id.
 - A lone carriage return in a cell counts as a line break.
 - A file with no rows also stops the draft if its headings run over two lines that each have six commas or more. A stray quote in a heading can hide a short file's rows that way, without any one cell having enough commas.
-- A new cost with the same date, amount and description as another is claimed, and flagged as a possible duplicate. The other's description counts both as it was claimed and as it is in the file.
+- A new cost with the same date, amount and description as another is claimed, and flagged as a possible duplicate, which doesn't stop the draft. The other's description counts both as it was claimed and as it is in the file. A cost with another description isn't flagged, and nor is a refund under a new id.
 - An excluded cost doesn't use up its id, and is only claimed if it's submitted again.
 - A refund follows its cost, so its own category, use and subaward are ignored. One that names no known cost, or is more than what's left of a claimed cost, stops the draft.
 - A refund waits only for its cost. It's applied even if it's dated after the claim's last day, or after the award ends. One that an earlier build left waiting for its date is applied in the next claim, and the claim that left it out still gives that reason.
-- A refund that a final claim left out is remembered, and is applied once its cost is claimed. Until then, a row with the same id replaces it. If that row says anything else, even as an excluded cost, the claim lists the refund as replaced. To cancel one, enter it again with an amount of 0.
+- A refund that a final claim left out is remembered, and is applied once its cost is claimed. Until then it isn't listed again unless its row is, so it's never applied if its cost is claimed under a new id.
+- Any row with a waiting refund's id replaces it, even one for another cost. If that row says anything else, even as an excluded cost, the claim lists the refund as replaced. To cancel one, enter it again with an amount of 0.
 - When less is withheld than before, it's called released only as far as the claim asks for it. The rest is offset by the fall in costs.
 - A final claim counts as paid, or if it's negative as repaid. It may be for nothing, and its last day needn't be after the previous claim's.
 - A claims file that no longer matches its checksum is refused, though its layout and line endings may change. One from before there were checksums gets one at its next `finalize`.

@@ -47,6 +47,8 @@ They're CSV in UTF-8, as in [example/q2.csv](example/q2.csv). The file can hold 
 | `refund_of` | For a refund, the id of its cost. Otherwise blank |
 | `description` | Any text |
 
+Ids that differ by lookalike letters, such as O and 0, count as different. A cost that comes back under such an id is claimed again. It's flagged if its date, amount and description match another's, but that doesn't stop the draft.
+
 Two stray quotes, such as ditto marks, make one cell of the rows between them. So a cell stops the draft if it has a line break and also at least as many commas as the file has columns, less one. That goes for every column, used or ignored, and for the headings. The message gives the line on which the row begins. Look there for a stray quote, or else take the line break out.
 
 ## How a claim is worked out
@@ -55,7 +57,7 @@ Two stray quotes, such as ditto marks, make one cell of the rows between them. S
 3. Whatever is over the ceiling is withheld. If that and the match come to less than the organization's share, rounded up to the cent, the shortfall is withheld too.
 4. The claim is what's left, less what earlier claims asked for. So later match releases a shortfall, and a refund or an amendment shows as an adjustment. A claim can come out as money owed to the funder.
 
-[NOTES.md](NOTES.md) has the finer rules, and the questions that the spec left open.
+[NOTES.md](NOTES.md) has the finer rules, the limits and any open questions.
 
 ## What's proved and what's tested
 Proved of every draft, taken together with all the earlier claims, under the terms that it's given. src/rules.stet and src/intake_rules.stet have the exact rules.

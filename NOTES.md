@@ -1,7 +1,7 @@
 # Notes
 
 ## Open questions
-- **Should a cell with fewer commas stop the draft too?** Two stray quotes can still hide a row that is also short of cells. The cell then has too few commas to tell it from a note of two lines, which we accept. Refusing every line break in a cell would close the gap.
+None.
 
 ## What must always hold
 1. No dollar is claimed twice.
@@ -14,17 +14,25 @@
 8. No claim asks for, or counts as match, money that a refund in its file or on record has taken back.
 9. A refund is applied only once.
 10. Every claims file that an earlier build saved still loads.
-11. Every row of the expenses file is listed in the claim, or else the draft is refused.
+11. Every row of the expenses file is listed in the claim, or else the draft is refused. The owner accepts one exception, which README.md gives: stray quotes can hide a row that's short of cells.
+12. Across all claims, the funder is never asked for more in a category than its budget.
+13. No overhead is claimed on a dollar that's over budget or in a no-overhead category.
+14. By category, `earlier`, `this_claim` and `to_date` each add up to their Reimbursement.
 
 ## Other rules
 - The match is a share of the whole award's costs to date. A shortfall is withheld, and a later claim releases it once other dollars have been put up as match.
-- Match earns no overhead, and uses none of a subaward's cap.
+- Match earns no overhead, and uses none of a subaward's cap or of a budget.
+- Dollars that are over budget, or in a no-overhead category, use none of a subaward's cap.
+- The budget comes before the ceiling. Dollars over budget don't count against the ceiling, but do count among all costs and toward our share.
+- A budget line or a no-overhead category that isn't among the categories is refused, and so are two budget lines for one category. A no-overhead category may be listed twice.
 - Amended terms reach back. Today's terms apply to every cost on record, by the date that it was incurred, and any difference goes in the next claim.
 - The claims file is the only record, and the accountant doesn't give the amount claimed so far. With an older copy of it, or one whose checksum was rewritten or marked as missing, a draft claims the lost claims' costs again, and only its number and its earlier totals show that.
 - Ids, categories, subawards and the award's name are compared without regard to case, or to spaces around them.
 - An id with an invisible character in it, such as a zero-width space, stops the draft, since it could pass a claimed expense off as a new one.
 - So does a new id that's one on record, or another row's, but for the kind or number of its spaces, the kind of dash, invisible or full-width characters, or a number's leading zeros. Pasting, or saving from a spreadsheet, can make such changes.
-- Costs use up a cap in the order that they were claimed, and within a claim by date and then id. A refund frees its part of the cap for the costs after it.
+- Costs use up a cap or a budget in the order that they were claimed, and within a claim by date and then id. Room that a refund or an amendment frees goes to the costs next in order, without their being submitted again, and they earn overhead at their own date's rate.
+- A claim has the "Over budget" column and the "Over the budget" row only if its terms have a budget line, or earlier claims left something over budget. An award that never had a budget or no-overhead categories keeps the draft codes that earlier builds gave.
+- A cost that's over budget or in a no-overhead category still shows its day's rate, on a smaller base. Its reasons count each dollar once: as over budget, or else as in a no-overhead category, or else as over a cap.
 - A row that's unreadable, an id that's twice in one file, or a claimed id whose details have changed stops the draft. Only a description may change. To correct a final cost, or move it to or from match, refund it in full and enter it under a new id.
 - A lone carriage return in a cell counts as a line break.
 - A file with no rows also stops the draft if its headings run over two lines that each have six commas or more. A stray quote in a heading can hide a short file's rows that way, without any one cell having enough commas.
@@ -34,8 +42,9 @@
 - A refund waits only for its cost. It's applied even if it's dated after the claim's last day, or after the award ends. One that an earlier build left waiting for its date is applied in the next claim, and the claim that left it out still gives that reason.
 - A refund that a final claim left out is remembered, and is applied once its cost is claimed. Until then it isn't listed again unless its row is, so it's never applied if its cost is claimed under a new id.
 - Any row with a waiting refund's id replaces it, even one for another cost. If that row says anything else, even as an excluded cost, the claim lists the refund as replaced. To cancel one, enter it again with an amount of 0.
-- When less is withheld than before, it's called released only as far as the claim asks for it. The rest is offset by the fall in costs.
+- When less is withheld than before, for the budget, the ceiling and the match together, it's called released only as far as the claim asks for it. The rest is offset by the fall in costs.
 - A final claim counts as paid, or if it's negative as repaid. It may be for nothing, and its last day needn't be after the previous claim's.
 - A claims file that no longer matches its checksum is refused, though its layout and line endings may change. One from before there were checksums gets one at its next `finalize`.
 - Running the last `finalize` again prints that claim, and adds nothing.
+- Totals by category give a category's name exactly as it's spelled, even if a spreadsheet would take it for a formula. `finalize` doesn't take `--by-category`.
 - Amounts have at most two decimal places, and percentages four. To keep the arithmetic in range, an overhead rate is at most 1000%, and an award's costs add up to at most a quadrillion dollars.

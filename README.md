@@ -49,7 +49,7 @@ They're CSV in UTF-8, as in [example/q2.csv](example/q2.csv). The file can hold 
 
 Ids that differ by lookalike letters, such as O and 0, count as different. A cost that comes back under such an id is claimed again. It's flagged if its date, amount and description match another's, but that doesn't stop the draft.
 
-Two stray quotes, such as ditto marks, make one cell of the rows between them. So a cell stops the draft if it has a line break and also at least as many commas as the file has columns, less one. That goes for every column, used or ignored, and for the headings. The message gives the line on which the row begins. Look there for a stray quote, or else take the line break out.
+Two stray quotes, such as ditto marks, make one cell of the rows between them. So a cell stops the draft if it has a line break and also at least as many commas as the file has columns, less one. That goes for every column, used or ignored, and for the headings. The message gives the line on which the row begins. Look there for a stray quote, or else take the line break out. A cell with fewer commas is accepted, since it looks just like a note of two lines. So stray quotes can still hide a row that's short of cells.
 
 ## How a claim is worked out
 1. New costs are taken in if they're eligible, and were incurred by the `--through` date. A refund is applied as soon as its cost has been taken in, even if it's dated after that day.

@@ -16,7 +16,8 @@ type FirstMonth = Int where 1 <= it <= 3
 type LastMonth = Int where 10 <= it <= 12
 type RateMonth = Int where 2 <= it <= 12
 type Share = Int where 0 <= it <= 100
-type Kind = own | north | south | matched | north_matched | meal
+type Kind = own | north | south | matched | north_matched | meal | north_meal
+type Category = travel | meals
 
 // The categories and subawards. Usually travel is allowed, meals aren't, and both partners are.
 type Scope = usual | meals_too | meals_only | no_south | partners_only
@@ -31,6 +32,7 @@ data Deal {
   late_rate: Share,
   late_from: RateMonth,
   cap: Cents,
+  no_overhead_on: Category?,
 }
 
 // Which rows the file has besides the new ones, and whether the ledger is saved and loaded after.
@@ -78,22 +80,23 @@ fn date_in(month: Month) -> Text {
   }
 }
 
-table cells(kind: Kind) -> (Str, Str) {
-  :own           => ("travel", ",")
-  :north         => ("travel", ",north")
-  :south         => ("travel", "claim,south")
-  :matched       => ("travel", "match,")
-  :north_matched => ("travel", "match,north")
-  :meal          => ("meals", ",")
+table cells(kind: Kind) -> (Category, Str) {
+  :own           => (:travel, ",")
+  :north         => (:travel, ",north")
+  :south         => (:travel, "claim,south")
+  :matched       => (:travel, "match,")
+  :north_matched => (:travel, "match,north")
+  :meal          => (:meals, ",")
+  :north_meal    => (:meals, ",north")
 }
 
 table covers(scope: Scope, kind: Kind) -> Bool {
-  :meals_too or :meals_only | :meal            => true
-  _                         | :meal            => false
-  :meals_only               | _                => false
-  :no_south                 | :south           => false
-  :partners_only            | :own or :matched => false
-  _                         | _                => true
+  :meals_too or :meals_only | :meal or :north_meal => true
+  _                         | :meal or :north_meal => false
+  :meals_only               | _                    => false
+  :no_south                 | :south               => false
+  :partners_only            | :own or :matched     => false
+  _                         | _                    => true
 }
 
 table lists(scope: Scope) -> Str {
@@ -103,11 +106,28 @@ table lists(scope: Scope) -> Str {
   :partners_only      => `"categories": ["travel"], "subaward_categories": ["travel"]`
 }
 
+table categories(scope: Scope) -> List<Category> {
+  :meals_too  => [:travel, :meals]
+  :meals_only => [:meals]
+  else        => [:travel]
+}
+
+// A term can only name a category that's allowed.
+fn Deal.optional_terms(self) -> Text {
+  var text = ""
+  if @no_overhead_on is some(category) and categories(@scope).has(category) {
+    text.add("\"no_overhead_categories\": [\"{category.name.upper_ascii()}\"],")
+  }
+
+  text
+}
+
 fn Deal.json(self) -> Text {
   cap = Usd.units(@cap)
   second_partner = if @scope is :no_south { "west" } else { "south" }
   """
     \{"award": "A", "start": "{date_in(@start)}", "end": "{date_in(@end)}", {lists(@scope)},
+    {@optional_terms()}
     "ceiling": {Usd.units(@ceiling * 8)}, "match_percent": {@match_share}, "overhead_rates": [
     \{"from": "2026-01-01", "percent": {@early_rate}},
     \{"from": "{date_in(@late_from)}", "percent": {@late_rate}}],
@@ -236,10 +256,11 @@ fn Model.owed_to_date(self) -> Int {
 
     var earning = 0
     for _ in 0..left {
-      if expense.kind is :north { north += 1 }
+      if @deal.no_overhead_on == cells(expense.kind).0 { continue }
+      is_north = expense.kind is :north | :north_meal
+      if is_north { north += 1 }
       if expense.kind is :south { south += 1 }
-      is_over =
-        expense.kind is :north and north > @deal.cap or expense.kind is :south and south > @deal.cap
+      is_over = is_north and north > @deal.cap or expense.kind is :south and south > @deal.cap
       if not is_over { earning += 1 }
     }
 

@@ -10,6 +10,16 @@ pub type Amount = Usd where 0 <= it <= max_amount, "must be from 0 to a quadrill
 // There's room for `max_amount` and the highest overhead on it.
 pub type Total = Usd where 0 <= it <= max_amount * 11
 
+// A figure that older claims don't have is saved as a `Positive?`, which is none and left out when
+// it's 0. So those claims keep their checksums, and an award without it keeps its draft codes.
+pub type Positive = Total where it > 0
+
+pub fn unless_zero(amount: Total) -> Positive? {
+  claim (result else 0) == amount
+
+  Positive.of(amount)
+}
+
 pub type Percent = Decimal(4)
 pub type OverheadPercent = Percent where 0 <= it <= 1000, "must be from 0 to 1000"
 pub type MatchPercent = Percent where 0 <= it <= 100, "must be from 0 to 100"

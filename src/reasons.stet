@@ -47,10 +47,14 @@ pub fn for_line(terms: Terms, line: Line, refunds: [Refund]) -> List<Text> {
     return reasons + ["No longer eligible under the amended terms: {explain(cost, why)}."]
   }
 
-  if line.before is some(before) { reasons.append(changes(before, line.after)) }
-  if line.after.base < line.after.direct and cost.subaward is some(name) {
+  if line.before is some(before) { reasons.append(changes(terms, cost, before, line.after)) }
+  if line.after.no_overhead is some(part) {
+    reasons.push("{dollars(part)} earns no overhead, since the award pays none on {cost.category}.")
+  }
+
+  if line.after.over_cap() > 0 and cost.subaward is some(name) {
     cap = terms.cap_of(name.key) else panic("an eligible cost's subaward is in the terms")
-    over = line.after.direct - line.after.base
+    over = line.after.over_cap()
     reasons.push("{dollars(over)} is over {name}'s cap of {dollars(cap)}, and earns no overhead.")
   }
 
@@ -62,7 +66,7 @@ pub fn for_line(terms: Terms, line: Line, refunds: [Refund]) -> List<Text> {
 }
 
 // Explains what refunds of the cost itself don't.
-fn changes(before: Value, after: Value) -> List<Text> {
+fn changes(terms: Terms, cost: Cost, before: Value, after: Value) -> List<Text> {
   if before == Value {} {
     // With nothing left, an eligible cost at a rate of 0% had this value too.
     if after.direct + after.matched == 0 {
@@ -79,7 +83,12 @@ fn changes(before: Value, after: Value) -> List<Text> {
     )
   }
 
-  if after.base != min(before.base, after.direct) {
+  if not terms.pays_overhead_on(cost.category) { return reasons }
+  if before.no_overhead is not none {
+    reasons.push(
+      "The amended terms pay overhead on {cost.category}, and {dollars(after.base)} now earns it."
+    )
+  } else if after.base != min(before.base, after.direct) {
     reasons.push(
       "The part below its subaward's cap has gone from {dollars(before.base)} to "
         + "{dollars(after.base)}."

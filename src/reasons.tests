@@ -78,6 +78,21 @@ test "each change to a cost says why" {
   expect first_line_reasons(edit history, terms, "") == ["Eligible again under the amended terms."]
 }
 
+test "a no-overhead category says so, and isn't mistaken for a cap" {
+  var history = Ledger(name("RIVER-26"))
+  barred = Terms { ..sample_terms(), no_overhead_categories: [name("Travel")] }
+  earns_none = "1,200.00 earns no overhead, since the award pays none on travel."
+  expect first_line_reasons(edit history, barred, "a,2026-02-01,travel,1200,,Trust,")
+    == [earns_none]
+  expect first_line_reasons(edit history, sample_terms(), "") == [
+    "The amended terms pay overhead on travel, and 1,000.00 now earns it.",
+    "200.00 is over Trust's cap of 1,000.00, and earns no overhead.",
+  ]
+  expect first_line_reasons(edit history, barred, "") == [earns_none]
+  expect first_line_reasons(edit history, barred, "r,2026-03-01,,-1200,,,a")
+    == ["Reduced by refund r of 1,200.00, received 2026-03-01."]
+}
+
 test "a cost with nothing left isn't called eligible again when only its rate has changed" {
   var history = Ledger(name("RIVER-26"))
   no_overhead = [Rate { from: day("2026-01-01"), percent: 0 }]

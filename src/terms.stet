@@ -20,13 +20,19 @@ pub data Terms {
   subawards: List<Subaward> = [],
   // An expense in one of these has to name its subaward, so that a blank cell can't evade a cap.
   subaward_categories: List<Name> = [],
+  // This defaults to none, which isn't saved, so that older claims keep their checksums and codes.
+  no_overhead_categories: List<Name>? = none,
 }
   where start <= end, "the award can't end before it starts",
     overhead_rates.any(rate => rate.from <= start), "an overhead rate must cover the start"
 
 pub Terms is Json
 
-pub type Invalid = two_rates(Date) | two_subawards(Name) | stray_subaward_category(Name)
+pub type Invalid =
+  | two_rates(Date)
+  | two_subawards(Name)
+  | stray_subaward_category(Name)
+  | stray_no_overhead_category(Name)
 
 pub Invalid is Shown {
   fn text(self) -> Text {
@@ -34,6 +40,7 @@ pub Invalid is Shown {
       :two_rates(date) => "two overhead rates start on {date}"
       :two_subawards(name) => "subaward {name} is listed twice"
       :stray_subaward_category(name) => "subaward category {name} isn't one of the categories"
+      :stray_no_overhead_category(name) => "no-overhead category {name} isn't one of the categories"
     }
   }
 }
@@ -54,6 +61,10 @@ pub fn read(text: Str) -> Terms {
     if not terms.allows(category) { fail Invalid.stray_subaward_category(category) }
   }
 
+  for category in terms.no_overhead_categories else [] {
+    if not terms.allows(category) { fail Invalid.stray_no_overhead_category(category) }
+  }
+
   terms
 }
 
@@ -65,6 +76,12 @@ pub fn Terms.allows(self, category: Name) -> Bool {
 
 pub fn Terms.needs_subaward(self, category: Name) -> Bool {
   @subaward_categories.any(each => each.key == category.key)
+}
+
+pub fn Terms.pays_overhead_on(self, category: Name) -> Bool {
+  claim result == every listed in @no_overhead_categories else [] { listed.key != category.key }
+
+  (@no_overhead_categories else []).all(listed => listed.key != category.key)
 }
 
 // Returns the rate that had most recently started on that day.

@@ -34,3 +34,12 @@ test "terms that are unclear or impossible are refused" {
   expect refusal("RIVER-26", " ") == `"award": can't be blank`
   expect refusal(`"subawards"`, `"sub_awards"`).contains("sub_awards")
 }
+
+// Returns why the sample terms are refused with this term added.
+fn refusal_with(term: Str) -> Text { refusal(`"ceiling"`, "{term}, \"ceiling\"") }
+
+test "a no-overhead category has to be one of the categories" {
+  expect refusal_with(`"no_overhead_categories": [" Travel", "travel"]`) == "accepted"
+  expect refusal_with(`"no_overhead_categories": ["travel", "Meals"]`)
+    == "no-overhead category Meals isn't one of the categories"
+}

@@ -1,7 +1,7 @@
 // Decides whether a cost is eligible, and what it's worth as a direct cost, overhead or match.
 import time { Date }
 import ./expenses { Cost }
-import ./money { Amount, OverheadPercent, Total, Usd, whole }
+import ./money { Amount, OverheadPercent, Positive, Total, Usd, whole }
 import ./names { Name }
 import ./terms { Terms }
 
@@ -61,7 +61,11 @@ pub data Value {
   base: Amount = 0,  // the part of `direct` that earns overhead
   rate: OverheadPercent = 0,
   overhead: Total = 0,
+  no_overhead: Positive? = none,  // the part of `direct` that earns none because of its category
 }
+
+// The part of `direct` that earns no overhead only because of its subaward's cap.
+pub fn Value.over_cap(self) -> Usd { @direct - (@no_overhead else 0) - @base }
 
 pub data Valued { spending: Spending, value: Value }
 
@@ -108,9 +112,21 @@ fn value_one(terms: Terms, spending: Spending, room: Amount) -> Value {
   match spending.cost.purpose {
     :matching => Value { matched: spending.net }
     :reimbursement => {
-      base = min(spending.net, room)
+      earning: Amount = if terms.pays_overhead_on(spending.cost.category) {
+        spending.net
+      } else {
+        0
+      }
+
+      base = min(earning, room)
       rate = terms.rate_on(spending.cost.incurred).percent
-      Value { direct: spending.net, base, rate, overhead: money.overhead_on(base, rate) }
+      Value {
+        direct: spending.net,
+        base,
+        rate,
+        overhead: money.overhead_on(base, rate),
+        no_overhead: money.unless_zero(spending.net - earning),
+      }
     }
   }
 }

@@ -1,8 +1,8 @@
 import ./samples { day, name, rows, sample_terms }
 
-fn values(text: Str) -> List<Value> {
+fn values(text: Str, terms: Terms = sample_terms()) -> List<Value> {
   all = rows(text).costs.map(cost => Spending { cost, net: cost.amount })
-  value_all(sample_terms(), all).map(each => each.value)
+  value_all(terms, all).map(each => each.value)
 }
 
 fn why_not(row: Str) -> Ineligibility? { ineligibility(sample_terms(), rows(row).costs[0]) }
@@ -47,4 +47,18 @@ test "match and ineligible costs earn no overhead, and use none of a cap" {
     """)
   expect found
     == [Value { matched: 900 }, Value {}, Value { direct: 900, base: 900, rate: 10, overhead: 90 }]
+}
+
+test "nor does a cost in a no-overhead category" {
+  terms = Terms { ..sample_terms(), no_overhead_categories: [name("TRAVEL")] }
+  found = values(
+    """
+      a,2026-02-01,travel,900,,Trust,
+      b,2026-02-01,travel,50,,,
+      c,2026-02-01,partners,1200,,Trust,
+      """,
+    terms,
+  )
+  expect found.map(value => value.direct) == [900, 50, 1200]
+  expect found.map(value => value.overhead) == [0, 0, 100]
 }

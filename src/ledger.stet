@@ -164,6 +164,7 @@ fn appraise(terms: Terms, all: [Spending]) -> (List<Valued>, Costs) {
     direct: valued.sum(each => each.value.direct),
     overhead: valued.sum(each => each.value.overhead),
     matched: valued.sum(each => each.value.matched),
+    over_budget: money.unless_zero(valued.sum(each => each.value.over_budget else 0)),
   }
 
   (valued, costs)
@@ -243,9 +244,8 @@ pub fn Ledger.with_claim(take self, next: Claim) -> Ledger {
     fail wrong
   }
 
-  withheld = next.after.over_ceiling + next.after.shortfall
   if next.after.costs != costs { fail wrong }
-  if next.after.reimbursable != costs.direct + costs.overhead - withheld { fail wrong }
+  if next.after.reimbursable != costs.direct + costs.overhead - next.after.withheld() { fail wrong }
 
   @left_out.note_costs(next.excluded)
   @left_out.note_refunds(next.refunds)
@@ -258,9 +258,13 @@ pub fn Ledger.with_claim(take self, next: Claim) -> Ledger {
 fn after_line(costs: Costs, line: Line) -> Costs? {
   (before, after) = (line.before else Value {}, line.after)
   if after.direct + after.matched > line.spending.net { return none }
+  if after.within_budget() < 0 { return none }
+  over_budget =
+    (costs.over_budget else 0) - (before.over_budget else 0) + (after.over_budget else 0)
   Costs {
     direct: try Total.of(costs.direct - before.direct + after.direct),
     overhead: try Total.of(costs.overhead - before.overhead + after.overhead),
     matched: try Total.of(costs.matched - before.matched + after.matched),
+    over_budget: money.unless_zero(try Total.of(over_budget)),
   }
 }

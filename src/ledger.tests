@@ -1,4 +1,4 @@
-import ./samples { day, name, rows, sample_terms }
+import ./samples { day, name, rows, sample_terms, with_travel_budget }
 import ./terms { Rate }
 
 fn new_ledger() -> Ledger { Ledger(name("river-26")) }
@@ -94,6 +94,31 @@ test "amended terms adjust what was claimed" {
   expect ledger.submit(Terms { ..no_match(), overhead_rates: final_rates }, "") == 2.50
   expect ledger.submit(Terms { ..no_match(), categories: [name("partners")] }, "") == -112.50
   expect ledger.submit(no_match(), "a,2026-02-01,travel,100,,,") == 110
+}
+
+test "room in a budget goes to the costs next in order, at their own day's rate" {
+  var ledger = new_ledger()
+  terms = Terms { ..with_travel_budget(1000), match_percent: 0 }
+  expect ledger.submit(terms, "a,2026-02-01,travel,1000,,,") == 1100
+  expect ledger.submit(terms, "b,2026-08-01,travel,300,,,") == 0
+  expect ledger.submit(terms, "c,2026-01-01,travel,300,,,") == 0
+  expect ledger.submit(terms, "r,2026-09-01,,-400,,,a") == -40 + 45 + 10
+  expect ledger.submit(no_match(), "") == 220
+}
+
+test "a claim can't hide what's over budget, or put more over than was spent" {
+  file = rows("a,2026-02-01,travel,100,,,\nb,2026-02-01,salaries,500,,,")
+  var edited = new_ledger().draft(with_travel_budget(60), file, day("2026-03-31"))
+  match each(0..3) {
+    0 => edited.lines[0].after.over_budget = none
+    1 => edited.after.reimbursable += 40
+    else => {
+      (edited.lines[0].after.over_budget, edited.after.costs.over_budget) = (140, 140)
+      edited.after.reimbursable -= 100
+    }
+  }
+
+  expect new_ledger().with_claim(edited) fails Mismatch.does_not_add_up(1)
 }
 
 test "another award's terms are refused" {

@@ -422,3 +422,119 @@ test "stray quotes can't hide the rows between them" with scenarios {
     )
   })
 }
+
+const wetland_rows = """
+  id,date,category,amount,use,subaward,refund_of,description
+  E-1,2026-01-31,salaries,30000.00,,,,Staff
+  E-2,2026-02-10,equipment,42000.00,,,,Spectrometer
+  E-3,2026-02-12,travel,4200.00,,,,Site visit
+  E-4,2026-03-12,travel,2600.00,,,,Conference
+  E-5,2026-03-15,stipends,9000.00,,,,Trainees
+  E-6,2026-03-15,partners,20000.00,,Delta Lab,,Testing
+  """
+
+const wetland_terms = """
+  "categories": ["salaries", "travel", "equipment", "stipends", "partners"],
+  "ceiling": 300000, "match_percent": 0, "overhead_rates": [\{"from": "2026-01-01", "percent": 52}],
+  "subawards": [\{"name": "Delta Lab", "cap": 25000}], "subaward_categories": ["partners"]
+  """
+
+const wetland_limits = """
+  "budget": [\{"category": "salaries", "amount": 120000}, \{"category": "travel", "amount": 5000},
+  \{"category": "equipment", "amount": 42000}], "no_overhead_categories": ["equipment", "Stipends"]
+  """
+
+// Writes the terms of WET-26, which have these besides its name and dates.
+fn write_terms(members: List<Str>) {
+  write_file(
+    "terms",
+    `{"award": "WET-26", "start": "2026-01-01", "end": "2026-12-31", ` + members.join(", ") + "}",
+  )
+}
+
+fn with_wetland_award(members: List<Str>, rows: Str, scene: fn()) {
+  scenarios.run(main, autostart: false, () => {
+    write_terms(members)
+    write_file("rows", rows)
+    expect run_command(init_line).exit_code == 0
+    scene()
+  })
+}
+
+test "a claim shows what's over budget, until none is left and there's no budget" with scenarios {
+  with_wetland_award([wetland_terms, wetland_limits], wetland_rows, () => {
+    expect run_command(finalize_line("{plain_inputs} 2026-03-31")) == success("""
+      Claim 1 for WET-26, through 2026-03-31 (FINAL)
+
+      Costs claimed
+        Id   Date        Category                 Direct  Over budget       Base  Rate   Overhead  Description
+        E-1  2026-01-31  salaries              30,000.00         0.00  30,000.00   52%  15,600.00  Staff
+        E-2  2026-02-10  equipment             42,000.00         0.00       0.00   52%       0.00  Spectrometer
+          * 42,000.00 earns no overhead, since the award pays none on equipment.
+        E-3  2026-02-12  travel                 4,200.00         0.00   4,200.00   52%   2,184.00  Site visit
+        E-4  2026-03-12  travel                 2,600.00     1,800.00     800.00   52%     416.00  Conference
+          * 1,800.00 is over the travel budget of 5,000.00, so it's withheld and earns no overhead.
+        E-5  2026-03-15  stipends               9,000.00         0.00       0.00   52%       0.00  Trainees
+          * 9,000.00 earns no overhead, since the award pays none on stipends.
+        E-6  2026-03-15  partners (Delta Lab)  20,000.00         0.00  20,000.00   52%  10,400.00  Testing
+
+      Summary                   Earlier claims  This claim     To date
+        Direct costs                      0.00  107,800.00  107,800.00
+        Overhead                          0.00   28,600.00   28,600.00
+        Over the budget                   0.00   -1,800.00   -1,800.00
+        Over the ceiling                  0.00        0.00        0.00
+        Match shortfall                   0.00        0.00        0.00
+        Reimbursement                     0.00  134,600.00  134,600.00
+
+        Match required                    0.00        0.00        0.00
+        Match put up                      0.00        0.00        0.00
+        Left under the ceiling                              165,400.00
+          * Costs to date are 1,800.00 over the budget, and that can't be claimed.
+
+      Amount claimed: $134,600.00
+
+      """)
+
+    write_terms([wetland_terms])
+    write_file("rows", header)
+    expect run_command(finalize_line("{plain_inputs} 2026-06-30")) == success("""
+      Claim 2 for WET-26, through 2026-06-30 (FINAL)
+
+      Adjustments to earlier claims
+        Id   Date        Category   Direct  Over budget   Overhead  Match  Description
+        E-2  2026-02-10  equipment    0.00         0.00  21,840.00   0.00  Spectrometer
+          * The amended terms pay overhead on equipment, and 42,000.00 now earns it.
+        E-4  2026-03-12  travel       0.00    -1,800.00     936.00   0.00  Conference
+          * The part over the travel budget has fallen by 1,800.00, from 1,800.00 to 0.00.
+        E-5  2026-03-15  stipends     0.00         0.00   4,680.00   0.00  Trainees
+          * The amended terms pay overhead on stipends, and 9,000.00 now earns it.
+
+      Summary                   Earlier claims  This claim     To date
+        Direct costs                107,800.00        0.00  107,800.00
+        Overhead                     28,600.00   27,456.00   56,056.00
+        Over the budget              -1,800.00    1,800.00        0.00
+        Over the ceiling                  0.00        0.00        0.00
+        Match shortfall                   0.00        0.00        0.00
+        Reimbursement               134,600.00   29,256.00  163,856.00
+
+        Match required                    0.00        0.00        0.00
+        Match put up                      0.00        0.00        0.00
+        Left under the ceiling                              136,144.00
+          * 1,800.00 that earlier claims withheld is released.
+
+      Amount claimed: $29,256.00
+
+      """)
+
+    third = run_command("draft {plain_inputs} 2026-09-30")
+    expect third.exit_code == 0 and not third.stdout.contains("budget")
+  })
+}
+
+test "a budget line for a category that the award doesn't have is refused" with scenarios {
+  with_wetland_award([wetland_terms], wetland_rows, () => {
+    write_terms([wetland_terms, `"budget": [{"category": "travle", "amount": 5000}]`])
+    expect run_command("draft {plain_inputs} 2026-03-31")
+      == refused("terms: budget category travle isn't one of the categories")
+  })
+}

@@ -33,6 +33,8 @@ data Deal {
   late_from: RateMonth,
   cap: Cents,
   no_overhead_on: Category?,
+  travel_budget: Cents?,
+  meals_budget: Cents?,
 }
 
 // Which rows the file has besides the new ones, and whether the ledger is saved and loaded after.
@@ -68,7 +70,7 @@ data Model {
   replaced: List<Credit> = [],            // those that were waiting, and whose id a new row has
   claim_numbers: Map<Text, Int> = Map(),  // the claim that took in each id
   claims: Int = 0,
-  paid: Int = 0,
+  last: Standing = Standing {},  // as the last claim left it
   next_id: Int = 1000,
 }
 
@@ -112,9 +114,21 @@ table categories(scope: Scope) -> List<Category> {
   else        => [:travel]
 }
 
+fn Deal.budget(self, category: Category) -> Int? {
+  if not categories(@scope).has(category) { return none }
+  match category {
+    :travel => (try @travel_budget) * 2
+    :meals => (try @meals_budget) / 2
+  }
+}
+
 // A term can only name a category that's allowed.
 fn Deal.optional_terms(self) -> Text {
-  var text = ""
+  lines = Category.all.filter_map(category => {
+    "\{\"category\": \"{category}\", \"amount\": {Usd.units(try @budget(category))}}"
+  })
+
+  var text = if lines.is_empty() { "" } else { "\"budget\": [{lines.join(", ")}]," }
   if @no_overhead_on is some(category) and categories(@scope).has(category) {
     text.add("\"no_overhead_categories\": [\"{category.name.upper_ascii()}\"],")
   }
@@ -245,8 +259,20 @@ fn Model.left_of(self, expense: Expense) -> Int {
   expense.cents - applied.sum(credit => credit.cents)
 }
 
-fn Model.owed_to_date(self) -> Int {
-  var asked = 0, matched = 0, north = 0, south = 0
+// The award's figures to date. `within` and `over` split each category's direct costs by its
+// budget.
+data Standing {
+  within: Map<Category, Int> = Map(),
+  over: Map<Category, Int> = Map(),
+  overhead: Int = 0,
+  over_ceiling: Int = 0,
+  shortfall: Int = 0,
+  owed: Int = 0,
+}
+
+// Follows each cent in turn.
+fn Model.standing(self) -> Standing {
+  var now = Standing {}, matched = 0, north = 0, south = 0
   for expense in @claimed.filter(each => @deal.allows(each)) {
     left = @left_of(expense)
     if expense.kind is :matched | :north_matched {
@@ -254,9 +280,16 @@ fn Model.owed_to_date(self) -> Int {
       continue
     }
 
+    category = cells(expense.kind).0
     var earning = 0
     for _ in 0..left {
-      if @deal.no_overhead_on == cells(expense.kind).0 { continue }
+      if @deal.budget(category) == (now.within.get(category) else 0) {
+        now.over.increment(category)
+        continue
+      }
+
+      now.within.increment(category)
+      if @deal.no_overhead_on == category { continue }
       is_north = expense.kind is :north | :north_meal
       if is_north { north += 1 }
       if expense.kind is :south { south += 1 }
@@ -265,13 +298,19 @@ fn Model.owed_to_date(self) -> Int {
     }
 
     rate = if expense.month < @deal.late_from { @deal.early_rate } else { @deal.late_rate }
-    asked += left + earning * rate / 100
+    now.overhead += earning * rate / 100
   }
 
-  all_costs = asked + matched
-  var owed = min(asked, @deal.ceiling * 8)
-  while (all_costs - owed) * 100 < all_costs * @deal.match_share { owed -= 1 }
-  owed
+  asked = now.within.values().sum() + now.overhead
+  all_costs = asked + now.over.values().sum() + matched
+  now.owed = min(asked, @deal.ceiling * 8)
+  now.over_ceiling = asked - now.owed
+  while (all_costs - now.owed) * 100 < all_costs * @deal.match_share {
+    now.owed -= 1
+    now.shortfall += 1
+  }
+
+  now
 }
 
 // Says what became of each cost and refund, in the model's words.
@@ -312,7 +351,7 @@ fn cents_in(figure: Str) -> Int {
 }
 
 // The funder only sees what's printed.
-fn check_report(next: Claim, fates: [Text], amount: Int) {
+fn check_report(next: Claim, fates: [Text], amount: Int, shows_budget: Bool) {
   page = report.render(next, :draft)
   label = if amount < 0 { "Amount owed to the funder" } else { "Amount claimed" }
   expect page.ends_with("\n{label}: ${Usd.units(amount.abs())}\n")
@@ -329,21 +368,24 @@ fn check_report(next: Claim, fates: [Text], amount: Int) {
     == fates.map(fate => "{fate.cut(' ').0} {not fate.ends_with("taken_in")}").sorted()
 
   // The items add up to the summary's column for this claim, and that adds up to the amount.
-  for (title, from_end, adjusted_from_end, total) in [
-    ("Costs claimed", 4, 3, "Direct costs"),
-    ("Costs claimed", 1, 2, "Overhead"),
-    ("Costs put up as match", 1, 1, "Match put up"),
+  expect page.contains("Over the budget") == shows_budget
+  extra = if shows_budget { 1 } else { 0 }
+  for (title, from_end, adjusted_from_end, total, sign) in [
+    ("Costs claimed", 4 + extra, 3 + extra, "Direct costs", 1),
+    ("Costs claimed", 4, 3, "Over the budget", -extra),
+    ("Costs claimed", 1, 2, "Overhead", 1),
+    ("Costs put up as match", 1, 1, "Match put up", 1),
   ] {
     itemized = column(items, from_end, row => row.title == title)
       + column(items, adjusted_from_end, row => row.title.starts_with("Adjustments"))
-    expect itemized == column(rows, 2, row => row.words.join(" ").starts_with(total))
+    expect sign * itemized == column(rows, 2, row => row.words.join(" ").starts_with(total))
   }
 
   summary = rows.filter(row => row.title.starts_with("Summary"))
-  expect column(summary[..4], 2, _ => true) == amount
+  expect column(summary[..4 + extra], 2, _ => true) == amount
 
   // Any fall in what's withheld is explained, and it's only called released if it's asked for.
-  fall = max(column(summary[2..4], 2, _ => true), 0)
+  fall = max(column(summary[2..4 + extra], 2, _ => true), 0)
   expect noted(page, "that earlier claims withheld") == fall
   expect noted(page, "withheld is released") == min(fall, max(amount, 0))
 }
@@ -358,7 +400,9 @@ fn check_claim(edit model: Model, edit real: Ledger, filing: Filing) {
   (rows, fates) = model.file_claim(filing)
   file = expenses.read("{header}{rows.join("\n")}")
   var next = real.draft(terms.read(model.deal.json()), file, day(date_in(filing.through)))
-  amount = model.owed_to_date() - replace(edit model.paid, model.owed_to_date())
+  now = model.standing()
+  earlier = replace(edit model.last, now)
+  amount = now.owed - earlier.owed
   expect next.amount().units == amount
 
   // Every row is in the claim exactly once, as an item or with the right reason.
@@ -370,10 +414,20 @@ fn check_claim(edit model: Model, edit real: Ledger, filing: Filing) {
     is_whole = line.before is none
       and line.spending.net == line.spending.cost.amount
       and line.after.base == line.after.direct
-    expect is_whole or not reasons.for_line(next.terms, line, refunds).is_empty()
+    given = reasons.for_line(next.terms, line, refunds)
+    expect is_whole or not given.is_empty()
+
+    // Only a cost in a subaward is said to meet a cap.
+    expect line.spending.cost.subaward is not none or not given.any(text => text.contains(" cap "))
+    if line.after.over_budget is some(part) {
+      expect given.any(
+        text => text.starts_with("{part} is over the {line.spending.cost.category} ")
+      )
+    }
   }
 
-  check_report(next, fates, amount)
+  has_budget_line = Category.all.any(category => model.deal.budget(category) is not none)
+  check_report(next, fates, amount, has_budget_line or not earlier.over.is_empty())
   if model.leave_waiting(filing) is some(held) { next.refunds.excluded.push(held) }
   real = real.with_claim(next)
   if filing.reloads { real = claims_file.decode(claims_file.encode(real)) }

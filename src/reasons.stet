@@ -48,6 +48,13 @@ pub fn for_line(terms: Terms, line: Line, refunds: [Refund]) -> List<Text> {
   }
 
   if line.before is some(before) { reasons.append(changes(terms, cost, before, line.after)) }
+  if line.after.over_budget is some(part) and terms.budget_of(cost.category.key) is some(budget) {
+    reasons.push(
+      "{dollars(part)} is over the {cost.category} budget of {dollars(budget)}, so it's withheld "
+        + "and earns no overhead."
+    )
+  }
+
   if line.after.no_overhead is some(part) {
     reasons.push("{dollars(part)} earns no overhead, since the award pays none on {cost.category}.")
   }
@@ -83,12 +90,21 @@ fn changes(terms: Terms, cost: Cost, before: Value, after: Value) -> List<Text> 
     )
   }
 
+  (was_over, is_over) = (before.over_budget else 0, after.over_budget else 0)
+  if is_over != was_over {
+    moved = if is_over > was_over { "risen" } else { "fallen" }
+    reasons.push(
+      "The part over the {cost.category} budget has {moved} by "
+        + "{dollars((is_over - was_over).abs())}, from {dollars(was_over)} to {dollars(is_over)}."
+    )
+  }
+
   if not terms.pays_overhead_on(cost.category) { return reasons }
   if before.no_overhead is not none {
     reasons.push(
       "The amended terms pay overhead on {cost.category}, and {dollars(after.base)} now earns it."
     )
-  } else if after.base != min(before.base, after.direct) {
+  } else if has_cap_moved(before, after) {
     reasons.push(
       "The part below its subaward's cap has gone from {dollars(before.base)} to "
         + "{dollars(after.base)}."
@@ -98,10 +114,22 @@ fn changes(terms: Terms, cost: Cost, before: Value, after: Value) -> List<Text> 
   reasons
 }
 
+// A base also follows the part of its cost that's within the budget, which isn't the cap's doing.
+fn has_cap_moved(before: Value, after: Value) -> Bool {
+  (before.over_cap() > 0 or after.over_cap() > 0)
+    and after.base != min(before.base, after.within_budget())
+}
+
 // Explains what's withheld from the claim as a whole, and what's released.
 pub fn for_totals(request: Claim) -> List<Text> {
   (terms, before, after) = (request.terms, request.before, request.after)
   var reasons = List<Text>()
+  if after.over_budget() > 0 {
+    reasons.push(
+      "Costs to date are {dollars(after.over_budget())} over the budget, and that can't be claimed."
+    )
+  }
+
   if after.over_ceiling > 0 {
     reasons.push(
       "Costs to date are {dollars(after.over_ceiling)} over the award's ceiling of "
@@ -110,7 +138,7 @@ pub fn for_totals(request: Claim) -> List<Text> {
   }
 
   if after.shortfall > 0 {
-    covered = after.costs.matched + after.over_ceiling
+    covered = after.costs.matched + after.over_budget() + after.over_ceiling
     reasons.push(
       "The organization must cover {percent(terms.match_percent)} of all costs to date, "
         + "which is {dollars(after.required_match)}, and has covered {dollars(covered)}."
@@ -121,7 +149,7 @@ pub fn for_totals(request: Claim) -> List<Text> {
   }
 
   // Less is also withheld once a cost is refunded or ineligible, but that releases nothing.
-  fall = before.over_ceiling + before.shortfall - after.over_ceiling - after.shortfall
+  fall = before.withheld() - after.withheld()
   released = max(min(fall, request.amount()), 0)
   if released > 0 {
     reasons.push("{dollars(released)} that earlier claims withheld is released.")

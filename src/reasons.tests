@@ -1,6 +1,6 @@
 import ./expenses
 import ./ledger { Ledger }
-import ./samples { day, header, name, rows, sample_terms }
+import ./samples { day, header, name, rows, sample_terms, with_travel_budget }
 import ./terms { Rate, Subaward }
 
 // Makes the next claim final, and returns it.
@@ -91,6 +91,38 @@ test "a no-overhead category says so, and isn't mistaken for a cap" {
   expect first_line_reasons(edit history, barred, "") == [earns_none]
   expect first_line_reasons(edit history, barred, "r,2026-03-01,,-1200,,,a")
     == ["Reduced by refund r of 1,200.00, received 2026-03-01."]
+}
+
+test "a budget says what's over it and how that has changed, and isn't mistaken for a cap" {
+  var history = Ledger(name("RIVER-26"))
+  row = "a,2026-02-01,travel,1200,,Trust,"
+  expect first_line_reasons(edit history, with_travel_budget(500), row)
+    == ["700.00 is over the travel budget of 500.00, so it's withheld and earns no overhead."]
+  expect first_line_reasons(edit history, with_travel_budget(900), "") == [
+    "The part over the travel budget has fallen by 400.00, from 700.00 to 300.00.",
+    "300.00 is over the travel budget of 900.00, so it's withheld and earns no overhead.",
+  ]
+  expect first_line_reasons(edit history, sample_terms(), "") == [
+    "The part over the travel budget has fallen by 300.00, from 300.00 to 0.00.",
+    "The part below its subaward's cap has gone from 900.00 to 1,000.00.",
+    "200.00 is over Trust's cap of 1,000.00, and earns no overhead.",
+  ]
+  expect first_line_reasons(edit history, with_travel_budget(0), "") == [
+    "The part over the travel budget has risen by 1,200.00, from 0.00 to 1,200.00.",
+    "1,200.00 is over the travel budget of 0.00, so it's withheld and earns no overhead.",
+  ]
+}
+
+test "what's over budget is withheld, covers part of the share, and can be released" {
+  var history = Ledger(name("RIVER-26"))
+  expect for_totals(submit(edit history, with_travel_budget(900), "a,2026-02-01,travel,1000,,,"))
+    == [
+      "Costs to date are 100.00 over the budget, and that can't be claimed.",
+      "The organization must cover 20% of all costs to date, which is 218.00, and has covered 100.00.",
+      "The shortfall of 118.00 is withheld until more match is put up.",
+    ]
+  expect for_totals(submit(edit history, sample_terms(), "m,2026-02-01,travel,500,match,,"))
+    == ["218.00 that earlier claims withheld is released."]
 }
 
 test "a cost with nothing left isn't called eligible again when only its rate has changed" {

@@ -6,6 +6,7 @@ import ./ledger { Claim, Ledger, Line }
 import ./money { Usd, dollars, percent }
 import ./reasons
 import ./settlement { Settlement }
+import ./valuation { Value }
 
 pub table Status | word: Str {
   draft          | "DRAFT"
@@ -76,13 +77,19 @@ fn refund_cells(refund: Refund) -> List<Text> {
   ["{refund.id}", "{refund.received}", "refund", dollars(-refund.amount), "of {refund.cost_id}"]
 }
 
+// Says whether the claim has a column and a row for what's over budget.
+fn shows_budget(request: Claim) -> Bool {
+  not (request.terms.budget else []).is_empty() or request.before.over_budget() > 0
+}
+
 fn items(request: Claim) -> List<Text> {
+  with_budget = shows_budget(request)
   refunds = request.refunds.applied.group_by(refund => refund.cost_id.key)
   var claimed = List<Row>(), matched = List<Row>(), adjusted = List<Row>()
   for line in request.lines {
     cost = line.spending.cost
     row = Row {
-      cells: cost_cells(cost, figures_of(line)),
+      cells: cost_cells(cost, figures_of(line, with_budget)),
       reasons: reasons.for_line(request.terms, line, refunds.get(cost.id.key) else []),
     }
 
@@ -95,10 +102,11 @@ fn items(request: Claim) -> List<Text> {
     }
   }
 
+  direct: List<Text> = if with_budget { ["Direct", "Over budget"] } else { ["Direct"] }
   [
-    section("Costs claimed", ["Direct", "Base", "Rate", "Overhead"], claimed),
+    section("Costs claimed", direct + ["Base", "Rate", "Overhead"], claimed),
     section("Costs put up as match", ["Match"], matched),
-    section("Adjustments to earlier claims", ["Direct", "Overhead", "Match"], adjusted),
+    section("Adjustments to earlier claims", direct + ["Overhead", "Match"], adjusted),
     section(
       "Refunds, already taken off the figures above",
       ["Amount"],
@@ -108,24 +116,20 @@ fn items(request: Claim) -> List<Text> {
 }
 
 // An adjustment shows what has changed, so that each column adds up to this claim's summary.
-fn figures_of(line: Line) -> List<Text> {
-  now = line.after
-  if line.before is some(was) {
-    return [
-      dollars(now.direct - was.direct),
-      dollars(now.overhead - was.overhead),
-      dollars(now.matched - was.matched),
-    ]
+fn figures_of(line: Line, with_budget: Bool) -> List<Text> {
+  (was, now) = (line.before else Value {}, line.after)
+  var direct: List<Text> = [dollars(now.direct - was.direct)]
+  if with_budget {
+    direct.push(dollars((now.over_budget else 0) - (was.over_budget else 0)))
+  }
+
+  if line.before is not none {
+    return direct + [dollars(now.overhead - was.overhead), dollars(now.matched - was.matched)]
   }
 
   match line.spending.cost.purpose {
     :matching => [dollars(now.matched)]
-    :reimbursement => [
-      dollars(now.direct),
-      dollars(now.base),
-      percent(now.rate),
-      dollars(now.overhead),
-    ]
+    :reimbursement => direct + [dollars(now.base), percent(now.rate), dollars(now.overhead)]
   }
 }
 
@@ -152,10 +156,16 @@ fn exclusions(request: Claim) -> List<Text> {
 }
 
 fn summary(request: Claim) -> Text {
-  rows: List<List<Text>> = [
+  var rows: List<List<Text>> = [
     ["Summary", "Earlier claims", "This claim", "To date"],
     summary_row(request, "Direct costs", each => each.costs.direct),
     summary_row(request, "Overhead", each => each.costs.overhead),
+  ]
+  if shows_budget(request) {
+    rows.push(summary_row(request, "Over the budget", each => -each.over_budget()))
+  }
+
+  rows += [
     summary_row(request, "Over the ceiling", each => -each.over_ceiling),
     summary_row(request, "Match shortfall", each => -each.shortfall),
     summary_row(request, "Reimbursement", each => each.reimbursable),

@@ -1,8 +1,9 @@
 // Values that several modules' tests share.
 import time { Date }
 import ./expenses { Expenses }
+import ./money { Amount }
 import ./names { Name }
-import ./terms { Terms }
+import ./terms { BudgetLine, Terms }
 
 // The rates are out of order on purpose.
 pub const terms_json = """
@@ -24,6 +25,10 @@ pub const terms_json = """
 
 pub fn sample_terms() -> Terms {
   terms.read(terms_json) catch e { panic("the sample terms are valid") }
+}
+
+pub fn with_travel_budget(amount: Amount) -> Terms {
+  Terms { ..sample_terms(), budget: [BudgetLine { category: name("Travel"), amount }] }
 }
 
 pub fn day(text: Str) -> Date { Date.read(text) else panic("that's a date") }

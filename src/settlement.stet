@@ -1,8 +1,13 @@
-// Applies the ceiling and the match to all of an award's costs to date.
-import ./money { Amount, MatchPercent, Total, whole }
+// Applies the budget, the ceiling and the match to all of an award's costs to date.
+import ./money { Amount, MatchPercent, Positive, Total, Usd, whole }
 
 // Eligible costs, added up.
-pub data Costs { direct: Total = 0, overhead: Total = 0, matched: Total = 0 }
+pub data Costs {
+  direct: Total = 0,
+  overhead: Total = 0,
+  matched: Total = 0,
+  over_budget: Positive? = none,  // a part of `direct`
+}
 
 pub data Settlement {
   costs: Costs = Costs {},
@@ -12,34 +17,41 @@ pub data Settlement {
   reimbursable: Total = 0,
 }
 
-// The ceiling comes first. The organization pays whatever is over it, so that counts toward its
-// share, and the shortfall is only what more match would really release.
+pub fn Settlement.over_budget(self) -> Total { @costs.over_budget else 0 }
+
+pub fn Settlement.withheld(self) -> Usd { @over_budget() + @over_ceiling + @shortfall }
+
+// The budget comes first, and then the ceiling. The organization pays whatever is over either, so
+// that counts toward its share, and the shortfall is only what more match would really release.
 pub fn settle(costs: Costs, ceiling: Amount, match_percent: MatchPercent) -> Settlement {
   require costs.direct + costs.overhead + costs.matched <= money.max_amount * 11
+  require (costs.over_budget else 0) <= costs.direct
   claim result.costs == costs
 
   // Each dollar that's asked for is either reimbursed or withheld for a stated reason.
-  claim result.reimbursable + result.over_ceiling + result.shortfall
+  claim result.reimbursable + (costs.over_budget else 0) + result.over_ceiling + result.shortfall
     == costs.direct + costs.overhead
-  claim result.over_ceiling == max(costs.direct + costs.overhead - ceiling, 0)
+  claim result.over_ceiling
+    == max(costs.direct - (costs.over_budget else 0) + costs.overhead - ceiling, 0)
 
   // The funder pays all that it may, and not a cent more.
   claim may_pay(result.reimbursable.units, costs, ceiling, match_percent)
   claim not may_pay(result.reimbursable.units + 1, costs, ceiling, match_percent)
 
-  requested = costs.direct + costs.overhead
-  required_match = money.share_of(requested + costs.matched, match_percent)
+  over_budget = costs.over_budget else 0
+  requested = costs.direct - over_budget + costs.overhead
+  required_match = money.share_of(costs.direct + costs.overhead + costs.matched, match_percent)
   over_ceiling = max(requested - ceiling, 0)
-  shortfall = max(required_match - costs.matched - over_ceiling, 0)
+  shortfall = max(required_match - costs.matched - over_budget - over_ceiling, 0)
   reimbursable = requested - over_ceiling - shortfall
   Settlement { costs, required_match, over_ceiling, shortfall, reimbursable }
 }
 
 // Says whether the funder could pay this much in all, and stay within the ceiling, pay for nothing
-// that was put up as match, and leave the organization its whole share.
+// that was put up as match or is over budget, and leave the organization its whole share.
 pub spec fn may_pay(cents: Int, costs: Costs, ceiling: Amount, share: MatchPercent) -> Bool {
   all_costs = costs.direct.units + costs.overhead.units + costs.matched.units
   0 <= cents <= ceiling.units
-    and cents + costs.matched.units <= all_costs
+    and cents + costs.matched.units + (costs.over_budget else 0).units <= all_costs
     and (all_costs - cents) * whole >= all_costs * share.units
 }

@@ -27,3 +27,14 @@ test "overhead is among the costs that are shared" {
   settled = settle(Costs { direct: 800, overhead: 80, matched: 120 }, 1000, 20)
   expect settled.required_match == 200 and settled.reimbursable == 800
 }
+
+test "what's over budget doesn't count against the ceiling, and does count toward the share" {
+  costs = Costs { direct: 13_000, overhead: 1200, matched: 1000, over_budget: 1000 }
+  expect settle(costs, 12_500, 25) == Settlement {
+    costs,
+    required_match: 3800,
+    over_ceiling: 700,
+    shortfall: 1100,
+    reimbursable: 11_400,
+  }
+}

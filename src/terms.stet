@@ -9,6 +9,9 @@ pub data Rate { from: Date, percent: OverheadPercent }
 
 pub data Subaward { name: Name, cap: Amount }
 
+// The most direct cost that the funder pays in a category, over the whole award.
+pub data BudgetLine { category: Name, amount: Amount }
+
 pub data Terms {
   award: Name,
   start: Date,
@@ -20,7 +23,8 @@ pub data Terms {
   subawards: List<Subaward> = [],
   // An expense in one of these has to name its subaward, so that a blank cell can't evade a cap.
   subaward_categories: List<Name> = [],
-  // This defaults to none, which isn't saved, so that older claims keep their checksums and codes.
+  // These default to none, which isn't saved, so that older claims keep their checksums and codes.
+  budget: List<BudgetLine>? = none,
   no_overhead_categories: List<Name>? = none,
 }
   where start <= end, "the award can't end before it starts",
@@ -33,6 +37,8 @@ pub type Invalid =
   | two_subawards(Name)
   | stray_subaward_category(Name)
   | stray_no_overhead_category(Name)
+  | stray_budget_category(Name)
+  | two_budget_lines(Name)
 
 pub Invalid is Shown {
   fn text(self) -> Text {
@@ -41,6 +47,8 @@ pub Invalid is Shown {
       :two_subawards(name) => "subaward {name} is listed twice"
       :stray_subaward_category(name) => "subaward category {name} isn't one of the categories"
       :stray_no_overhead_category(name) => "no-overhead category {name} isn't one of the categories"
+      :stray_budget_category(name) => "budget category {name} isn't one of the categories"
+      :two_budget_lines(name) => "category {name} has two budget lines"
     }
   }
 }
@@ -48,7 +56,7 @@ pub Invalid is Shown {
 // Refuses a name that it doesn't know, since a misspelled term would otherwise be ignored.
 pub fn read(text: Str) -> Terms {
   terms = json.decode_strict<Terms>(text)
-  var dates = Set<Date>(), partners = Set<Text>()
+  var dates = Set<Date>(), partners = Set<Text>(), budgeted = Set<Text>()
   for rate in terms.overhead_rates {
     if not dates.add(rate.from) { fail Invalid.two_rates(rate.from) }
   }
@@ -59,6 +67,11 @@ pub fn read(text: Str) -> Terms {
 
   for category in terms.subaward_categories {
     if not terms.allows(category) { fail Invalid.stray_subaward_category(category) }
+  }
+
+  for line in terms.budget else [] {
+    if not terms.allows(line.category) { fail Invalid.stray_budget_category(line.category) }
+    if not budgeted.add(line.category.key) { fail Invalid.two_budget_lines(line.category) }
   }
 
   for category in terms.no_overhead_categories else [] {
@@ -102,4 +115,14 @@ pub fn Terms.cap_of(self, key: Str) -> Amount? {
   }
 
   @subawards.first_where(subaward => subaward.name.key == key)?.cap
+}
+
+// Returns none if the category with this key has no budget line, and so no limit.
+pub fn Terms.budget_of(self, key: Str) -> Amount? {
+  claim (result is none) == every line in @budget else [] { line.category.key != key }
+  claim if result is some(amount) {
+    any line in @budget else [] { line.category.key == key and line.amount == amount }
+  }
+
+  (@budget else []).first_where(line => line.category.key == key)?.amount
 }

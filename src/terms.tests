@@ -43,3 +43,14 @@ test "a no-overhead category has to be one of the categories" {
   expect refusal_with(`"no_overhead_categories": ["travel", "Meals"]`)
     == "no-overhead category Meals isn't one of the categories"
 }
+
+test "a category has at most one budget line, and its amount may be 0" {
+  line = `{"category": "Travel", "amount": 0}`
+  expect refusal_with("\"budget\": [{line}]") == "accepted"
+  expect refusal_with("\"budget\": [{line}, {line.replace("Travel", "TRAVEL ")}]")
+    == "category TRAVEL has two budget lines"
+  expect refusal_with("\"budget\": [{line.replace("Travel", "travle")}]")
+    == "budget category travle isn't one of the categories"
+  expect refusal_with("\"budget\": [{line.replace("0", "-1")}]")
+    == `"budget[0].amount": must be from 0 to a quadrillion`
+}

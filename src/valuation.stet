@@ -61,15 +61,19 @@ pub data Value {
   base: Amount = 0,  // the part of `direct` that earns overhead
   rate: OverheadPercent = 0,
   overhead: Total = 0,
-  no_overhead: Positive? = none,  // the part of `direct` that earns none because of its category
+  over_budget: Positive? = none,  // the part of `direct` that's withheld
+  no_overhead: Positive? = none,  // the rest of it, if it's in a no-overhead category
 }
 
+pub fn Value.within_budget(self) -> Usd { @direct - (@over_budget else 0) }
+
 // The part of `direct` that earns no overhead only because of its subaward's cap.
-pub fn Value.over_cap(self) -> Usd { @direct - (@no_overhead else 0) - @base }
+pub fn Value.over_cap(self) -> Usd { @within_budget() - (@no_overhead else 0) - @base }
 
 pub data Valued { spending: Spending, value: Value }
 
-// Values each cost. Those that come first have the first use of their subaward's cap.
+// Values each cost. Those that come first have the first use of their category's budget, and of
+// their subaward's cap.
 pub fn value_all(terms: Terms, all: [Spending]) -> List<Valued> {
   claim result.size == all.size
   claim every at, each in result { each.spending == all[at] }
@@ -79,7 +83,7 @@ pub fn value_all(terms: Terms, all: [Spending]) -> List<Valued> {
   // No subaward earns overhead on more than its cap.
   claim every key: Text { base_of(result, key) <= (terms.cap_of(key) else 0) }
 
-  var valued = List<Valued>(), used = Map<Text, Usd>()
+  var valued = List<Valued>(), used = Map<Text, Usd>(), paid = Map<Text, Usd>()
   for at, spending in all {
     invariant valued.size == at
     invariant every key: Text { (used.get(key) else 0) == base_of(valued, key) }
@@ -87,45 +91,50 @@ pub fn value_all(terms: Terms, all: [Spending]) -> List<Valued> {
       (used.get(key) else 0) == min(spent_on(valued, key), terms.cap_of(key) else 0)
     }
 
+    category = spending.cost.category.key
+    paid_so_far = paid.get(category) else 0
+    budget_room: Amount = match terms.budget_of(category) {
+      some(budget) => budget - paid_so_far
+      none => spending.net
+    }
+
     var value = Value {}
     if spending.cost.subaward is some(name) {
       so_far = used.get(name.key) else 0
       cap = terms.cap_of(name.key) else 0  // An unknown subaward's costs are ineligible.
-      value = value_one(terms, spending, room: cap - so_far)
+      value = value_one(terms, spending, budget_room, cap_room: cap - so_far)
       used[name.key] = so_far + value.base
     } else {
-      value = value_one(terms, spending, room: spending.net)
+      value = value_one(terms, spending, budget_room, cap_room: spending.net)
     }
 
+    paid[category] = paid_so_far + value.within_budget()
     valued.push(Valued { spending, value })
   }
 
   valued
 }
 
-// `room` is the most that may earn overhead.
-fn value_one(terms: Terms, spending: Spending, room: Amount) -> Value {
+// `budget_room` is the most that may be paid, and `cap_room` the most that may earn overhead.
+fn value_one(terms: Terms, spending: Spending, budget_room: Amount, cap_room: Amount) -> Value {
   claim follows_terms(terms, spending, result)
-  claim result.base == min(result.direct, room)
+  claim result.base == min(result.direct, cap_room)
 
   if ineligibility(terms, spending.cost) is not none { return Value {} }
   match spending.cost.purpose {
     :matching => Value { matched: spending.net }
     :reimbursement => {
-      earning: Amount = if terms.pays_overhead_on(spending.cost.category) {
-        spending.net
-      } else {
-        0
-      }
-
-      base = min(earning, room)
+      within = min(spending.net, budget_room)
+      earning: Amount = if terms.pays_overhead_on(spending.cost.category) { within } else { 0 }
+      base = min(earning, cap_room)
       rate = terms.rate_on(spending.cost.incurred).percent
       Value {
         direct: spending.net,
         base,
         rate,
         overhead: money.overhead_on(base, rate),
-        no_overhead: money.unless_zero(spending.net - earning),
+        over_budget: money.unless_zero(spending.net - within),
+        no_overhead: money.unless_zero(within - earning),
       }
     }
   }

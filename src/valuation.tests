@@ -1,4 +1,4 @@
-import ./samples { day, name, rows, sample_terms }
+import ./samples { day, name, rows, sample_terms, with_travel_budget }
 
 fn values(text: Str, terms: Terms = sample_terms()) -> List<Value> {
   all = rows(text).costs.map(cost => Spending { cost, net: cost.amount })
@@ -61,4 +61,21 @@ test "nor does a cost in a no-overhead category" {
   )
   expect found.map(value => value.direct) == [900, 50, 1200]
   expect found.map(value => value.overhead) == [0, 0, 100]
+}
+
+test "a budget is used in order, and what's over it earns no overhead and uses none of a cap" {
+  found = values(
+    """
+      m,2026-02-01,travel,900,match,,
+      x,2025-02-01,travel,900,,,
+      a,2026-02-01,travel,200,,,
+      b,2026-02-01,TRAVEL,900,,Trust,
+      c,2026-02-01,travel,0.01,,,
+      d,2026-02-01,partners,900,,Trust,
+      """,
+    with_travel_budget(500),
+  )
+  expect found.map(value => value.direct) == [0, 0, 200, 900, 0.01, 900]
+  expect found.map(value => value.over_budget else 0) == [0, 0, 0, 600, 0.01, 0]
+  expect found.map(value => value.base) == [0, 0, 200, 300, 0, 700]
 }

@@ -1,5 +1,6 @@
 // Runs whole awards through the real ledger and through a slow model that shares none of its code.
 // The model counts in cents, and gives each row a month, where 1 to 12 are those of 2026.
+import ./by_category
 import ./claims_file
 import ./expenses
 import ./intake { ExcludedRefund }
@@ -396,6 +397,29 @@ fn noted(page: Str, words: Str) -> Int {
   notes.sum(note => cents_in(note.words().list()[1]))
 }
 
+fn csv_row(label: Str, budget: Int?, earlier: Int, to_date: Int, over: Int?) -> Text {
+  left = budget.map(cents => cents - to_date)
+  figures: List<Int?> = [budget, earlier, to_date - earlier, to_date, left, over]
+  cells = figures.map(figure => figure.map(cents => "{Usd.units(cents)}") else "")
+  "{label},{cells.join(",")}"
+}
+
+fn check_totals(printed: Str, deal: Deal, earlier: Standing, now: Standing) {
+  listed = categories(deal.scope)
+  dropped = Category.all.filter(each => not listed.has(each) and earlier.within.has(each))
+  expect printed.lines()[1..].map(line => Text(line))
+    == (listed + dropped.sorted_by(each => each.name)).map(each => {
+      (before, after) = (earlier.within.get(each) else 0, now.within.get(each) else 0)
+      csv_row(each.name, deal.budget(each), before, after, now.over.get(each) else 0)
+    })
+      + [
+        csv_row("Overhead", none, earlier.overhead, now.overhead, none),
+        csv_row("Over the ceiling", none, -earlier.over_ceiling, -now.over_ceiling, none),
+        csv_row("Match shortfall", none, -earlier.shortfall, -now.shortfall, none),
+        csv_row("Reimbursement", deal.ceiling * 8, earlier.owed, now.owed, none),
+      ]
+}
+
 fn check_claim(edit model: Model, edit real: Ledger, filing: Filing) {
   (rows, fates) = model.file_claim(filing)
   file = expenses.read("{header}{rows.join("\n")}")
@@ -428,6 +452,7 @@ fn check_claim(edit model: Model, edit real: Ledger, filing: Filing) {
 
   has_budget_line = Category.all.any(category => model.deal.budget(category) is not none)
   check_report(next, fates, amount, has_budget_line or not earlier.over.is_empty())
+  check_totals(by_category.render(real.claims, next), model.deal, earlier, now)
   if model.leave_waiting(filing) is some(held) { next.refunds.excluded.push(held) }
   real = real.with_claim(next)
   if filing.reloads { real = claims_file.decode(claims_file.encode(real)) }

@@ -1,0 +1,84 @@
+// Totals a claim by category, as CSV for the funder.
+import csv
+import unicode
+import ./ledger { Claim, Line }
+import ./money { Amount, Usd }
+import ./settlement { Settlement }
+import ./valuation { Value }
+
+// In a category's row, `earlier` and `this_claim` are direct costs within the budget.
+data Row {
+  name: Text,
+  budget: Amount? = none,
+  earlier: Usd = 0,
+  this_claim: Usd = 0,
+  over_budget: Usd? = none,  // to date
+}
+
+fn Row.to_date(self) -> Usd { @earlier + @this_claim }
+
+// `earlier` are all the claims before this one.
+pub fn render(earlier: [Claim], request: Claim) -> Text {
+  var text = "category,budget,earlier,this_claim,to_date,left,over_budget\n"
+  for row in category_rows(earlier, request) + summary_rows(request) {
+    left = row.budget.map(budget => budget - row.to_date())
+    figures: List<Usd?> = [
+      row.budget,
+      row.earlier,
+      row.this_claim,
+      row.to_date(),
+      left,
+      row.over_budget,
+    ]
+    cells = figures.map(figure => figure.map(amount => "{amount}") else "")
+    csv.add_exact_row(edit text, [row.name] + cells, ',', line_ending: :lf)
+  }
+
+  text
+}
+
+// The terms' categories come first, and then any that they've dropped and that still have a figure.
+fn category_rows(earlier: [Claim], request: Claim) -> List<Row> {
+  var by_key = Map<Text, Row>()
+  for category in request.terms.categories {
+    budget = request.terms.budget_of(category.key)
+    _ = by_key.get_or_insert(category.key, Row { name: "{category}", budget, over_budget: 0 })
+  }
+
+  listed = by_key.size
+  for each in earlier { add_lines(edit by_key, each.lines, is_earlier: true) }
+  add_lines(edit by_key, request.lines, is_earlier: false)
+
+  rows = by_key.values()
+  dropped =
+    rows[listed..].filter(row => row.earlier != 0 or row.this_claim != 0 or row.over_budget != 0)
+  rows[..listed] + dropped.sorted_by(row => row.name[..])
+}
+
+fn add_lines(edit by_key: Map<Text, Row>, lines: [Line], is_earlier: Bool) {
+  for line in lines {
+    (category, was, now) = (line.spending.cost.category, line.before else Value {}, line.after)
+    edit row =
+      by_key.get_or_insert_by(category.key, () => Row { name: unicode.lower("{category}") })
+    change = now.within_budget() - was.within_budget()
+    if is_earlier { row.earlier += change } else { row.this_claim += change }
+    row.over_budget = (row.over_budget else 0) + (now.over_budget else 0) - (was.over_budget else 0)
+  }
+}
+
+fn summary_rows(request: Claim) -> List<Row> {
+  [
+    summary_row(request, "Overhead", each => each.costs.overhead),
+    summary_row(request, "Over the ceiling", each => -each.over_ceiling),
+    summary_row(request, "Match shortfall", each => -each.shortfall),
+    Row {
+      ..summary_row(request, "Reimbursement", each => each.reimbursable),
+      budget: request.terms.ceiling,
+    },
+  ]
+}
+
+fn summary_row(request: Claim, name: Str, figure: fn(Settlement) -> Usd) -> Row {
+  earlier = figure(request.before)
+  Row { name, earlier, this_claim: figure(request.after) - earlier }
+}

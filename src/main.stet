@@ -5,6 +5,7 @@ import json
 import scan
 import system
 import time { Date }
+import ./by_category
 import ./claims_file
 import ./expenses { Expenses }
 import ./ledger { Ledger }
@@ -15,10 +16,10 @@ import ./book
 
 // Builds grant reimbursement claims from expenses, award terms and earlier claims.
 type Command =
-  | init(Init)                    // start an award's claims file
-  | draft(Inputs)                 // print the next claim, and change nothing
-  | finalize(code: Text, Inputs)  // make the draft with this code final
-  | show(number: Int?, Show)      // print a final claim, or list them all
+  | init(Init)                        // start an award's claims file
+  | draft(Inputs, Layout)             // print the next claim, and change nothing
+  | finalize(code: Text, Inputs)      // make the draft with this code final
+  | show(number: Int?, Show, Layout)  // print a final claim, or list them all
 
 data Init {
   terms: cli.File,   // the award's terms, in JSON
@@ -34,6 +35,10 @@ data Inputs {
 
 data Show {
   claims: cli.File,  // the award's final claims
+}
+
+data Layout {
+  by_category: Bool,  // print only the claim's totals by category, as CSV
 }
 
 Command is cli.Cli
@@ -85,9 +90,11 @@ fn init(options: Init) -> Text {
   "Started a claims file, with no claims in it yet.\n"
 }
 
-fn draft(inputs: Inputs) -> Text {
+fn draft(inputs: Inputs, layout: Layout) -> Text {
   (award, file) = (read_terms(inputs.terms), read_expenses(inputs.expenses))
-  next = read_claims(inputs.claims).draft(award, file, inputs.through)
+  history = read_claims(inputs.claims)
+  next = history.draft(award, file, inputs.through)
+  if layout.by_category { return by_category.render(history.claims, next) }
   "{report.render(next, :draft)}Draft code: {approval.code_of(next)}\n"
 }
 
@@ -121,26 +128,34 @@ fn finalize(code: Str, inputs: Inputs) -> Text {
   output
 }
 
-fn show(number: Int?, options: Show) -> Text {
+fn show(number: Int?, options: Show, layout: Layout) -> Text {
   history = read_claims(options.claims)
   wanted = number else return report.list(history)
-  found = history.claims.first_where(each => each.number == wanted)
+  at = history.claims.find_where(each => each.number == wanted)
     else fail refusal_of(options.claims, "there's no claim {wanted}")
-  report.render(found, :final)
+  if layout.by_category {
+    return by_category.render(history.claims[..at], history.claims[at])
+  }
+
+  report.render(history.claims[at], :final)
 }
 
 // Returns what to print.
 fn run(command: Command) -> Text {
   match command {
     :init(options) => init(options)
-    :draft(inputs) => draft(inputs)
+    :draft(inputs, layout) => draft(inputs, layout)
     :finalize(code, inputs) => finalize(code, inputs)
-    :show(number, options) => show(number, options)
+    :show(number, options, layout) => show(number, options, layout)
   }
 }
 
 fn main() -> u8 {
   command = cli.read<Command>("grantclaim", reject_repeats: true) catch e { return cli.report(e) }
+  if command is :show(none, _, layout) and layout.by_category {
+    return cli.report(cli.invalid("grantclaim", "show --by-category needs a claim's number"))
+  }
+
   output = run(command) catch e {
     message = match e {
       Refusal(refusal) => refusal.message

@@ -100,6 +100,11 @@ pub fn Ledger.draft(self, terms: Terms, expenses: Expenses, through: Date) -> Cl
     intake.misses_no_refund(expenses, @left_out.refunds.values(), costs, taken)
   }
 
+  // A category's budget counts across all of them, and only what's within it can earn overhead.
+  claim if succeeds { rules.splits_by_budget(@claims + [result], terms) }
+  claim if succeeds { rules.keeps_budgets(@claims + [result], terms) }
+  claim if succeeds { rules.has_no_barred_overhead(@claims + [result], terms) }
+
   // Overhead is at each cost's own rate, and a subaward's cap counts across all of them.
   claim if succeeds { rules.has_right_bases(@claims + [result], terms) }
   claim if succeeds { rules.has_right_overhead(@claims + [result], terms) }
@@ -119,9 +124,11 @@ pub fn Ledger.draft(self, terms: Terms, expenses: Expenses, through: Date) -> Cl
       and not settlement.may_pay(cents + 1, result.after.costs, terms.ceiling, terms.match_percent)
   }
 
-  // The rest of the costs are withheld as over the ceiling if they are, and otherwise as shortfall.
+  // The rest of the costs within the budget are withheld as over the ceiling if they are, and
+  // otherwise as shortfall.
   claim if succeeds {
-    requested = result.after.costs.direct + result.after.costs.overhead
+    costs = result.after.costs
+    requested = costs.direct - (costs.over_budget else 0) + costs.overhead
     paid = @claims.sum(each => each.amount()) + result.amount()
     result.after.over_ceiling == max(requested - terms.ceiling, 0)
       and result.after.shortfall == requested - paid - result.after.over_ceiling
@@ -149,6 +156,7 @@ pub fn Ledger.draft(self, terms: Terms, expenses: Expenses, through: Date) -> Cl
 
   proof itemizes_book(self, book, valued, next)
   proof rules.dollars_follow(@claims + [next], terms, valued)
+  proof rules.budgets_follow(@claims + [next], terms, valued)
   proof rules.overhead_follows(@claims + [next], terms, valued)
   next
 }
@@ -158,6 +166,7 @@ fn appraise(terms: Terms, all: [Spending]) -> (List<Valued>, Costs) {
   claim result.1.direct == result.0.sum(each => each.value.direct)
   claim result.1.matched == result.0.sum(each => each.value.matched)
   claim result.1.overhead == result.0.sum(each => each.value.overhead)
+  claim (result.1.over_budget else 0) == result.0.sum(each => each.value.over_budget else 0)
 
   valued = valuation.value_all(terms, all)
   costs = Costs {

@@ -29,13 +29,16 @@ pub spec fn waiting_in(claims: [Claim], key: Str) -> Refund? {
   intake.waiting_after(before, last.refunds.applied, last.refunds.excluded, key)
 }
 
-pub type Figure = direct | matched | base | overhead
+pub type Figure = direct | matched | over_budget | within_budget | may_earn | base | overhead
 
 pub spec fn figure_of(value: Value?, figure: Figure) -> Usd {
   known = value else return 0
   match figure {
     :direct => known.direct
     :matched => known.matched
+    :over_budget => known.over_budget else 0
+    :within_budget => known.direct - (known.over_budget else 0)
+    :may_earn => valuation.may_earn(known)
     :base => known.base
     :overhead => known.overhead
   }
@@ -78,6 +81,54 @@ pub spec fn counts_each_dollar_once(claims: [Claim], terms: Terms) -> Bool {
   }
 }
 
+// Adds up one figure over those of `costs` that are in the category with this key.
+pub spec fn total_in(key: Str, claims: [Claim], costs: [Cost], figure: Figure) -> Usd {
+  costs.sum(cost => if cost.category.key == key {
+    itemized(claims, cost.id.key, figure)
+  } else {
+    0
+  })
+}
+
+// A cost is within its budget as far as the costs before it left room, and the rest is over. The
+// part within it may earn overhead, unless it's in a no-overhead category.
+pub spec fn splits_by_budget(claims: [Claim], terms: Terms) -> Bool {
+  every at, cost in costs_in(claims) {
+    direct = itemized(claims, cost.id.key, :direct)
+    within = if terms.budget_of(cost.category.key) is some(budget) {
+      spent = total_in(cost.category.key, claims, costs_in(claims)[..at], :direct)
+      min(direct, max(budget - spent, 0))
+    } else {
+      direct
+    }
+
+    itemized(claims, cost.id.key, :within_budget) == within
+      and itemized(claims, cost.id.key, :over_budget) == direct - within
+      and itemized(claims, cost.id.key, :may_earn)
+        == if terms.pays_overhead_on(cost.category) { within } else { 0 }
+  }
+}
+
+pub spec fn keeps_budgets(claims: [Claim], terms: Terms) -> Bool {
+  every key: Text {
+    if terms.budget_of(key) is some(budget) {
+      total_in(key, claims, costs_in(claims), :within_budget) <= budget
+    }
+  }
+}
+
+// No overhead is claimed on a dollar that's over budget, or in a no-overhead category.
+pub spec fn has_no_barred_overhead(claims: [Claim], terms: Terms) -> Bool {
+  every cost in costs_in(claims) {
+    key = cost.id.key
+    itemized(claims, key, :base) + itemized(claims, key, :over_budget)
+        <= itemized(claims, key, :direct)
+      and every listed in terms.no_overhead_categories else [] {
+        listed.key != cost.category.key or itemized(claims, key, :overhead) == 0
+      }
+  }
+}
+
 // Adds up one figure over those of `costs` that are in the subaward with this key.
 pub spec fn total_under(key: Str, claims: [Claim], costs: [Cost], figure: Figure) -> Usd {
   costs.sum(cost => if cost.subaward is some(name) and name.key == key {
@@ -87,16 +138,17 @@ pub spec fn total_under(key: Str, claims: [Claim], costs: [Cost], figure: Figure
   })
 }
 
-// A cost's base is all of it, or in a subaward, the part that the costs before it left room for.
+// A cost's base is all of it that may earn overhead, or in a subaward, as much of that as the costs
+// before it left room for.
 pub spec fn has_right_bases(claims: [Claim], terms: Terms) -> Bool {
   every at, cost in costs_in(claims) {
-    direct = itemized(claims, cost.id.key, :direct)
+    may_earn = itemized(claims, cost.id.key, :may_earn)
     itemized(claims, cost.id.key, :base)
       == if cost.subaward is some(name) {
-        spent = total_under(name.key, claims, costs_in(claims)[..at], :direct)
-        min(direct, max((terms.cap_of(name.key) else 0) - spent, 0))
+        spent = total_under(name.key, claims, costs_in(claims)[..at], :may_earn)
+        min(may_earn, max((terms.cap_of(name.key) else 0) - spent, 0))
       } else {
-        direct
+        may_earn
       }
   }
 }
@@ -128,4 +180,5 @@ pub spec fn adds_up_to(claims: [Claim], totals: Costs) -> Bool {
   totals.direct == total_of(claims, :direct)
     and totals.overhead == total_of(claims, :overhead)
     and totals.matched == total_of(claims, :matched)
+    and (totals.over_budget else 0) == total_of(claims, :over_budget)
 }

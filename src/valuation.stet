@@ -78,7 +78,13 @@ pub fn value_all(terms: Terms, all: [Spending]) -> List<Valued> {
   claim result.size == all.size
   claim every at, each in result { each.spending == all[at] }
   claim every each in result { follows_terms(terms, each.spending, each.value) }
+  claim fills_budgets_in_order(terms, result)
   claim fills_caps_in_order(terms, result)
+
+  // No category is paid more than its budget.
+  claim every key: Text {
+    if terms.budget_of(key) is some(budget) { paid_in(result, key) <= budget }
+  }
 
   // No subaward earns overhead on more than its cap.
   claim every key: Text { base_of(result, key) <= (terms.cap_of(key) else 0) }
@@ -86,6 +92,13 @@ pub fn value_all(terms: Terms, all: [Spending]) -> List<Valued> {
   var valued = List<Valued>(), used = Map<Text, Usd>(), paid = Map<Text, Usd>()
   for at, spending in all {
     invariant valued.size == at
+    invariant every key: Text { (paid.get(key) else 0) == paid_in(valued, key) }
+    invariant every key: Text {
+      if terms.budget_of(key) is some(budget) {
+        (paid.get(key) else 0) == min(spent_in(valued, key), budget)
+      }
+    }
+
     invariant every key: Text { (used.get(key) else 0) == base_of(valued, key) }
     invariant every key: Text {
       (used.get(key) else 0) == min(spent_on(valued, key), terms.cap_of(key) else 0)
@@ -118,7 +131,8 @@ pub fn value_all(terms: Terms, all: [Spending]) -> List<Valued> {
 // `budget_room` is the most that may be paid, and `cap_room` the most that may earn overhead.
 fn value_one(terms: Terms, spending: Spending, budget_room: Amount, cap_room: Amount) -> Value {
   claim follows_terms(terms, spending, result)
-  claim result.base == min(result.direct, cap_room)
+  claim result.within_budget() == min(result.direct, budget_room)
+  claim result.base == min(may_earn(result), cap_room)
 
   if ineligibility(terms, spending.cost) is not none { return Value {} }
   match spending.cost.purpose {
@@ -141,29 +155,63 @@ fn value_one(terms: Terms, spending: Spending, budget_room: Amount, cap_room: Am
 }
 
 // An eligible cost is match or a direct cost, and never both. Its overhead is at its own day's
-// rate.
+// rate, and never on what's over budget or in a no-overhead category.
 pub spec fn follows_terms(terms: Terms, spending: Spending, value: Value) -> Bool {
   if not is_eligible(terms, spending.cost) { return value == Value {} }
   if spending.cost.purpose is :matching { return value == Value { matched: spending.net } }
   value.direct == spending.net
     and value.matched == 0
-    and value.base <= value.direct
+    and (value.over_budget else 0) <= value.direct
+    and may_earn(value)
+      == (if terms.pays_overhead_on(spending.cost.category) { value.within_budget() } else { 0 })
+    and value.base <= may_earn(value)
     and value.rate == terms.rate_on(spending.cost.incurred).percent
     and value.overhead.units == value.base.units * value.rate.units / whole
 }
 
-// Outside a subaward, the whole direct cost earns overhead. Inside one, the part below the cap
-// does, counting all that was spent before it.
+// What would earn overhead if there were no caps.
+pub spec fn may_earn(value: Value) -> Usd {
+  value.direct - (value.over_budget else 0) - (value.no_overhead else 0)
+}
+
+// A cost is over budget by as much as it takes its category past it, counting all that was spent
+// before it.
+pub spec fn fills_budgets_in_order(terms: Terms, valued: [Valued]) -> Bool {
+  every at, each in valued {
+    key = each.spending.cost.category.key
+    (each.value.over_budget else 0)
+      == if terms.budget_of(key) is some(budget) {
+        min(each.value.direct, max(spent_in(valued[..at], key) + each.value.direct - budget, 0))
+      } else {
+        0
+      }
+  }
+}
+
+pub spec fn spent_in(valued: [Valued], key: Str) -> Usd {
+  valued.sum(each => if each.spending.cost.category.key == key { each.value.direct } else { 0 })
+}
+
+pub spec fn paid_in(valued: [Valued], key: Str) -> Usd {
+  valued.sum(each => if each.spending.cost.category.key == key {
+    each.value.direct - (each.value.over_budget else 0)
+  } else {
+    0
+  })
+}
+
+// Outside a subaward, all that may earn overhead does. Inside one, the part below the cap does,
+// counting all that may earn it before.
 pub spec fn fills_caps_in_order(terms: Terms, valued: [Valued]) -> Bool {
   every at, each in valued {
     each.value.base
       == if each.spending.cost.subaward is some(name) {
         min(
-          each.value.direct,
+          may_earn(each.value),
           max((terms.cap_of(name.key) else 0) - spent_on(valued[..at], name.key), 0),
         )
       } else {
-        each.value.direct
+        may_earn(each.value)
       }
   }
 }
@@ -173,7 +221,7 @@ spec fn is_under(each: Valued, key: Str) -> Bool {
 }
 
 pub spec fn spent_on(valued: [Valued], key: Str) -> Usd {
-  valued.sum(each => if is_under(each, key) { each.value.direct } else { 0 })
+  valued.sum(each => if is_under(each, key) { may_earn(each.value) } else { 0 })
 }
 
 pub spec fn base_of(valued: [Valued], key: Str) -> Usd {

@@ -19,6 +19,42 @@ pub proof fn dollars_follow(claims: [Claim], terms: Terms, valued: [Valued]) {
   claim total_of(claims, :direct) == valued.sum(each => each.value.direct)
   claim total_of(claims, :matched) == valued.sum(each => each.value.matched)
   claim total_of(claims, :overhead) == valued.sum(each => each.value.overhead)
+  claim total_of(claims, :over_budget) == valued.sum(each => each.value.over_budget else 0)
+}
+
+pub proof fn budgets_follow(claims: [Claim], terms: Terms, valued: [Valued]) {
+  require itemizes(claims, valued)
+  require every each in valued { follows_terms(terms, each.spending, each.value) }
+  require valuation.fills_budgets_in_order(terms, valued)
+  require every key: Text {
+    if terms.budget_of(key) is some(budget) { valuation.paid_in(valued, key) <= budget }
+  }
+
+  claim splits_by_budget(claims, terms)
+  claim keeps_budgets(claims, terms)
+  claim has_no_barred_overhead(claims, terms)
+
+  costs = costs_in(claims)
+  prove every at in 0..=valued.size {
+    every key: Text {
+      total_in(key, claims, costs[..at], :direct) == valuation.spent_in(valued[..at], key)
+        and total_in(key, claims, costs[..at], :within_budget)
+          == valuation.paid_in(valued[..at], key)
+    }
+  } by {
+    same_totals_in(claims, valued, at)
+  }
+
+  prove costs[..valued.size] == costs and valued[..valued.size] == valued
+}
+
+proof fn same_totals_in(claims: [Claim], valued: [Valued], count: Int) {
+  require itemizes(claims, valued), 0 <= count <= valued.size
+  claim every key: Text {
+    costs = costs_in(claims)[..count]
+    total_in(key, claims, costs, :direct) == valuation.spent_in(valued[..count], key)
+      and total_in(key, claims, costs, :within_budget) == valuation.paid_in(valued[..count], key)
+  }
 }
 
 pub proof fn overhead_follows(claims: [Claim], terms: Terms, valued: [Valued]) {
@@ -33,7 +69,7 @@ pub proof fn overhead_follows(claims: [Claim], terms: Terms, valued: [Valued]) {
   costs = costs_in(claims)
   prove every at in 0..=valued.size {
     every key: Text {
-      total_under(key, claims, costs[..at], :direct) == valuation.spent_on(valued[..at], key)
+      total_under(key, claims, costs[..at], :may_earn) == valuation.spent_on(valued[..at], key)
         and total_under(key, claims, costs[..at], :base) == valuation.base_of(valued[..at], key)
     }
   } by {
@@ -47,7 +83,7 @@ proof fn same_totals_under(claims: [Claim], valued: [Valued], count: Int) {
   require itemizes(claims, valued), 0 <= count <= valued.size
   claim every key: Text {
     costs = costs_in(claims)[..count]
-    total_under(key, claims, costs, :direct) == valuation.spent_on(valued[..count], key)
+    total_under(key, claims, costs, :may_earn) == valuation.spent_on(valued[..count], key)
       and total_under(key, claims, costs, :base) == valuation.base_of(valued[..count], key)
   }
 }

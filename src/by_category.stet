@@ -3,6 +3,7 @@ import csv
 import unicode
 import ./ledger { Claim, Line }
 import ./money { Amount, Usd }
+import ./rules { added_by, all_within_budget }
 import ./settlement { Settlement }
 import ./valuation { Value }
 
@@ -19,8 +20,10 @@ fn Row.to_date(self) -> Usd { @earlier + @this_claim }
 
 // `earlier` are all the claims before this one.
 pub fn render(earlier: [Claim], request: Claim) -> Text {
+  proved require rules.carries_on(earlier, request)
+
   var text = "category,budget,earlier,this_claim,to_date,left,over_budget\n"
-  for row in category_rows(earlier, request) + summary_rows(request) {
+  for row in all_rows(earlier, request) {
     left = row.budget.map(budget => budget - row.to_date())
     figures: List<Usd?> = [
       row.budget,
@@ -37,16 +40,50 @@ pub fn render(earlier: [Claim], request: Claim) -> Text {
   text
 }
 
+fn all_rows(earlier: [Claim], request: Claim) -> List<Row> {
+  proved require rules.carries_on(earlier, request)
+
+  // The last row is the reimbursement, and the others add up to it.
+  claim result.last() is some(total)
+    and total.earlier == request.before.reimbursable
+    and total.this_claim == request.amount()
+  claim result[..result.size - 1].sum(row => row.earlier) == request.before.reimbursable
+  claim result[..result.size - 1].sum(row => row.this_claim) == request.amount()
+  claim result[..result.size - 1].sum(row => row.earlier + row.this_claim)
+    == request.after.reimbursable
+
+  rows = category_rows(earlier, request) + summary_rows(request)
+  proof to_date_adds_up(rows[..rows.size - 1])
+  rows
+}
+
+proof fn to_date_adds_up(rows: [Row]) {
+  claim rows.sum(row => row.earlier + row.this_claim)
+    == rows.sum(row => row.earlier) + rows.sum(row => row.this_claim)
+}
+
 // The terms' categories come first, and then any that they've dropped and that still have a figure.
 fn category_rows(earlier: [Claim], request: Claim) -> List<Row> {
+  claim result.sum(row => row.earlier) == all_within_budget(earlier)
+  claim result.sum(row => row.this_claim) == added_by(request.lines, :within_budget)
+
   var by_key = Map<Text, Row>()
   for category in request.terms.categories {
+    invariant by_key.values().sum(row => row.earlier) == 0
+    invariant by_key.values().sum(row => row.this_claim) == 0
+
     budget = request.terms.budget_of(category.key)
     _ = by_key.get_or_insert(category.key, Row { name: "{category}", budget, over_budget: 0 })
   }
 
   listed = by_key.size
-  for each in earlier { add_lines(edit by_key, each.lines, is_earlier: true) }
+  for at, each in earlier {
+    invariant by_key.values().sum(row => row.earlier) == all_within_budget(earlier[..at])
+    invariant by_key.values().sum(row => row.this_claim) == 0
+
+    add_lines(edit by_key, each.lines, is_earlier: true)
+  }
+
   add_lines(edit by_key, request.lines, is_earlier: false)
 
   rows = by_key.values()
@@ -56,7 +93,21 @@ fn category_rows(earlier: [Claim], request: Claim) -> List<Row> {
 }
 
 fn add_lines(edit by_key: Map<Text, Row>, lines: [Line], is_earlier: Bool) {
-  for line in lines {
+  claim by_key.values().sum(row => row.earlier)
+    == (old by_key).values().sum(row => row.earlier)
+      + if is_earlier { added_by(lines, :within_budget) } else { 0 }
+  claim by_key.values().sum(row => row.this_claim)
+    == (old by_key).values().sum(row => row.this_claim)
+      + if is_earlier { 0 } else { added_by(lines, :within_budget) }
+
+  for at, line in lines {
+    invariant by_key.values().sum(row => row.earlier)
+      == (old by_key).values().sum(row => row.earlier)
+        + if is_earlier { added_by(lines[..at], :within_budget) } else { 0 }
+    invariant by_key.values().sum(row => row.this_claim)
+      == (old by_key).values().sum(row => row.this_claim)
+        + if is_earlier { 0 } else { added_by(lines[..at], :within_budget) }
+
     (category, was, now) = (line.spending.cost.category, line.before else Value {}, line.after)
     edit row =
       by_key.get_or_insert_by(category.key, () => Row { name: unicode.lower("{category}") })

@@ -46,6 +46,14 @@ pub type Ledger {
 }
   claim @to_date.reimbursable == @claims.sum(each => each.amount())
 
+  // Each claim's summary agrees with the items up to it, and every item is for a cost in the book.
+  claim every at, each in @claims { rules.carries_on(@claims[..at], each) }
+  claim @to_date.costs.direct - @to_date.over_budget() == rules.all_within_budget(@claims)
+  claim rules.reimburses(@to_date, rules.all_within_budget(@claims))
+  claim every each in @claims {
+    every line in each.lines { @values.has(line.spending.cost.id.key) }
+  }
+
   // The book holds just what the claims took in, in their order.
   claim @book.all_costs() == costs_in(@claims)
   claim @book.all_refunds() == refunds_in(@claims)
@@ -116,6 +124,7 @@ pub fn Ledger.draft(self, terms: Terms, expenses: Expenses, through: Date) -> Cl
 
   // Its totals to date are those of all their items.
   claim if succeeds { rules.adds_up_to(@claims + [result], result.after.costs) }
+  claim if succeeds { rules.carries_on(@claims, result) }
 
   // Together with every earlier claim, this asks for all that the funder may pay, and no more.
   claim if succeeds {
@@ -158,6 +167,7 @@ pub fn Ledger.draft(self, terms: Terms, expenses: Expenses, through: Date) -> Cl
   proof rules.dollars_follow(@claims + [next], terms, valued)
   proof rules.budgets_follow(@claims + [next], terms, valued)
   proof rules.overhead_follows(@claims + [next], terms, valued)
+  proof summary_carries_on(self, valued, next)
   next
 }
 
@@ -227,6 +237,13 @@ pub fn Ledger.with_claim(take self, next: Claim) -> Ledger {
   for at, line in next.lines {
     invariant @book.all_costs() == costs_in(@claims) + new_costs(next.lines[..at])
     invariant identical(@book.refunds, (old @book).refunds)
+    invariant costs.direct - (costs.over_budget else 0)
+      == rules.all_within_budget(@claims) + rules.added_by(next.lines[..at], :within_budget)
+    invariant every key: Text {
+      if (old @values).has(key) { @values.has(key) }
+    }
+
+    invariant every done in next.lines[..at] { @values.has(done.spending.cost.id.key) }
     invariant every key: Text { @values.has(key) == @book.costs.has(key) }
     invariant every key: Text {
       every figure: Figure {

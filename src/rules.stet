@@ -7,7 +7,7 @@ import ./expenses { Cost, Purpose, Refund }
 import ./intake
 import ./ledger { Claim, Line }
 import ./money { Usd, whole }
-import ./settlement { Costs }
+import ./settlement { Costs, Settlement }
 import ./terms { Terms }
 import ./valuation { Value, Valued, follows_terms, is_eligible }
 
@@ -181,4 +181,32 @@ pub spec fn adds_up_to(claims: [Claim], totals: Costs) -> Bool {
     and totals.overhead == total_of(claims, :overhead)
     and totals.matched == total_of(claims, :matched)
     and (totals.over_budget else 0) == total_of(claims, :over_budget)
+}
+
+// What these lines add to one figure, over all of their costs.
+pub spec fn added_by(lines: [Line], figure: Figure) -> Usd {
+  lines.sum(line => figure_of(line.after, figure) - figure_of(line.before, figure))
+}
+
+pub spec fn all_within_budget(claims: [Claim]) -> Usd {
+  claims.sum(each => added_by(each.lines, :within_budget))
+}
+
+// The reimbursement is these direct costs and the overhead, less what's withheld from them.
+pub spec fn reimburses(totals: Settlement, direct: Usd) -> Bool {
+  totals.reimbursable == direct + totals.costs.overhead - totals.over_ceiling - totals.shortfall
+}
+
+// A claim's summary starts from the earlier claims' items, and ends with its own added to them.
+pub spec fn carries_on(earlier: [Claim], request: Claim) -> Bool {
+  within = all_within_budget(earlier)
+  reimburses(request.before, within)
+    and reimburses(request.after, within + added_by(request.lines, :within_budget))
+}
+
+// Each of these lines is for one of these costs.
+pub spec fn are_for(lines: [Line], costs: [Cost]) -> Bool {
+  every line in lines {
+    any cost in costs { cost.id.key == line.spending.cost.id.key }
+  }
 }

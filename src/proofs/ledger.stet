@@ -60,3 +60,28 @@ proof fn no_change(lines: [Line], all: [Valued], earlier: Map<Text, Value>, key:
     every figure: Figure { change_in(lines, key, figure) == 0 }
   }
 }
+
+proof fn summary_carries_on(history: Ledger, valued: [Valued], next: Claim) {
+  require rules.itemizes(history.claims + [next], valued)
+  require rules.has_each_id_once(history.claims + [next])
+  require every line in next.lines {
+    valued.has(Valued { spending: line.spending, value: line.after })
+  }
+
+  require next.before == history.to_date
+  require rules.reimburses(
+    next.after,
+    valued.sum(each => each.value.direct) - valued.sum(each => each.value.over_budget else 0),
+  )
+  claim rules.carries_on(history.claims, next)
+
+  claims = history.claims + [next]
+  costs = costs_in(claims)
+  book.lists_agree(history.book)
+  prove costs == history.book.all_costs() + new_costs(next.lines)
+  prove every each in history.claims { rules.are_for(each.lines, costs) }
+  prove rules.are_for(next.lines, costs)
+  rules.same_total_by_claim(claims, costs)
+  prove rules.total_of(claims, :within_budget)
+    == valued.sum(each => each.value.direct) - valued.sum(each => each.value.over_budget else 0)
+}

@@ -87,3 +87,35 @@ proof fn same_totals_under(claims: [Claim], valued: [Valued], count: Int) {
       and total_under(key, claims, costs, :base) == valuation.base_of(valued[..count], key)
   }
 }
+
+// Adding up the items cost by cost gives the same as adding them up claim by claim.
+pub proof fn same_total_by_claim(claims: [Claim], costs: [Cost]) {
+  require costs.all_distinct(cost => cost.id.key)
+  require every each in claims { are_for(each.lines, costs) }
+  claim costs.sum(cost => itemized(claims, cost.id.key, :within_budget))
+    == all_within_budget(claims)
+
+  if claims.last() is some(last) {
+    same_total_by_claim(claims[..claims.size - 1], costs)
+    same_total_by_line(last.lines, costs)
+  }
+}
+
+proof fn same_total_by_line(lines: [Line], costs: [Cost]) {
+  require costs.all_distinct(cost => cost.id.key), are_for(lines, costs)
+  claim costs.sum(cost => change_in(lines, cost.id.key, :within_budget))
+    == added_by(lines, :within_budget)
+
+  if lines.last() is some(last) {
+    same_total_by_line(lines[..lines.size - 1], costs)
+    counts_once(costs, last.spending.cost.id.key, added_by([last], :within_budget))
+  }
+}
+
+proof fn counts_once(costs: [Cost], key: Str, amount: Usd) {
+  require costs.all_distinct(cost => cost.id.key)
+  claim costs.sum(cost => if cost.id.key == key { amount } else { 0 })
+    == if costs.any(cost => cost.id.key == key) { amount } else { 0 }
+
+  if not costs.is_empty() { counts_once(costs[..costs.size - 1], key, amount) }
+}

@@ -52,14 +52,7 @@ fn all_rows(earlier: [Claim], request: Claim) -> List<Row> {
   claim result[..result.size - 1].sum(row => row.earlier + row.this_claim)
     == request.after.reimbursable
 
-  rows = category_rows(earlier, request) + summary_rows(request)
-  proof to_date_adds_up(rows[..rows.size - 1])
-  rows
-}
-
-proof fn to_date_adds_up(rows: [Row]) {
-  claim rows.sum(row => row.earlier + row.this_claim)
-    == rows.sum(row => row.earlier) + rows.sum(row => row.this_claim)
+  category_rows(earlier, request) + summary_rows(request)
 }
 
 // The terms' categories come first, and then any that they've dropped and that still have a figure.

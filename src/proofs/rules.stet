@@ -106,16 +106,5 @@ proof fn same_total_by_line(lines: [Line], costs: [Cost]) {
   claim costs.sum(cost => change_in(lines, cost.id.key, :within_budget))
     == added_by(lines, :within_budget)
 
-  if lines.last() is some(last) {
-    same_total_by_line(lines[..lines.size - 1], costs)
-    counts_once(costs, last.spending.cost.id.key, added_by([last], :within_budget))
-  }
-}
-
-proof fn counts_once(costs: [Cost], key: Str, amount: Usd) {
-  require costs.all_distinct(cost => cost.id.key)
-  claim costs.sum(cost => if cost.id.key == key { amount } else { 0 })
-    == if costs.any(cost => cost.id.key == key) { amount } else { 0 }
-
-  if not costs.is_empty() { counts_once(costs[..costs.size - 1], key, amount) }
+  if lines.last() is some(last) { same_total_by_line(lines[..lines.size - 1], costs) }
 }

@@ -29,3 +29,18 @@ done
 # 80% of 9,500,000 in direct costs and 250,005 in overhead.
 "$PROGRAM" show --claims claims.json > list
 grep -q '^4 .* 7,800,004.00$' list
+
+# A budget reaches back over all of them. What's over it covers the match, and the cap is still full.
+sed 's/"ceiling"/"budget": [{"category": "partners", "amount": 5000000}], &/' terms.json > cut.json
+set -- --terms cut.json --expenses year.csv --claims claims.json --through 2026-12-31
+"$PROGRAM" draft "$@" > draft
+"$PROGRAM" finalize "$(sed -n 's/^Draft code: //p' draft)" "$@" > final
+"$PROGRAM" show 5 --claims claims.json --by-category > totals
+diff - totals <<'CSV'
+category,budget,earlier,this_claim,to_date,left,over_budget
+partners,5000000.00,9500000.00,-4500000.00,5000000.00,0.00,4500000.00
+Overhead,,250005.00,0.00,250005.00,,
+Over the ceiling,,0.00,0.00,0.00,,
+Match shortfall,,-1950001.00,1950001.00,0.00,,
+Reimbursement,99000000.00,7800004.00,-2549999.00,5250005.00,93749995.00,
+CSV

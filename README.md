@@ -11,11 +11,13 @@ Build it with `stet build`, which writes tmp/main, and put that on your PATH as 
     grantclaim draft --terms terms.json --expenses q2.csv --claims claims.json --through 2026-06-30
     grantclaim show --claims claims.json
     grantclaim show 1 --claims claims.json
+    grantclaim show 1 --claims claims.json --by-category
 
 - `init` starts an award's claims file. That's the record of what has been claimed, so back it up after each `finalize` and don't edit it. If you restore it, check with `show` that it has your last claim, or those costs will be claimed again. It has a checksum, and is refused if it has been changed.
 - `draft` prints the next claim and its CODE, and changes nothing.
 - `finalize` adds that claim to the claims file. It refuses if the claim is no longer the one that had this code.
 - `show` lists the final claims, or prints one. [example/claim-2.txt](example/claim-2.txt) is the example's second.
+- With `--by-category`, `draft` and `show N` print only the claim's [totals by category](#totals-by-category), with no code.
 
 It exits with 1 if a file is unusable or a claim is refused, 2 for a wrong command line, and 3 if output was lost.
 
@@ -32,6 +34,8 @@ They're JSON, as in [example/terms.json](example/terms.json). Dates are written 
 | `overhead_rates` | Each `percent` applies `from` its date until the next one's. One has to cover `start` |
 | `subawards` | Optional. Each has a `name`, and the `cap` on its spending that earns overhead |
 | `subaward_categories` | Optional. A cost in one of these is excluded unless it names its subaward |
+| `budget` | Optional. Each line has a `category`, and the `amount` that's the most direct cost that the funder pays in it over the whole award. That may be 0. A category with no line has no limit |
+| `no_overhead_categories` | Optional. A cost in one of these earns no overhead |
 
 ## The expenses
 They're CSV in UTF-8, as in [example/q2.csv](example/q2.csv). The file can hold one quarter or the whole award, since rows that were already claimed are recognized. It needs all of these columns but the last, and others are ignored.
@@ -53,21 +57,35 @@ Two stray quotes, such as ditto marks, make one cell of the rows between them. S
 
 ## How a claim is worked out
 1. New costs are taken in if they're eligible, and were incurred by the `--through` date. A refund is applied as soon as its cost has been taken in, even if it's dated after that day.
-2. Every cost to date, less its refunds, earns overhead at the rate of the day that it was incurred, rounded down to the cent. In a subaward, only the part below the cap does, and the report calls that the base. Match earns none.
-3. Whatever is over the ceiling is withheld. If that and the match come to less than the organization's share, rounded up to the cent, the shortfall is withheld too.
-4. The claim is what's left, less what earlier claims asked for. So later match releases a shortfall, and a refund or an amendment shows as an adjustment. A claim can come out as money owed to the funder.
+2. The direct costs to date, less their refunds, use up their category's budget in the order that they were claimed. Whatever is over it is withheld.
+3. The rest earns overhead at the rate of the day that it was incurred, rounded down to the cent, unless it's in a no-overhead category. In a subaward, only the part below the cap does. The report calls what earns overhead the base. Match earns none.
+4. Whatever is then over the ceiling is withheld. If that, what's over budget and the match come to less than the organization's share, rounded up to the cent, the shortfall is withheld too.
+5. The claim is what's left, less what earlier claims asked for. So later match releases a shortfall, and a refund or an amendment shows as an adjustment. A claim can come out as money owed to the funder.
 
 [NOTES.md](NOTES.md) has the finer rules, the limits and any open questions.
+
+## Totals by category
+`--by-category` prints CSV with these headings. `show` uses that claim's own terms and figures.
+
+    category,budget,earlier,this_claim,to_date,left,over_budget
+
+- The terms' categories come first. Then come any that they've dropped and that have a figure that isn't zero, in lower case and sorted.
+- `earlier`, `this_claim` and `to_date` are direct costs within the budget, with `earlier` as the earlier claims left it. `left` is the budget less `to_date`, and with no budget line it and `budget` are blank. `over_budget` is to date.
+- Last come the summary's Overhead, Over the ceiling, Match shortfall and Reimbursement. Reimbursement is the sum of the rows above it, and has the ceiling as its `budget`.
 
 ## What's proved and what's tested
 Proved of every draft, taken together with all the earlier claims, under the terms that it's given. src/rules.stet and src/intake_rules.stet have the exact rules.
 - No cost's id is taken in twice, and no refund's. A cost's item and its adjustments add up to the cost less its refunds if its own date, category and subaward are eligible, and otherwise to nothing.
 - That amount is all a direct cost or all match, as its row says.
-- A direct cost's overhead is at its own date's rate. In a subaward, it's on exactly the part that the costs before it left below the cap, so no subaward earns overhead on more than its cap.
-- The totals to date are the sums of those items. The claims add up to the most that the funder may pay on them, within the ceiling and leaving the organization its match and its share. The rest is shown as over the ceiling or as a shortfall.
+- A direct cost is within its category's budget by exactly as much as the costs before it left room for, and the rest is over budget. So what's claimed in a category is never more than its budget.
+- A direct cost's overhead is at its own date's rate, on the part that's within the budget, and is nothing in a no-overhead category. In a subaward, it's on exactly as much of that part as the costs before it left room for below the cap, so no subaward earns overhead on more than its cap.
+- The totals to date are the sums of those items. The claims add up to the most that the funder may pay on them, within the ceiling and leaving the organization its match, what's over budget and its share. The rest is shown as over budget, as over the ceiling or as a shortfall.
 - Each cost in the file is either taken in, being eligible and incurred by the last day, or excluded for a reason that's true. Each refund is either applied, its cost having been taken in, or excluded for a reason that's true.
 - Every refund of a cost that has been taken in is applied, whatever its date, and whether it's in the file or was left waiting. The one exception is a waiting refund that a row with its id replaces.
 - A refund that has to wait is remembered until the first claim in which it can be applied, or in which a row with its id replaces it. That claim lists it.
+
+Proved of the totals by category, for a draft and for any final claim:
+- The `earlier` figures add up to the earlier claims' reimbursement, the `this_claim` figures to this claim's, and the two together to the reimbursement to date. Which row an amount goes in is only tested.
 
 Proved of final claims:
 - Finalizing adds one claim, which is that draft and has the code that was given.
@@ -80,8 +98,10 @@ Checked as it runs:
 - Whenever the claims file is loaded, it matches its checksum. That catches an edit or damage. It doesn't catch an older copy of the whole file, or someone who rewrites the checksum or marks the file as having none. A file from before there were checksums has only the first check, until its next `finalize`.
 
 Only tested:
-- That valid files are accepted, the order in which one claim's costs use up a cap, which claim a repeated row is said to be in, and that each adjustment or reduction is explained. Generated awards are compared with a separate, slow model. They have refunds that wait, including those that an earlier build left waiting for their date, amended terms, and trips through the claims file.
+- That valid files are accepted, the order in which one claim's costs use up a cap or a budget, which claim a repeated row is said to be in, and that each adjustment or reduction is explained. Generated awards are compared with a separate, slow model. They have refunds that wait, including those that an earlier build left waiting for their date, amended terms, and trips through the claims file.
 - That the printed report has every row and its reason, and that its columns add up, for those same awards.
+- Each cell of the totals by category, for those same awards, and the CSV's layout.
+- That an award without a budget or no-overhead categories keeps the claims, codes and checksums that earlier builds gave it.
 - That two stray quotes can't hide a row that has all of its cells.
 - Reading the files, matching names, refusing an id that could be another, flagging possible duplicates, and the report's wording and layout.
 - That the code changes with any part of a draft, and that the claims file reads back as it was saved.

@@ -1,7 +1,8 @@
 # Notes
 
 ## Open questions
-None.
+- With `whole_dollars`, is it right to round up money that's owed to the funder? If $10.40 is owed, the claim repays $11.00 and carries $0.60. Repaying $10.00 would keep 40 cents that were refunded or are over a limit, against rules 5, 8 and 12.
+- Is it right that this can repay more than was ever paid? If $100.60 was claimed before the term was on, and is all refunded, the claim repays $101.00, and the reimbursement to date is -0.40 until a later claim collects it. No other amount keeps rules 8, 15 and 16.
 
 ## What must always hold
 1. No dollar is claimed twice.
@@ -18,6 +19,8 @@ None.
 12. Across all claims, the funder is never asked for more in a category than its budget.
 13. No overhead is claimed on a dollar that's over budget or in a no-overhead category.
 14. By category, `earlier`, `this_claim` and `to_date` each add up to their Reimbursement.
+15. While `whole_dollars` is true, every new claim is a whole number of dollars.
+16. No cents are lost: all the claims together are less than a dollar from the exact reimbursement to date.
 
 ## Other rules
 - The match is a share of the whole award's costs to date. A shortfall is withheld, and a later claim releases it once other dollars have been put up as match.
@@ -32,6 +35,8 @@ None.
 - So does a new id that's one on record, or another row's, but for the kind or number of its spaces, the kind of dash, invisible or full-width characters, or a number's leading zeros. Pasting, or saving from a spreadsheet, can make such changes.
 - Costs use up a cap or a budget in the order that they were claimed, and within a claim by date and then id. Room that a refund or an amendment frees goes to the costs next in order, without their being submitted again, and they earn overhead at their own date's rate.
 - A claim has the "Over budget" column and the "Over the budget" row only if its terms have a budget line, or earlier claims left something over budget. An award that never had a budget or no-overhead categories keeps the draft codes that earlier builds gave.
+- A claim has the "Cents carried" row only if `whole_dollars` is true, or earlier claims left cents carried. An award that never had the term true keeps the draft codes that earlier builds gave, even if it's written as `false`. A `null` is refused.
+- Carried cents count neither toward our share nor against the ceiling. After the award's last claim they stay unclaimed, unless the term is turned off for one more.
 - A cost that's over budget or in a no-overhead category still shows its day's rate, on a smaller base. Its reasons count each dollar once: as over budget, or else as in a no-overhead category, or else as over a cap.
 - A row that's unreadable, an id that's twice in one file, or a claimed id whose details have changed stops the draft. Only a description may change. To correct a final cost, or move it to or from match, refund it in full and enter it under a new id.
 - A lone carriage return in a cell counts as a line break.
@@ -42,7 +47,7 @@ None.
 - A refund waits only for its cost. It's applied even if it's dated after the claim's last day, or after the award ends. One that an earlier build left waiting for its date is applied in the next claim, and the claim that left it out still gives that reason.
 - A refund that a final claim left out is remembered, and is applied once its cost is claimed. Until then it isn't listed again unless its row is, so it's never applied if its cost is claimed under a new id.
 - Any row with a waiting refund's id replaces it, even one for another cost. If that row says anything else, even as an excluded cost, the claim lists the refund as replaced. To cancel one, enter it again with an amount of 0.
-- When less is withheld than before, for the budget, the ceiling and the match together, it's called released only as far as the claim asks for it. The rest is offset by the fall in costs.
+- When less is withheld than before, for the budget, the ceiling and the match together, it's called released only as far as the exact reimbursement to date has risen. The rest is offset by the fall in costs. Carried cents change neither figure, and have their own note.
 - A final claim counts as paid, or if it's negative as repaid. It may be for nothing, and its last day needn't be after the previous claim's.
 - A claims file that no longer matches its checksum is refused, though its layout and line endings may change. One from before there were checksums gets one at its next `finalize`.
 - Running the last `finalize` again prints that claim, and adds nothing.

@@ -26,6 +26,7 @@ pub data Terms {
   // These default to none, which isn't saved, so that older claims keep their checksums and codes.
   budget: List<BudgetLine>? = none,
   no_overhead_categories: List<Name>? = none,
+  whole_dollars: Bool?? = none,  // The inner none is a null, which `read` refuses.
 }
   where start <= end, "the award can't end before it starts",
     overhead_rates.any(rate => rate.from <= start), "an overhead rate must cover the start"
@@ -39,6 +40,7 @@ pub type Invalid =
   | stray_no_overhead_category(Name)
   | stray_budget_category(Name)
   | two_budget_lines(Name)
+  | null_whole_dollars
 
 pub Invalid is Shown {
   fn text(self) -> Text {
@@ -49,13 +51,14 @@ pub Invalid is Shown {
       :stray_no_overhead_category(name) => "no-overhead category {name} isn't one of the categories"
       :stray_budget_category(name) => "budget category {name} isn't one of the categories"
       :two_budget_lines(name) => "category {name} has two budget lines"
+      :null_whole_dollars => `"whole_dollars": must be true or false`
     }
   }
 }
 
 // Refuses a name that it doesn't know, since a misspelled term would otherwise be ignored.
 pub fn read(text: Str) -> Terms {
-  terms = json.decode_strict<Terms>(text)
+  var terms = json.decode_strict<Terms>(text)
   var dates = Set<Date>(), partners = Set<Text>(), budgeted = Set<Text>()
   for rate in terms.overhead_rates {
     if not dates.add(rate.from) { fail Invalid.two_rates(rate.from) }
@@ -78,8 +81,14 @@ pub fn read(text: Str) -> Terms {
     if not terms.allows(category) { fail Invalid.stray_no_overhead_category(category) }
   }
 
+  if terms.whole_dollars is some(none) { fail Invalid.null_whole_dollars }
+
+  // Writing false is the same as leaving it out, down to the draft's code.
+  if not terms.pays_whole_dollars() { terms.whole_dollars = none }
   terms
 }
+
+pub fn Terms.pays_whole_dollars(self) -> Bool { @whole_dollars is some(some(true)) }
 
 pub fn Terms.allows(self, category: Name) -> Bool {
   claim result == any allowed in @categories { allowed.key == category.key }

@@ -54,3 +54,14 @@ test "a category has at most one budget line, and its amount may be 0" {
   expect refusal_with("\"budget\": [{line.replace("0", "-1")}]")
     == `"budget[0].amount": must be from 0 to a quadrillion`
 }
+
+fn with_whole_dollars(value: Str) -> Terms {
+  read(terms_json.replace(`"ceiling"`, "\"whole_dollars\": {value}, \"ceiling\""))
+}
+
+test "whole_dollars is true or false, and false is the same as leaving it out" {
+  expect with_whole_dollars("true").pays_whole_dollars()
+  expect with_whole_dollars("false") == sample_terms() and not sample_terms().pays_whole_dollars()
+  expect refusal_with("\"whole_dollars\": {each(`"yes"`, `"true"`, "1", "0", "null", "[]")}")
+    == `"whole_dollars": must be true or false`
+}

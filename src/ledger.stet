@@ -152,6 +152,7 @@ pub fn Ledger.draft(self, terms: Terms, expenses: Expenses, through: Date) -> Cl
   refunds = intake.admit_refunds(edit book, left_out, period.claim_number, expenses)
 
   (valued, costs) = appraise(terms, book.spending())
+  exact = settlement.settle(costs, terms.ceiling, terms.match_percent)
   next = Claim {
     number: period.claim_number,
     through,
@@ -160,7 +161,11 @@ pub fn Ledger.draft(self, terms: Terms, expenses: Expenses, through: Date) -> Cl
     excluded,
     refunds,
     before: @to_date,
-    after: settlement.settle(costs, terms.ceiling, terms.match_percent),
+    after: if terms.pays_whole_dollars() {
+      exact.in_whole_dollars(@to_date.reimbursable)
+    } else {
+      exact
+    },
   }
 
   proof itemizes_book(self, book, valued, next)
@@ -271,7 +276,8 @@ pub fn Ledger.with_claim(take self, next: Claim) -> Ledger {
   }
 
   if next.after.costs != costs { fail wrong }
-  if next.after.reimbursable != costs.direct + costs.overhead - next.after.withheld() { fail wrong }
+  if next.after.exact() != costs.direct + costs.overhead - next.after.withheld() { fail wrong }
+  if next.after.carried() > 0 and not next.terms.pays_whole_dollars() { fail wrong }
 
   @left_out.note_costs(next.excluded)
   @left_out.note_refunds(next.refunds)

@@ -1,4 +1,4 @@
-import ./samples { day, name, rows, sample_terms, with_travel_budget }
+import ./samples { costs_only, day, name, rows, sample_terms, with_travel_budget }
 import ./terms { Rate }
 
 fn new_ledger() -> Ledger { Ledger(name("river-26")) }
@@ -116,6 +116,53 @@ test "a claim can't hide what's over budget, or put more over than was spent" {
       (edited.lines[0].after.over_budget, edited.after.costs.over_budget) = (140, 140)
       edited.after.reimbursable -= 100
     }
+  }
+
+  expect new_ledger().with_claim(edited) fails Mismatch.does_not_add_up(1)
+}
+
+test "in whole dollars, the cents carry forward until they make a dollar or the term is off" {
+  var ledger = new_ledger()
+  (whole, exact) = (costs_only(whole_dollars: true), costs_only(whole_dollars: false))
+  expect ledger.submit(whole, "a,2026-02-01,travel,100.60,,,") == 100
+  expect ledger.submit(whole, "b,2026-05-01,travel,100.60,,,") == 101
+  expect ledger.submit(whole, "c,2026-08-01,travel,0.79,,,") == 0
+  expect ledger.submit(exact, "") == 0.99
+  expect ledger.submit(whole, "d,2026-11-01,travel,5.50,,,") == 5
+}
+
+test "what's owed to the funder is rounded up, so no refunded cent stays claimed" {
+  var ledger = new_ledger()
+  whole = costs_only(whole_dollars: true)
+  expect ledger.submit(whole, "a,2026-02-01,travel,100,,,") == 100
+  expect ledger.submit(whole, "r,2026-03-01,,-10.40,,,a") == -11
+  expect ledger.submit(whole, "s,2026-03-01,,-0.60,,,a") == 0
+  expect ledger.submit(whole, "t,2026-03-01,,-0.01,,,a") == -1
+}
+
+test "nor does a cent over a ceiling that has been lowered" {
+  var ledger = new_ledger()
+  whole = costs_only(whole_dollars: true)
+  expect ledger.submit(whole, "a,2026-02-01,travel,100,,,") == 100
+  expect ledger.submit(Terms { ..whole, ceiling: 99.99 }, "") == -1
+}
+
+test "repaying all of a claim that had cents overpays the funder, until a later claim" {
+  var ledger = new_ledger()
+  (whole, exact) = (costs_only(whole_dollars: true), costs_only(whole_dollars: false))
+  expect ledger.submit(exact, "a,2026-02-01,travel,100.60,,,") == 100.60
+  expect ledger.submit(whole, "r,2026-03-01,,-100.60,,,a") == -101
+  expect ledger.submit(whole, "") == 0
+  expect ledger.submit(exact, "") == 0.40
+}
+
+test "a claim can't hide its carried cents, or carry any without the term" {
+  file = rows("a,2026-02-01,travel,100.60,,,")
+  var edited = new_ledger().draft(costs_only(whole_dollars: true), file, day("2026-03-31"))
+  match each(0..3) {
+    0 => edited.after.cents_carried = none
+    1 => edited.after.reimbursable += 0.60
+    else => edited.terms.whole_dollars = none
   }
 
   expect new_ledger().with_claim(edited) fails Mismatch.does_not_add_up(1)

@@ -3,7 +3,7 @@ import time { Date }
 import ./expenses { Expenses }
 import ./money { Amount }
 import ./names { Name }
-import ./terms { BudgetLine, Terms }
+import ./terms { BudgetLine, Rate, Terms }
 
 // The rates are out of order on purpose.
 pub const terms_json = """
@@ -29,6 +29,12 @@ pub fn sample_terms() -> Terms {
 
 pub fn with_travel_budget(amount: Amount) -> Terms {
   Terms { ..sample_terms(), budget: [BudgetLine { category: name("Travel"), amount }] }
+}
+
+// With no match or overhead, a claim is for just its costs.
+pub fn costs_only(whole_dollars: Bool) -> Terms {
+  overhead_rates = [Rate { from: day("2026-01-01"), percent: 0 }]
+  Terms { ..sample_terms(), match_percent: 0, overhead_rates, whole_dollars }
 }
 
 pub fn day(text: Str) -> Date { Date.read(text) else panic("that's a date") }

@@ -1,4 +1,5 @@
-// Applies the budget, the ceiling and the match to all of an award's costs to date.
+// Applies the budget, the ceiling and the match to all of an award's costs to date, and rounds a
+// claim to whole dollars.
 import ./money { Amount, MatchPercent, Positive, Total, Usd, whole }
 
 // Eligible costs, added up.
@@ -9,17 +10,35 @@ pub data Costs {
   over_budget: Positive? = none,  // a part of `direct`
 }
 
+pub type Cents = Usd where 0 < it < 1
+
+// What all the claims add up to. Repaying in whole dollars can take it a few cents below 0.
+pub type Reimbursement = Usd where -1 < it <= money.max_amount * 11
+
 pub data Settlement {
   costs: Costs = Costs {},
   required_match: Total = 0,
   over_ceiling: Total = 0,
   shortfall: Total = 0,
-  reimbursable: Total = 0,
-}
+  reimbursable: Reimbursement = 0,
+  cents_carried: Cents? = none,  // due, but left out of `reimbursable` until a later claim
+} where reimbursable + (cents_carried else 0) >= 0
 
 pub fn Settlement.over_budget(self) -> Total { @costs.over_budget else 0 }
 
 pub fn Settlement.withheld(self) -> Usd { @over_budget() + @over_ceiling + @shortfall }
+
+pub fn Settlement.carried(self) -> Usd { @cents_carried else 0 }
+
+// The reimbursement to date, as it would be with no cents carried.
+pub fn Settlement.exact(self) -> Usd { @reimbursable + @carried() }
+
+// Carries the cents of what's due after the `earlier` claims. It rounds down even if that's
+// negative, or the funder would be left paying cents that were refunded or are over a limit.
+pub fn Settlement.in_whole_dollars(self, earlier: Reimbursement) -> Settlement {
+  cents = Usd.units((@exact() - earlier).units.floor_mod(100))
+  Settlement { ..self, reimbursable: @exact() - cents, cents_carried: Cents.of(cents) }
+}
 
 // The budget comes first, and then the ceiling. The organization pays whatever is over either, so
 // that counts toward its share, and the shortfall is only what more match would really release.

@@ -111,15 +111,17 @@ fn add_lines(edit by_key: Map<Text, Row>, lines: [Line], is_earlier: Bool) {
 }
 
 fn summary_rows(request: Claim) -> List<Row> {
-  [
+  var rows: List<Row> = [
     summary_row(request, "Overhead", each => each.costs.overhead),
     summary_row(request, "Over the ceiling", each => -each.over_ceiling),
     summary_row(request, "Match shortfall", each => -each.shortfall),
-    Row {
-      ..summary_row(request, "Reimbursement", each => each.reimbursable),
-      budget: request.terms.ceiling,
-    },
   ]
+  if request.shows_cents() {
+    rows.push(summary_row(request, "Cents carried", each => -each.carried()))
+  }
+
+  total = summary_row(request, "Reimbursement", each => each.reimbursable)
+  rows + [Row { ..total, budget: request.terms.ceiling }]
 }
 
 fn summary_row(request: Claim, name: Str, figure: fn(Settlement) -> Usd) -> Row {

@@ -150,7 +150,7 @@ pub fn for_totals(request: Claim) -> List<Text> {
 
   // Less is also withheld once a cost is refunded or ineligible, but that releases nothing.
   fall = before.withheld() - after.withheld()
-  released = max(min(fall, request.amount()), 0)
+  released = max(min(fall, after.exact() - before.exact()), 0)
   if released > 0 {
     reasons.push("{dollars(released)} that earlier claims withheld is released.")
   }
@@ -159,6 +159,12 @@ pub fn for_totals(request: Claim) -> List<Text> {
     reasons.push(
       "{dollars(fall - released)} that earlier claims withheld is offset by the fall in costs, "
         + "and isn't paid."
+    )
+  }
+
+  if after.carried() > 0 {
+    reasons.push(
+      "{dollars(after.carried())} is carried to a later claim, since the funder takes only whole dollars."
     )
   }
 

@@ -1,6 +1,6 @@
 import ./expenses
 import ./ledger { Ledger }
-import ./samples { day, header, name, rows, sample_terms, with_travel_budget }
+import ./samples { costs_only, day, header, name, rows, sample_terms, with_travel_budget }
 import ./terms { Rate, Subaward }
 
 // Makes the next claim final, and returns it.
@@ -151,6 +151,20 @@ test "what was withheld on a cost isn't called released when the cost is refunde
   _ = submit(edit history, sample_terms(), "a,2026-02-01,travel,1000,,,")
   expect for_totals(submit(edit history, sample_terms(), "r,2026-03-01,,-1000,,,a"))
     == ["220.00 that earlier claims withheld is offset by the fall in costs, and isn't paid."]
+}
+
+test "cents that are carried or collected aren't taken for a fall in costs, or for a release" {
+  var history = Ledger(name("RIVER-26"))
+  whole = costs_only(whole_dollars: true)
+  _ = submit(edit history, Terms { ..whole, ceiling: 100 }, "a,2026-02-01,travel,150.60,,,")
+  expect for_totals(submit(edit history, whole, "")) == [
+    "50.60 that earlier claims withheld is released.",
+    "0.60 is carried to a later claim, since the funder takes only whole dollars.",
+  ]
+
+  _ = submit(edit history, Terms { ..whole, ceiling: 150.60 }, "b,2026-02-02,travel,20,,,")
+  expect for_totals(submit(edit history, costs_only(whole_dollars: false), "r,2026-03-01,,-20,,,b"))
+    == ["20.00 that earlier claims withheld is offset by the fall in costs, and isn't paid."]
 }
 
 test "a cost that comes back under a new id is flagged, unless the first was refunded in full" {

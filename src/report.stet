@@ -168,6 +168,12 @@ fn summary(request: Claim) -> Text {
   rows += [
     summary_row(request, "Over the ceiling", each => -each.over_ceiling),
     summary_row(request, "Match shortfall", each => -each.shortfall),
+  ]
+  if request.shows_cents() {
+    rows.push(summary_row(request, "Cents carried", each => -each.carried()))
+  }
+
+  rows += [
     summary_row(request, "Reimbursement", each => each.reimbursable),
     [],
     summary_row(request, "Match required", each => each.required_match),

@@ -36,6 +36,7 @@ data Deal {
   no_overhead_on: Category?,
   travel_budget: Cents?,
   meals_budget: Cents?,
+  whole_dollars: Bool?,
 }
 
 // Which rows the file has besides the new ones, and whether the ledger is saved and loaded after.
@@ -134,6 +135,7 @@ fn Deal.optional_terms(self) -> Text {
     text.add("\"no_overhead_categories\": [\"{category.name.upper_ascii()}\"],")
   }
 
+  if @whole_dollars is some(value) { text.add("\"whole_dollars\": {value},") }
   text
 }
 
@@ -269,7 +271,10 @@ data Standing {
   over_ceiling: Int = 0,
   shortfall: Int = 0,
   owed: Int = 0,
+  paid: Int = 0,  // by all the claims together
 }
+
+fn Standing.carried(self) -> Int { @owed - @paid }
 
 // Follows each cent in turn.
 fn Model.standing(self) -> Standing {
@@ -311,6 +316,8 @@ fn Model.standing(self) -> Standing {
     now.shortfall += 1
   }
 
+  now.paid = now.owed
+  while @deal.whole_dollars == true and (now.paid - @last.paid) % 100 != 0 { now.paid -= 1 }
   now
 }
 
@@ -352,8 +359,11 @@ fn cents_in(figure: Str) -> Int {
 }
 
 // The funder only sees what's printed.
-fn check_report(next: Claim, fates: [Text], amount: Int, shows_budget: Bool) {
+fn check_report(next: Claim, fates: [Text], deal: Deal, earlier: Standing, now: Standing) {
   page = report.render(next, :draft)
+  amount = now.paid - earlier.paid
+  has_budget_line = Category.all.any(category => deal.budget(category) is not none)
+  shows_budget = has_budget_line or not earlier.over.is_empty()
   label = if amount < 0 { "Amount owed to the funder" } else { "Amount claimed" }
   expect page.ends_with("\n{label}: ${Usd.units(amount.abs())}\n")
 
@@ -383,12 +393,20 @@ fn check_report(next: Claim, fates: [Text], amount: Int, shows_budget: Bool) {
   }
 
   summary = rows.filter(row => row.title.starts_with("Summary"))
-  expect column(summary[..4 + extra], 2, _ => true) == amount
+  total_at = 4 + extra + if has_cents_row(deal, earlier) { 1 } else { 0 }
+  expect summary[total_at].words[0] == "Reimbursement"
+  expect column(summary[..total_at], 2, _ => true) == amount
+  expect column(rows, 1, row => row.words[0] == "Left") == deal.ceiling * 8 - now.paid
+  expect noted(page, "is carried") == now.carried()
 
-  // Any fall in what's withheld is explained, and it's only called released if it's asked for.
+  // Any fall in what's withheld is explained, and it's only called released if more is owed.
   fall = max(column(summary[2..4 + extra], 2, _ => true), 0)
   expect noted(page, "that earlier claims withheld") == fall
-  expect noted(page, "withheld is released") == min(fall, max(amount, 0))
+  expect noted(page, "withheld is released") == min(fall, max(now.owed - earlier.owed, 0))
+}
+
+fn has_cents_row(deal: Deal, earlier: Standing) -> Bool {
+  deal.whole_dollars == true or earlier.carried() != 0
 }
 
 // Adds up the figures that begin the notes with these words.
@@ -407,6 +425,11 @@ fn csv_row(label: Str, budget: Int?, earlier: Int, to_date: Int, over: Int?) -> 
 fn check_totals(printed: Str, deal: Deal, earlier: Standing, now: Standing) {
   listed = categories(deal.scope)
   dropped = Category.all.filter(each => not listed.has(each) and earlier.within.has(each))
+  var cents = List<Text>()
+  if has_cents_row(deal, earlier) {
+    cents.push(csv_row("Cents carried", none, -earlier.carried(), -now.carried(), none))
+  }
+
   expect printed.lines()[1..].map(line => Text(line))
     == (listed + dropped.sorted_by(each => each.name)).map(each => {
       (before, after) = (earlier.within.get(each) else 0, now.within.get(each) else 0)
@@ -416,8 +439,9 @@ fn check_totals(printed: Str, deal: Deal, earlier: Standing, now: Standing) {
         csv_row("Overhead", none, earlier.overhead, now.overhead, none),
         csv_row("Over the ceiling", none, -earlier.over_ceiling, -now.over_ceiling, none),
         csv_row("Match shortfall", none, -earlier.shortfall, -now.shortfall, none),
-        csv_row("Reimbursement", deal.ceiling * 8, earlier.owed, now.owed, none),
       ]
+      + cents
+      + [csv_row("Reimbursement", deal.ceiling * 8, earlier.paid, now.paid, none)]
 }
 
 fn check_claim(edit model: Model, edit real: Ledger, filing: Filing) {
@@ -426,8 +450,7 @@ fn check_claim(edit model: Model, edit real: Ledger, filing: Filing) {
   var next = real.draft(terms.read(model.deal.json()), file, day(date_in(filing.through)))
   now = model.standing()
   earlier = replace(edit model.last, now)
-  amount = now.owed - earlier.owed
-  expect next.amount().units == amount
+  expect next.amount().units == now.paid - earlier.paid
 
   // Every row is in the claim exactly once, as an item or with the right reason.
   expect fates_in(next).sorted() == fates.sorted()
@@ -450,8 +473,7 @@ fn check_claim(edit model: Model, edit real: Ledger, filing: Filing) {
     }
   }
 
-  has_budget_line = Category.all.any(category => model.deal.budget(category) is not none)
-  check_report(next, fates, amount, has_budget_line or not earlier.over.is_empty())
+  check_report(next, fates, model.deal, earlier, now)
   check_totals(by_category.render(real.claims, next), model.deal, earlier, now)
   if model.leave_waiting(filing) is some(held) { next.refunds.excluded.push(held) }
   real = real.with_claim(next)

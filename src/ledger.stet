@@ -129,11 +129,37 @@ pub fn Ledger.draft(self, terms: Terms, expenses: Expenses, through: Date) -> Cl
   claim if succeeds { rules.adds_up_to(@claims + [result], result.after.costs) }
   claim if succeeds { rules.carries_on(@claims, result) }
 
-  // Together with every earlier claim, this asks for all that the funder may pay, and no more.
+  // It's for whole dollars if the terms say so, and otherwise it carries nothing.
   claim if succeeds {
-    cents = @claims.sum(each => each.amount()).units + result.amount().units
+    if terms.whole_dollars is some(some(true)) {
+      result.amount().units % 100 == 0
+    } else {
+      result.after.cents_carried is none
+    }
+  }
+
+  // Together with every earlier claim and the cents that it carries, this comes to all that the
+  // funder may pay, and no more.
+  claim if succeeds {
+    cents = @claims.sum(each => each.amount()).units
+      + result.amount().units
+      + (result.after.cents_carried else 0).units
     settlement.may_pay(cents, result.after.costs, terms.ceiling, terms.match_percent)
       and not settlement.may_pay(cents + 1, result.after.costs, terms.ceiling, terms.match_percent)
+  }
+
+  // Whatever is said to be carried, the claims never ask for a cent too much, or a dollar too
+  // little.
+  claim if succeeds {
+    cents = @claims.sum(each => each.amount()).units + result.amount().units
+    cents > -100
+      and settlement.may_pay(max(cents, 0), result.after.costs, terms.ceiling, terms.match_percent)
+      and not settlement.may_pay(
+        cents + 100,
+        result.after.costs,
+        terms.ceiling,
+        terms.match_percent,
+      )
   }
 
   // The rest of the costs within the budget are withheld as over the ceiling if they are, and
@@ -141,9 +167,10 @@ pub fn Ledger.draft(self, terms: Terms, expenses: Expenses, through: Date) -> Cl
   claim if succeeds {
     costs = result.after.costs
     requested = costs.direct - (costs.over_budget else 0) + costs.overhead
-    paid = @claims.sum(each => each.amount()) + result.amount()
+    owed =
+      @claims.sum(each => each.amount()) + result.amount() + (result.after.cents_carried else 0)
     result.after.over_ceiling == max(requested - terms.ceiling, 0)
-      and result.after.shortfall == requested - paid - result.after.over_ceiling
+      and result.after.shortfall == requested - owed - result.after.over_ceiling
   }
 
   if terms.award.key != @award.key { fail Mismatch.other_award(terms.award, @award) }

@@ -192,16 +192,23 @@ pub spec fn all_within_budget(claims: [Claim]) -> Usd {
   claims.sum(each => added_by(each.lines, :within_budget))
 }
 
-// The reimbursement is these direct costs and the overhead, less what's withheld from them.
+// The reimbursement is these direct costs and the overhead, less what's withheld or carried.
 pub spec fn reimburses(totals: Settlement, direct: Usd) -> Bool {
-  totals.reimbursable == direct + totals.costs.overhead - totals.over_ceiling - totals.shortfall
+  totals.reimbursable
+    == direct
+      + totals.costs.overhead
+      - totals.over_ceiling
+      - totals.shortfall
+      - (totals.cents_carried else 0)
 }
 
 // A claim's summary starts from the earlier claims' items, and ends with its own added to them.
+// It only carries cents if its terms say to.
 pub spec fn carries_on(earlier: [Claim], request: Claim) -> Bool {
   within = all_within_budget(earlier)
   reimburses(request.before, within)
     and reimburses(request.after, within + added_by(request.lines, :within_budget))
+    and (request.after.cents_carried is none or request.terms.pays_whole_dollars())
 }
 
 // Each of these lines is for one of these costs.

@@ -36,6 +36,12 @@ pub fn Settlement.exact(self) -> Usd { @reimbursable + @carried() }
 // Carries the cents of what's due after the `earlier` claims. It rounds down even if that's
 // negative, or the funder would be left paying cents that were refunded or are over a limit.
 pub fn Settlement.in_whole_dollars(self, earlier: Reimbursement) -> Settlement {
+  claim (result.reimbursable - earlier).units % 100 == 0
+  claim result.exact() == @exact()
+  claim result.costs == @costs
+    and result.over_ceiling == @over_ceiling
+    and result.shortfall == @shortfall
+
   cents = Usd.units((@exact() - earlier).units.floor_mod(100))
   Settlement { ..self, reimbursable: @exact() - cents, cents_carried: Cents.of(cents) }
 }
@@ -45,7 +51,7 @@ pub fn Settlement.in_whole_dollars(self, earlier: Reimbursement) -> Settlement {
 pub fn settle(costs: Costs, ceiling: Amount, match_percent: MatchPercent) -> Settlement {
   require costs.direct + costs.overhead + costs.matched <= money.max_amount * 11
   require (costs.over_budget else 0) <= costs.direct
-  claim result.costs == costs
+  claim result.costs == costs and result.cents_carried is none
 
   // Each dollar that's asked for is either reimbursed or withheld for a stated reason.
   claim result.reimbursable + (costs.over_budget else 0) + result.over_ceiling + result.shortfall

@@ -69,6 +69,7 @@ proof fn summary_carries_on(history: Ledger, valued: [Valued], next: Claim) {
   }
 
   require next.before == history.to_date
+  require next.after.cents_carried is none or next.terms.pays_whole_dollars()
   require rules.reimburses(
     next.after,
     valued.sum(each => each.value.direct) - valued.sum(each => each.value.over_budget else 0),

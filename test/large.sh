@@ -44,3 +44,19 @@ Over the ceiling,,0.00,0.00,0.00,,
 Match shortfall,,-1950001.00,1950001.00,0.00,,
 Reimbursement,99000000.00,7800004.00,-2549999.00,5250005.00,93749995.00,
 CSV
+
+# In whole dollars, the cents of a raised budget are carried.
+sed 's/5000000}]/6000000.75}], "whole_dollars": true/' cut.json > whole.json
+set -- --terms whole.json --expenses year.csv --claims claims.json --through 2026-12-31
+"$PROGRAM" draft "$@" > draft
+"$PROGRAM" finalize "$(sed -n 's/^Draft code: //p' draft)" "$@" > final
+"$PROGRAM" show 6 --claims claims.json --by-category > totals
+diff - totals <<'CSV'
+category,budget,earlier,this_claim,to_date,left,over_budget
+partners,6000000.75,5000000.00,1000000.75,6000000.75,0.00,3499999.25
+Overhead,,250005.00,0.00,250005.00,,
+Over the ceiling,,0.00,0.00,0.00,,
+Match shortfall,,0.00,0.00,0.00,,
+Cents carried,,0.00,-0.75,-0.75,,
+Reimbursement,99000000.00,5250005.00,1000000.00,6250005.00,92749995.00,
+CSV

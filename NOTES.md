@@ -36,7 +36,7 @@
 - Costs use up a cap or a budget in the order that they were claimed, and within a claim by date and then id. Room that a refund or an amendment frees goes to the costs next in order, without their being submitted again, and they earn overhead at their own date's rate.
 - A claim has the "Over budget" column and the "Over the budget" row only if its terms have a budget line, or earlier claims left something over budget. An award that never had a budget or no-overhead categories keeps the draft codes that earlier builds gave.
 - A claim has the "Cents carried" row only if `whole_dollars` is true, or earlier claims left cents carried. An award that never had the term true keeps the draft codes that earlier builds gave, even if it's written as `false`. A `null` is refused.
-- Carried cents count neither toward our share nor against the ceiling. After the award's last claim they stay unclaimed, unless the term is turned off for one more.
+- Carried cents don't count toward our share. After the award's last claim they stay unclaimed, unless the term is turned off for one more.
 - A cost that's over budget or in a no-overhead category still shows its day's rate, on a smaller base. Its reasons count each dollar once: as over budget, or else as in a no-overhead category, or else as over a cap.
 - A row that's unreadable, an id that's twice in one file, or a claimed id whose details have changed stops the draft. Only a description may change. To correct a final cost, or move it to or from match, refund it in full and enter it under a new id.
 - A lone carriage return in a cell counts as a line break.

@@ -36,6 +36,7 @@ They're JSON, as in [example/terms.json](example/terms.json). Dates are written 
 | `subaward_categories` | Optional. A cost in one of these is excluded unless it names its subaward |
 | `budget` | Optional. Each line has a `category`, and the `amount` that's the most direct cost that the funder pays in it over the whole award. That may be 0. A category with no line has no limit |
 | `no_overhead_categories` | Optional. A cost in one of these earns no overhead |
+| `whole_dollars` | Optional, `true` or `false`. If it's true, each claim is for whole dollars, and its cents carry forward. It can be turned on or off between claims |
 
 ## The expenses
 They're CSV in UTF-8, as in [example/q2.csv](example/q2.csv). The file can hold one quarter or the whole award, since rows that were already claimed are recognized. It needs all of these columns but the last, and others are ignored.
@@ -61,6 +62,7 @@ Two stray quotes, such as ditto marks, make one cell of the rows between them. S
 3. The rest earns overhead at the rate of the day that it was incurred, rounded down to the cent, unless it's in a no-overhead category. In a subaward, only the part below the cap does. The report calls what earns overhead the base. Match earns none.
 4. Whatever is then over the ceiling is withheld. If that, what's over budget and the match come to less than the organization's share, rounded up to the cent, the shortfall is withheld too.
 5. The claim is what's left, less what earlier claims asked for. So later match releases a shortfall, and a refund or an amendment shows as an adjustment. A claim can come out as money owed to the funder.
+6. With `whole_dollars`, that's rounded down to the dollar, and the summary shows the rest as "Cents carried". So $10.40 that's due is claimed as $10.00, and $10.40 that's owed to the funder is repaid as $11.00. Carried cents are part of what's due next time, and once the term is off, the next claim collects them.
 
 [NOTES.md](NOTES.md) has the finer rules, the limits and any open questions.
 
@@ -71,7 +73,7 @@ Two stray quotes, such as ditto marks, make one cell of the rows between them. S
 
 - The terms' categories come first. Then come any that they've dropped and that have a figure that isn't zero, in lower case and sorted.
 - `earlier`, `this_claim` and `to_date` are direct costs within the budget, with `earlier` as the earlier claims left it. `left` is the budget less `to_date`, and with no budget line it and `budget` are blank. `over_budget` is to date.
-- Last come the summary's Overhead, Over the ceiling, Match shortfall and Reimbursement. Reimbursement is the sum of the rows above it, and has the ceiling as its `budget`.
+- Last come the summary's Overhead, Over the ceiling, Match shortfall, Cents carried if it has that row, and Reimbursement. Reimbursement is the sum of the rows above it, and has the ceiling as its `budget`.
 
 ## What's proved and what's tested
 Proved of every draft, taken together with all the earlier claims, under the terms that it's given. src/rules.stet and src/intake_rules.stet have the exact rules.
@@ -79,7 +81,8 @@ Proved of every draft, taken together with all the earlier claims, under the ter
 - That amount is all a direct cost or all match, as its row says.
 - A direct cost is within its category's budget by exactly as much as the costs before it left room for, and the rest is over budget. So what's claimed in a category is never more than its budget.
 - A direct cost's overhead is at its own date's rate, on the part that's within the budget, and is nothing in a no-overhead category. In a subaward, it's on exactly as much of that part as the costs before it left room for below the cap, so no subaward earns overhead on more than its cap.
-- The totals to date are the sums of those items. The claims add up to the most that the funder may pay on them, within the ceiling and leaving the organization its match, what's over budget and its share. The rest is shown as over budget, as over the ceiling or as a shortfall.
+- The totals to date are the sums of those items. The claims and the cents carried add up to the most that the funder may pay on them, within the ceiling and leaving the organization its match, what's over budget and its share. The rest is shown as over budget, as over the ceiling or as a shortfall.
+- With `whole_dollars`, the draft is for a whole number of dollars, and without it no cents are carried. Either way, the claims never add up to more than the funder may pay, and are less than a dollar short of it.
 - Each cost in the file is either taken in, being eligible and incurred by the last day, or excluded for a reason that's true. Each refund is either applied, its cost having been taken in, or excluded for a reason that's true.
 - Every refund of a cost that has been taken in is applied, whatever its date, and whether it's in the file or was left waiting. The one exception is a waiting refund that a row with its id replaces.
 - A refund that has to wait is remembered until the first claim in which it can be applied, or in which a row with its id replaces it. That claim lists it.
@@ -101,7 +104,8 @@ Only tested:
 - That valid files are accepted, the order in which one claim's costs use up a cap or a budget, which claim a repeated row is said to be in, and that each adjustment or reduction is explained. Generated awards are compared with a separate, slow model. They have refunds that wait, including those that an earlier build left waiting for their date, amended terms, and trips through the claims file.
 - That the printed report has every row and its reason, and that its columns add up, for those same awards.
 - Each cell of the totals by category, for those same awards, and the CSV's layout.
-- That an award without a budget or no-overhead categories keeps the claims, codes and checksums that earlier builds gave it.
+- The summary's "Cents carried" row and its note, for those same awards, which turn `whole_dollars` on and off.
+- That an award without a budget, no-overhead categories or whole dollars keeps the claims, codes and checksums that earlier builds gave it.
 - That two stray quotes can't hide a row that has all of its cells.
 - Reading the files, matching names, refusing an id that could be another, flagging possible duplicates, and the report's wording and layout.
 - That the code changes with any part of a draft, and that the claims file reads back as it was saved.

@@ -77,24 +77,27 @@ Two stray quotes, such as ditto marks, make one cell of the rows between them. S
 
 ## What's proved and what's tested
 Proved of every draft, taken together with all the earlier claims, under the terms that it's given. src/rules.stet and src/intake_rules.stet have the exact rules.
-- No cost's id is taken in twice, and no refund's. A cost's item and its adjustments add up to the cost less its refunds if its own date, category and subaward are eligible, and otherwise to nothing.
-- That amount is all a direct cost or all match, as its row says.
-- A direct cost is within its category's budget by exactly as much as the costs before it left room for, and the rest is over budget. So what's claimed in a category is never more than its budget.
-- A direct cost's overhead is at its own date's rate, on the part that's within the budget, and is nothing in a no-overhead category. In a subaward, it's on exactly as much of that part as the costs before it left room for below the cap, so no subaward earns overhead on more than its cap.
-- The totals to date are the sums of those items. The claims and the cents carried add up to the most that the funder may pay on them, within the ceiling and leaving the organization its match, what's over budget and its share. The rest is shown as over budget, as over the ceiling or as a shortfall.
+- Each cost in the file is either taken in, being eligible and incurred by the last day, or excluded for a reason that's true. Each refund is either applied or excluded for a reason that's true.
+- No cost's id is taken in twice, and no refund's.
+- A cost that was taken in counts for its amount less its refunds, or for nothing if its date, category or subaward is no longer eligible. It's all a direct cost or all match, as its row says.
+- A refund is applied if, and only if, the cost that it names has been taken in, whatever the refund's date. One that has to wait is remembered until then, unless a row with its id replaces it. The claim that applies or replaces it lists it.
+- Direct costs use up their category's budget in turn, and the rest is over budget. So the direct costs claimed in a category are never more than its budget. Overhead comes on top of that.
+- A direct cost earns overhead at its own date's rate, on the part that's within the budget, and earns none in a no-overhead category. A subaward's costs use up its cap in turn, and only the part below the cap earns overhead.
+- The direct costs, overhead, match and amount over budget to date are the sums of the items.
+- The claims and the cents carried add up to the most that the funder may pay. That's within the ceiling, includes no match and nothing over budget, and leaves the organization at least its share of all costs. What's withheld is counted as over budget, as over the ceiling or as a shortfall.
 - With `whole_dollars`, the draft is for a whole number of dollars, and without it no cents are carried. Either way, the claims never add up to more than the funder may pay, and are less than a dollar short of it.
-- Each cost in the file is either taken in, being eligible and incurred by the last day, or excluded for a reason that's true. Each refund is either applied, its cost having been taken in, or excluded for a reason that's true.
-- Every refund of a cost that has been taken in is applied, whatever its date, and whether it's in the file or was left waiting. The one exception is a waiting refund that a row with its id replaces.
-- A refund that has to wait is remembered until the first claim in which it can be applied, or in which a row with its id replaces it. That claim lists it.
 
-Proved of the totals by category, for a draft and for any final claim:
+Proved of the totals by category, for a draft and for any final claim that loads:
 - The `earlier` figures add up to the earlier claims' reimbursement, the `this_claim` figures to this claim's, and the two together to the reimbursement to date. Which row an amount goes in is only tested.
 
 Proved of final claims:
-- Finalizing adds one claim, which is that draft and has the code that was given.
-- Loading keeps every claim that's read from the file, and the claims that `finalize` encodes to save begin with those, and end with one that has that code.
+- A claim that `finalize` adds is the draft that its files give, and has the code that was given. That it's also the draft that you reviewed depends on the code, which is only tested.
+- Neither loading nor `finalize` drops or changes an earlier claim. Reading and writing the file itself is only tested.
 
-The proofs start from the rows and terms as they were read, and end at the claim's figures, before they're printed. They know an expense by its id, so one that's entered again under a new id is claimed again, and at most flagged. They say nothing about a draft that's refused.
+Where the proofs stop:
+- They start from the rows and terms as they were read, and end at the claim's figures, before they're printed. They say nothing about a draft that's refused.
+- They know an expense only by its id. A cost that's entered again under another id is counted again, as a direct cost or as match, and at most flagged. A refund under another id is applied again.
+- So a refund is missed if its cost was excluded under the id that the refund names, and is claimed under another. That can be as small a change as 00420 to 420, as [REVIEWS.md](REVIEWS.md) shows.
 
 Checked as it runs:
 - Whenever a claim is finalized or loaded, its items add up to its totals, and it starts where the last one ended.
@@ -104,6 +107,7 @@ Only tested:
 - That valid files are accepted, the order in which one claim's costs use up a cap or a budget, which claim a repeated row is said to be in, and that each adjustment or reduction is explained. Generated awards are compared with a separate, slow model. They have refunds that wait, including those that an earlier build left waiting for their date, amended terms, and trips through the claims file.
 - That the printed report has every row and its reason, and that its columns add up, for those same awards.
 - Each cell of the totals by category, for those same awards, and the CSV's layout.
+- The summary's "Match required" figure.
 - The summary's "Cents carried" row and its note, for those same awards, which turn `whole_dollars` on and off.
 - That an award without a budget, no-overhead categories or whole dollars keeps the claims, codes and checksums that earlier builds gave it.
 - That two stray quotes can't hide a row that has all of its cells.

@@ -907,3 +907,88 @@ test "whole_dollars can't be a word" with scenarios {
       == refused(`terms: line 3: "whole_dollars": must be true or false`)
   })
 }
+
+const river_terms = """
+  \{"award": "RIVER-26", "start": "2026-01-01", "end": "2027-12-31",
+  "categories": ["salaries", "travel", "supplies", "partners"], "ceiling": 250000,
+  "match_percent": 20, "overhead_rates": [\{"from": "2026-01-01", "percent": 10},
+  \{"from": "2026-04-01", "percent": 12.5}],
+  "subawards": [\{"name": "Delta Lab", "cap": 25000}], "subaward_categories": ["partners"]}
+  """
+
+fn with_river_award(scene: fn()) {
+  scenarios.run(main, autostart: false, files: [("terms", river_terms.bytes)], () => {
+    expect run_command(init_line).exit_code == 0
+    scene()
+  })
+}
+
+// The rows have every column, with the description last.
+fn write_rows(rows: Str) { write_file("rows", "{header.trim()},description\n{rows}\n") }
+
+fn submit_rows(through: Str, rows: Str) {
+  write_rows(rows)
+  expect run_command(finalize_line("{plain_inputs} {through}")).exit_code == 0
+}
+
+// An earlier build saved this. It excludes 00420, claims it as 420, and leaves R-1 waiting for
+// 00420.
+const waiting_for_respelled: [u8] = embed "golden/waiting-for-respelled.json"
+
+const flight = "2026-04-02,travel,900.00,,,,Flight"
+const cancellation = "R-1,2026-08-01,,-900.00,,,00420,Cancelled"
+
+const respelled_flight: Text = "R-1 refunds 00420, and 420 is the id 00420 but for its spaces, "
+  + "dashes, leading zeros or special characters. If it's the same cost, enter R-1 as a refund of "
+  + "420. If not, give one of them a new id"
+
+test "a refund can't wait for a cost that was claimed with its id respelled" with scenarios {
+  with_river_award(() => {
+    submit_rows("2026-03-31", "00420,{flight}")
+    if each(true, false) {
+      submit_rows("2026-06-30", "420,{flight}")
+      write_rows(cancellation)
+    } else {
+      write_rows("420,{flight}\n{cancellation}")
+    }
+
+    expect run_command("{each("draft", "finalize 0")} {plain_inputs} 2026-09-30")
+      == refused(respelled_flight)
+  })
+}
+
+test "nor can one on record go on waiting, until a row names the cost as claimed" with scenarios {
+  with_river_award(() => {
+    write_file("claims", waiting_for_respelled)
+    expect run_command("show 3 --claims claims").stdout.contains("Refunds 00420, which hasn't been")
+    write_rows("E-9,2026-10-05,supplies,50.00,,,,Gloves")
+    expect run_command("draft {plain_inputs} 2026-12-31") == refused(respelled_flight)
+
+    write_rows(cancellation.replace("00420", "420"))
+    expect draft_totals("2026-12-31") == totals("""
+      salaries,,0.00,0.00,0.00,,0.00
+      travel,,900.00,-900.00,0.00,,0.00
+      supplies,,0.00,0.00,0.00,,0.00
+      partners,,0.00,0.00,0.00,,0.00
+      Overhead,,112.50,-112.50,0.00,,
+      Over the ceiling,,0.00,0.00,0.00,,
+      Match shortfall,,-202.50,202.50,0.00,,
+      Reimbursement,250000.00,810.00,-810.00,0.00,250000.00,
+      """)
+    expect run_command(finalize_line("{plain_inputs} 2026-12-31")).exit_code == 0
+    write_rows("")
+    expect run_command("draft {plain_inputs} 2027-03-31").exit_code == 0
+  })
+}
+
+test "the same goes if the respelled cost comes while the refund is waiting" with scenarios {
+  with_river_award(() => {
+    submit_rows("2026-03-31", "00420,{flight}\n{cancellation}")
+    write_rows("420,{flight}")
+    expect run_command("draft {plain_inputs} 2026-06-30") == refused(respelled_flight)
+
+    write_rows("420,{flight}\n{cancellation.replace("00420", "420")}")
+    page = run_command("draft {plain_inputs} 2026-06-30").stdout
+    expect page.contains("Reduced by refund R-1 of 900.00") and page.contains("claimed: $0.00\n")
+  })
+}

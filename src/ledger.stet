@@ -111,6 +111,9 @@ pub fn Ledger.draft(self, terms: Terms, expenses: Expenses, through: Date) -> Cl
     intake.misses_no_refund(expenses, @left_out.refunds.values(), costs, taken)
   }
 
+  // No refund is left waiting for a cost that they've taken in, however its id was spelled.
+  claim if succeeds { rules.strands_no_refund(@claims + [result]) }
+
   // A category's budget counts across all of them, and only what's within it can earn overhead.
   claim if succeeds { rules.splits_by_budget(@claims + [result], terms) }
   claim if succeeds { rules.keeps_budgets(@claims + [result], terms) }

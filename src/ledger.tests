@@ -1,3 +1,4 @@
+import ./expenses { Cost, Refund }
 import ./samples { costs_only, day, name, rows, sample_terms, with_travel_budget }
 import ./terms { Rate }
 
@@ -253,4 +254,48 @@ test "one id is never taken for two, however it's written" (id: [Glyph; 3], ways
 test "but ids that read differently are accepted" (ids: [[Glyph; 3]; 2], ways: [[u8; 4]; 2]) {
   (first, second) = (spell(ids[0], ways[0]), spell(ids[1], ways[1]))
   if ids[0] != ids[1] { expect accepts_both(first, each(Place.all), second) }
+}
+
+// A file may have one cost, and the refund of all of it. Each picks one of two spellings of its id.
+type Spelling = Int where 0 <= it <= 1
+data Quarter { cost: Spelling?, is_eligible: Bool, refund: Spelling? }
+
+fn Quarter.file(self, ids: [Name; 2]) -> Expenses {
+  sample = rows("a,2026-02-01,{if @is_eligible { "travel" } else { "meals" }},900,,,")
+  var file = Expenses {}
+  if @cost is some(at) { file.costs.push(Cost { ..sample.costs[0], id: ids[at] }) }
+  if @refund is some(at) {
+    file.refunds.push(Refund { ..rows("r,2026-03-01,,-900,,,a").refunds[0], cost_id: ids[at] })
+  }
+
+  file
+}
+
+test "however its id is respelled, a cost never stays claimed once it's refunded" (
+  id: [Glyph; 3],
+  ways: [[u8; 4]; 2],
+  quarters: [Quarter; 4],
+) {
+  ids = [spell(id, ways[0]), spell(id, ways[1])]
+  excluded = Quarter { cost: 0, is_eligible: false, refund: none }
+  var ledger = new_ledger(), claimed_as: Spelling? = none, is_refunded = false
+  for quarter in [excluded] + quarters[..] {
+    next = ledger.draft(no_match(), quarter.file(ids), day("2026-03-31")) catch _ { continue }
+    ledger = ledger.with_claim(next)
+    if claimed_as is none and quarter.is_eligible { claimed_as = quarter.cost }
+    if quarter.refund is not none { is_refunded = true }
+    expect next.after.reimbursable == if claimed_as is none or is_refunded { 0 } else { 990 }
+  }
+
+  // Whatever came before, a row that names the cost as it's claimed gets the refund applied.
+  at = claimed_as else each(0, 1)
+  last = Quarter { cost: at, is_eligible: true, refund: at }
+  expect ledger.draft(no_match(), last.file(ids), day("2026-03-31")).after.reimbursable == 0
+}
+
+test "a refund still waits if its cost is excluded under both spellings" {
+  var ledger = new_ledger()
+  _ = ledger.submit(no_match(), "00420,2026-02-01,meals,900,,,")
+  expect ledger.submit(no_match(), "420,2026-02-01,meals,900,,,\nr,2026-03-01,,-900,,,00420") == 0
+  expect ledger.submit(no_match(), "00420,2026-02-01,travel,900,,,") == 0
 }

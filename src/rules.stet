@@ -29,6 +29,15 @@ pub spec fn waiting_in(claims: [Claim], key: Str) -> Refund? {
   intake.waiting_after(before, last.refunds.applied, last.refunds.excluded, key)
 }
 
+// A refund that's waiting names none of the costs that were taken in, even respelled.
+pub spec fn strands_no_refund(claims: [Claim]) -> Bool {
+  every key: Text {
+    if waiting_in(claims, key) is some(refund) {
+      every cost in costs_in(claims) { cost.id.outline() != refund.cost_id.outline() }
+    }
+  }
+}
+
 pub type Figure = direct | matched | over_budget | within_budget | may_earn | base | overhead
 
 pub spec fn figure_of(value: Value?, figure: Figure) -> Usd {

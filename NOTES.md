@@ -21,6 +21,7 @@
 14. By category, `earlier`, `this_claim` and `to_date` each add up to their Reimbursement.
 15. While `whole_dollars` is true, every new claim is a whole number of dollars.
 16. No cents are lost: all the claims together are less than a dollar from the exact reimbursement to date.
+17. No refund is left waiting for a cost that has been claimed under its id respelled.
 
 ## Other rules
 - The match is a share of the whole award's costs to date. A shortfall is withheld, and a later claim releases it once other dollars have been put up as match.
@@ -32,7 +33,8 @@
 - The claims file is the only record, and the accountant doesn't give the amount claimed so far. With an older copy of it, or one whose checksum was rewritten or marked as missing, a draft claims the lost claims' costs again, and only its number and its earlier totals show that.
 - Ids, categories, subawards and the award's name are compared without regard to case, or to spaces around them.
 - An id with an invisible character in it, such as a zero-width space, stops the draft, since it could pass a claimed expense off as a new one.
-- So does a new id that's one on record, or another row's, but for the kind or number of its spaces, the kind of dash, invisible or full-width characters, or a number's leading zeros. Pasting, or saving from a spreadsheet, can make such changes.
+- So does a new id that's one on record, or another row's, *respelled*: the same but for the kind or number of its spaces, the kind of dash, invisible or full-width characters, or a number's leading zeros. Pasting, or saving from a spreadsheet, can make such changes.
+- A refund stops the draft if it would wait for a cost whose id, respelled, is that of one that this claim or an earlier one takes in. That goes for a refund of 0, and for one that's already waiting on record. A row with the refund's id that names the cost as it's claimed clears this, even in the file that brings the cost.
 - Costs use up a cap or a budget in the order that they were claimed, and within a claim by date and then id. Room that a refund or an amendment frees goes to the costs next in order, without their being submitted again, and they earn overhead at their own date's rate.
 - A claim has the "Over budget" column and the "Over the budget" row only if its terms have a budget line, or earlier claims left something over budget. An award that never had a budget or no-overhead categories keeps the draft codes that earlier builds gave.
 - A claim has the "Cents carried" row only if `whole_dollars` is true, or earlier claims left cents carried. An award that never had the term true keeps the draft codes that earlier builds gave, even if it's written as `false`. A `null` is refused.
@@ -45,7 +47,7 @@
 - An excluded cost doesn't use up its id, and is only claimed if it's submitted again.
 - A refund follows its cost, so its own category, use and subaward are ignored. One that names no known cost, or is more than what's left of a claimed cost, stops the draft.
 - A refund waits only for its cost. It's applied even if it's dated after the claim's last day, or after the award ends. One that an earlier build left waiting for its date is applied in the next claim, and the claim that left it out still gives that reason.
-- A refund that a final claim left out is remembered, and is applied once its cost is claimed. Until then it isn't listed again unless its row is, so it's never applied if its cost is claimed under a new id.
+- A refund that a final claim left out is remembered, and is applied once its cost is claimed. Until then it isn't listed again unless its row is, so it's never applied if its cost is claimed under a new id that isn't just the old one respelled.
 - Any row with a waiting refund's id replaces it, even one for another cost. If that row says anything else, even as an excluded cost, the claim lists the refund as replaced. To cancel one, enter it again with an amount of 0.
 - When less is withheld than before, for the budget, the ceiling and the match together, it's called released only as far as the exact reimbursement to date has risen. The rest is offset by the fall in costs. Carried cents change neither figure, and have their own note.
 - A final claim counts as paid, or if it's negative as repaid. It may be for nothing, and its last day needn't be after the previous claim's.

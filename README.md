@@ -52,6 +52,8 @@ They're CSV in UTF-8, as in [example/q2.csv](example/q2.csv). The file can hold 
 | `refund_of` | For a refund, the id of its cost. Otherwise blank |
 | `description` | Any text |
 
+An id is *respelled* if it differs only in the kind or number of its spaces, the kind of dash, a number's leading zeros, or invisible or full-width characters, as 420 does from 00420. A new id that's another one respelled stops the draft. So does a refund that would wait for a cost that's claimed under its id respelled. To clear that, give the refund a row that names the cost as it's claimed.
+
 Ids that differ by lookalike letters, such as O and 0, count as different. A cost that comes back under such an id is claimed again. It's flagged if its date, amount and description match another's, but that doesn't stop the draft.
 
 Two stray quotes, such as ditto marks, make one cell of the rows between them. So a cell stops the draft if it has a line break and also at least as many commas as the file has columns, less one. That goes for every column, used or ignored, and for the headings. The message gives the line on which the row begins. Look there for a stray quote, or else take the line break out. A cell with fewer commas is accepted, since it looks just like a note of two lines. So stray quotes can still hide a row that's short of cells.
@@ -81,6 +83,7 @@ Proved of every draft, taken together with all the earlier claims, under the ter
 - No cost's id is taken in twice, and no refund's.
 - A cost that was taken in counts for its amount less its refunds, or for nothing if its date, category or subaward is no longer eligible. It's all a direct cost or all match, as its row says.
 - A refund is applied if, and only if, the cost that it names has been taken in, whatever the refund's date. One that has to wait is remembered until then, unless a row with its id replaces it. The claim that applies or replaces it lists it.
+- No refund is left waiting for a cost that has been taken in under its id respelled. This is checked on every draft, which stops if one would be. Which ids count as respelled is only tested.
 - Direct costs use up their category's budget in turn, and the rest is over budget. So the direct costs claimed in a category are never more than its budget. Overhead comes on top of that.
 - A direct cost earns overhead at its own date's rate, on the part that's within the budget, and earns none in a no-overhead category. A subaward's costs use up its cap in turn, and only the part below the cap earns overhead.
 - The direct costs, overhead, match and amount over budget to date are the sums of the items.
@@ -97,7 +100,7 @@ Proved of final claims:
 Where the proofs stop:
 - They start from the rows and terms as they were read, and end at the claim's figures, before they're printed. They say nothing about a draft that's refused.
 - They know an expense only by its id. A cost that's entered again under another id is counted again, as a direct cost or as match, and at most flagged. A refund under another id is applied again.
-- So a refund is missed if its cost was excluded under the id that the refund names, and is claimed under another. That can be as small a change as 00420 to 420, as [REVIEWS.md](REVIEWS.md) shows.
+- So a refund is missed if its cost was excluded under the id that the refund names, and is claimed under another that isn't the same one respelled, such as E-7 for E-007.
 
 Checked as it runs:
 - Whenever a claim is finalized or loaded, its items add up to its totals, and it starts where the last one ended.

@@ -29,23 +29,54 @@ pub data LeftOut { cost_ids: Set<Text> = Set(), refunds: Map<Text, Refund> = Map
 
 pub data Refunds { applied: List<Refund> = [], excluded: List<ExcludedRefund> = [] }
 
-// Fails if a new id in the file could be one that's on record, or another row's, written another
-// way.
+// Fails if a new id in the file could be one that's on record, another row's, or one that a refund
+// is waiting for, written another way.
 pub fn check_ids(book: Book, left_out: LeftOut, file: Expenses) {
   on_record = book.costs.map((_, booked) => booked.spending.cost.id)
     + book.refunds.map((_, booked) => booked.refund.id)
     + left_out.refunds.map((_, refund) => refund.id)
   keys = Set.of(on_record.map(id => id.key))
   var by_outline = Map.of(on_record, id => (id.outline(), id))
-  for _, refund in left_out.refunds {
-    _ = by_outline.get_or_insert(refund.cost_id.outline(), refund.cost_id)
-  }
-
+  awaited = left_out.by_cost_outline()
+  links = Set.of(file.refunds.map(refund => (refund.id.key, refund.cost_id.key)))
   for id in file.costs.map(cost => cost.id) + file.refunds.map(refund => refund.id) {
     if keys.has(id.key) { continue }
-    other = by_outline.get_or_insert(id.outline(), id)
+    outline = id.outline()
+    other = by_outline.get_or_insert(outline, id)
     if other.key != id.key { fail Conflict.mistakable_id(id, other) }
+
+    // The refund may have a row that names its cost the new way.
+    refund = awaited.get(outline) else continue
+    if refund.cost_id.key != id.key and not links.has((refund.id.key, id.key)) {
+      fail Conflict.respelled_cost(refund, id)
+    }
   }
+}
+
+// Fails if a refund is waiting for a cost that the book has under another spelling, since it would
+// never be applied. Call this once `left_out` has noted the claim's refunds.
+pub fn check_waiting(book: Book, left_out: LeftOut) {
+  claim if succeeds {
+    every _, refund in left_out.refunds {
+      every cost in book.all_costs() { cost.id.outline() != refund.cost_id.outline() }
+    }
+  }
+
+  if left_out.refunds.is_empty() { return }
+  awaited = left_out.by_cost_outline()
+  for _, booked in book.costs {
+    id = booked.spending.cost.id
+    if awaited.get(id.outline()) is some(refund) { fail Conflict.respelled_cost(refund, id) }
+  }
+}
+
+// The first refund that's waiting for each cost, by the outline of that cost's id.
+fn LeftOut.by_cost_outline(self) -> Map<Text, Refund> {
+  claim every _, refund in @refunds { result.has(refund.cost_id.outline()) }
+
+  var first = Map<Text, Refund>()
+  for _, refund in @refunds { _ = first.get_or_insert(refund.cost_id.outline(), refund) }
+  first
 }
 
 // Adds costs to the book in order of date and then id, so that the order of a file's rows can't

@@ -183,6 +183,8 @@ pub fn Ledger.draft(self, terms: Terms, expenses: Expenses, through: Date) -> Cl
   excluded = intake.admit_costs(edit book, terms, period, expenses.costs)
   left_out.note_costs(excluded)
   refunds = intake.admit_refunds(edit book, left_out, period.claim_number, expenses)
+  left_out.note_refunds(refunds)
+  intake.check_waiting(book, left_out)
 
   (valued, costs) = appraise(terms, book.spending())
   exact = settlement.settle(costs, terms.ceiling, terms.match_percent)

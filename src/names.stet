@@ -30,6 +30,9 @@ pub fn Name.outline(self) -> Text {
   if text.bytes.all(byte => byte.is_digit()) { text[text.skip(0, "0")..] } else { text }
 }
 
+// How a message says that two names have one outline.
+pub const but_for_spelling = "but for its spaces, dashes, leading zeros or special characters"
+
 // Spaces don't count, since they leave a gap. Unicode calls the blank Braille pattern a symbol.
 pub fn is_invisible(c: Char) -> Bool {
   if c.is_space() { return false }

@@ -992,3 +992,39 @@ test "the same goes if the respelled cost comes while the refund is waiting" wit
     expect page.contains("Reduced by refund R-1 of 900.00") and page.contains("claimed: $0.00\n")
   })
 }
+
+fn line_break_warning(line: Int) -> Text {
+  "grantclaim: rows: line {line}: warning: a cell has a line break. Look for a stray quote, which "
+    + "could be hiding a row\n"
+}
+
+test "ditto marks that hide a whole row bring a warning" with scenarios {
+  with_river_award(() => {
+    write_file(
+      "rows",
+      """
+        id,date,category,amount,use,subaward,refund_of,description,vendor,approver
+        E-1,2026-02-01,travel,100.00,,,,Flight,Delta,Ann
+        E-2,2026-02-02,travel,900.00,,,,",","
+        R-1,2026-02-09,,-900.00,,,E-2,",","
+
+        """,
+    )
+    expected = totals("""
+      salaries,,0.00,0.00,0.00,,0.00
+      travel,,0.00,1000.00,1000.00,,0.00
+      supplies,,0.00,0.00,0.00,,0.00
+      partners,,0.00,0.00,0.00,,0.00
+      Overhead,,0.00,100.00,100.00,,
+      Over the ceiling,,0.00,0.00,0.00,,
+      Match shortfall,,0.00,-220.00,-220.00,,
+      Reimbursement,250000.00,0.00,880.00,880.00,249120.00,
+      """)
+    expect draft_totals("2026-03-31") == CommandResult { ..expected, stderr: line_break_warning(3) }
+
+    finalized = run_command(finalize_line("{plain_inputs} 2026-03-31"))
+    shown = run_command("show 1 --claims claims")
+    expect finalized == CommandResult { stdout: shown.stdout, stderr: line_break_warning(3) }
+    expect shown.stderr == ""
+  })
+}

@@ -1,4 +1,5 @@
 // These tests run the real main on a simulated machine.
+import arrays
 import server/scenarios {
   CommandResult, check_all_or_nothing, check_concurrent, read_file, run_command, write_file,
 }
@@ -998,6 +999,10 @@ fn line_break_warning(line: Int) -> Text {
     + "could be hiding a row\n"
 }
 
+fn warned(line: Int, outcome: CommandResult) -> CommandResult {
+  CommandResult { ..outcome, stderr: line_break_warning(line) + outcome.stderr }
+}
+
 test "ditto marks that hide a whole row bring a warning" with scenarios {
   with_river_award(() => {
     write_file(
@@ -1020,11 +1025,94 @@ test "ditto marks that hide a whole row bring a warning" with scenarios {
       Match shortfall,,0.00,-220.00,-220.00,,
       Reimbursement,250000.00,0.00,880.00,880.00,249120.00,
       """)
-    expect draft_totals("2026-03-31") == CommandResult { ..expected, stderr: line_break_warning(3) }
+    expect draft_totals("2026-03-31") == warned(3, expected)
 
     finalized = run_command(finalize_line("{plain_inputs} 2026-03-31"))
     shown = run_command("show 1 --claims claims")
-    expect finalized == CommandResult { stdout: shown.stdout, stderr: line_break_warning(3) }
+    expect finalized == warned(3, success(shown.stdout))
     expect shown.stderr == ""
+  })
+}
+
+// Each bit of `marks` makes a ditto mark of one of the line's last three cells.
+fn with_dittos(start: Str, marks: Int) -> Text {
+  cells: List<Text> = ["description", "vendor", "approver"]
+  "{start},{List.filled_by(3, at => if (marks >> at) % 2 == 1 { "\"" } else { cells[at] }).join(",")}"
+}
+
+test "wherever ditto marks fall, a row is listed, refused or swallowed with a warning"
+    with scenarios {
+  (upper, lower) = each((0, 1), (1, 2), (2, 3), (1, 3))
+  var starts: List<Text> = [header.trim()]
+  for at in 1..=3 { starts.push("E-{at},2026-02-01,travel,1,,,") }
+  if each(false, true) { starts[upper] = starts[upper].trim_suffix(",") }  // It's a cell short.
+  with_river_award(
+    () => for pattern in 0..64 {
+      var marks = [0; 4]
+      (marks[upper], marks[lower]) = (pattern / 8, pattern % 8)
+      write_file("rows", List.filled_by(4, at => with_dittos(starts[at], marks[at])).join("\n"))
+      result = run_command("draft {plain_inputs} 2026-03-31")
+      if result.exit_code == 1 and result.stdout == "" { continue }
+
+      var last_listed = 1  // the line of the headings
+      for at in 1..=3 {
+        if result.stdout.contains("\n  E-{at} ") {
+          last_listed = at + 1
+        } else {
+          expect result.stderr.contains(line_break_warning(last_listed))
+        }
+      }
+    }
+  )
+}
+
+type LineBreak = lf | crlf | cr | twice
+
+table LineBreak.text(self) -> Str {
+  :lf    => "\n"
+  :crlf  => "\r\n"
+  :cr    => "\r"
+  :twice => "\n\n"
+}
+
+// Each row has a cell that's used and one that's ignored, and either may end in a line break.
+test "just the rows with a line break are warned of, and the draft stays the same" (
+  breaks: [[LineBreak?; 2]; 4],
+  is_crlf: Bool,
+) with scenarios {
+  lines: List<(Text, Text)> = [
+    ("id", "date,category,amount,use,subaward,refund_of"),
+    ("E-1", "2026-02-01,travel,9,,,"),
+    ("", ",,,,,"),
+    ("R-1", "2026-02-01,,-1,,,E-1"),
+  ]
+  ending = if is_crlf { "\r\n" } else { "\n" }
+  var plain = "", broken = "", warnings = ""
+  for at, (id, rest) in lines {
+    broken.add(ending)  // A blank line counts, though it isn't a row.
+    [used, ignored] = arrays.map(breaks[at], each => each?.text() else "")
+    if used != "" or ignored != "" { warnings.add(line_break_warning(broken.count("\n") + 1)) }
+    plain.add("{id},{rest},\n")
+    broken.add("\"{id}{used}\",{rest},\"{ignored}\"{ending}")
+  }
+
+  with_river_award(() => {
+    write_file("rows", plain)
+    expected = success(run_command("draft {plain_inputs} 2026-03-31").stdout)
+    write_file("rows", broken)
+    expect run_command("draft {plain_inputs} 2026-03-31")
+      == CommandResult { ..expected, stderr: warnings }
+  })
+}
+
+test "a draft that stops still gives its warnings" with scenarios {
+  (row, problem) = each(
+    ("R-1,2026-02-01,,-1,,,E-2,", "R-1 refunds E-2, but no cost has that id"),
+    ("E-2,2026-02-01,,1,,,,", "rows: line 4: a cost needs a category"),
+  )
+  with_river_award(() => {
+    write_rows("E-1,2026-02-01,travel,9,,,,\"Two\nlines\"\n{row}")
+    expect run_command("{each("draft", "finalize 0")} {plain_inputs} 2026-03-31")
+      == warned(2, refused(problem))
   })
 }

@@ -15,7 +15,7 @@
 8. No claim asks for, or counts as match, money that a refund in its file or on record has taken back.
 9. A refund is applied only once.
 10. Every claims file that an earlier build saved still loads.
-11. Every row of the expenses file is listed in the claim, or else the draft is refused. The owner accepts one exception, which README.md gives: stray quotes can hide a row that's short of cells.
+11. Every row of the expenses file is listed in the claim, or the draft is refused, or it warns of the row that swallowed it. The owner accepts that stray quotes can hide even a complete row with only that warning, as an exception to rule 8 too.
 12. Across all claims, the funder is never asked for more in a category than its budget.
 13. No overhead is claimed on a dollar that's over budget or in a no-overhead category.
 14. By category, `earlier`, `this_claim` and `to_date` each add up to their Reimbursement.
@@ -42,6 +42,7 @@
 - A cost that's over budget or in a no-overhead category still shows its day's rate, on a smaller base. Its reasons count each dollar once: as over budget, or else as in a no-overhead category, or else as over a cap.
 - A row that's unreadable, an id that's twice in one file, or a claimed id whose details have changed stops the draft. Only a description may change. To correct a final cost, or move it to or from match, refund it in full and enter it under a new id.
 - A lone carriage return in a cell counts as a line break.
+- A row gets one warning, however many line breaks it has, and even if it's otherwise blank. The warnings are also given when the draft stops, up to any place where the file isn't valid CSV.
 - A file with no rows also stops the draft if its headings run over two lines that each have six commas or more. A stray quote in a heading can hide a short file's rows that way, without any one cell having enough commas.
 - A new cost with the same date, amount and description as another is claimed, and flagged as a possible duplicate, which doesn't stop the draft. The other's description counts both as it was claimed and as it is in the file. A cost with another description isn't flagged, and nor is a refund under a new id.
 - An excluded cost doesn't use up its id, and is only claimed if it's submitted again.

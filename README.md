@@ -56,7 +56,9 @@ An id is *respelled* if it differs only in the kind or number of its spaces, the
 
 Ids that differ by lookalike letters, such as O and 0, count as different. A cost that comes back under such an id is claimed again. It's flagged if its date, amount and description match another's, but that doesn't stop the draft.
 
-Two stray quotes, such as ditto marks, make one cell of the rows between them. So a cell stops the draft if it has a line break and also at least as many commas as the file has columns, less one. That goes for every column, used or ignored, and for the headings. The message gives the line on which the row begins. Look there for a stray quote, or else take the line break out. A cell with fewer commas is accepted, since it looks just like a note of two lines. So stray quotes can still hide a row that's short of cells.
+Two stray quotes, such as ditto marks, make one cell of the rows between them. So a cell stops the draft if it has a line break and also at least as many commas as the file has columns, less one. That goes for every column, used or ignored, and for the headings. The message gives the line on which the row begins. Look there for a stray quote, or else take the line break out. A cell with fewer commas is accepted, since it looks just like a note of two lines.
+
+So stray quotes can still hide a row, even a complete one or a refund, and then only a warning shows it. `draft` and `finalize` warn on standard error of every row that has a line break in any cell, used or ignored, headings included. Each warning gives the line on which the row begins, so look there for a stray quote. Warnings change no claim, code or exit status.
 
 ## How a claim is worked out
 1. New costs are taken in if they're eligible, and were incurred by the `--through` date. A refund is applied as soon as its cost has been taken in, even if it's dated after that day.
@@ -113,7 +115,7 @@ Only tested:
 - The summary's "Match required" figure.
 - The summary's "Cents carried" row and its note, for those same awards, which turn `whole_dollars` on and off.
 - That an award without a budget, no-overhead categories or whole dollars keeps the claims, codes and checksums that earlier builds gave it.
-- That two stray quotes can't hide a row that has all of its cells.
+- That stray quotes can't hide a row without a warning, and which rows are warned of.
 - Reading the files, matching names, refusing an id that could be another, flagging possible duplicates, and the report's wording and layout.
 - That the code changes with any part of a draft, and that the claims file reads back as it was saved.
 - Saving the claims file, including two runs at once, a crash, a power loss and a failing disk.

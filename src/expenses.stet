@@ -115,8 +115,10 @@ fn check_no_row_is_hidden(text: Str) {
   }
 }
 
+fn has_line_break(cell: Str) -> Bool { cell.find_in(line_breaks) is not none }
+
 fn could_hide_row(cell: Str, columns: Int) -> Bool {
-  cell.find_in(line_breaks) is not none and cell.count(",") >= columns - 1
+  has_line_break(cell) and cell.count(",") >= columns - 1
 }
 
 // A quote in the headings that's closed in an earlier column makes the rest of that row headings
@@ -125,6 +127,19 @@ fn could_hide_every_row(headings: [Text]) -> Bool {
   fewest_columns = csv.column_names<Row>().size - 1  // all but the description
   typed = headings.join(",")
   typed.split_in(line_breaks).filter(line => line.count(",") >= fewest_columns - 1).size > 1
+}
+
+// The line on which each row with a line break begins, headings included. Stray quotes can spread a
+// row over cells that each look like a note, so any of these may be hiding one.
+pub fn rows_with_line_breaks(text: Str) -> List<Int> {
+  var reader = csv.reader(text, ','), lines = List<Int>()
+
+  // It stops where the text isn't CSV, which `read` refuses.
+  while reader.next() catch _ { false } {
+    if reader.row.any(cell => has_line_break(cell)) { lines.push(reader.line) }
+  }
+
+  lines
 }
 
 // Spells our columns as Row does, and numbers the others, since the reader refuses a repeated name.

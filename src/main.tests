@@ -361,7 +361,7 @@ test "a late refund is applied with a new cost, and waits with an excluded one" 
     R-2,2026-04-08,,-50.00,,,E-2,Fuel credit,
     """
   with_plain_award(none, rows, () => {
-    expect run_command("draft {plain_inputs} 2026-03-31") == success("""
+    expect run_command("draft {plain_inputs} 2026-03-31") == warned(2, success("""
       Claim 1 for A-1, through 2026-03-31 (DRAFT)
 
       Costs claimed
@@ -396,7 +396,7 @@ test "a late refund is applied with a new cost, and waits with an excluded one" 
       Amount claimed: $528.00
       Draft code: a4566f53fd50
 
-      """)
+      """))
   })
 }
 
@@ -417,9 +417,12 @@ test "stray quotes can't hide the rows between them" with scenarios {
     """
   (rows, line) = each((dittos, 3), (in_ignored_column, 2))
   with_plain_award(before_correction, rows, () => {
-    expect run_command("{each("draft", "finalize 0")} {plain_inputs} 2026-06-30") == refused(
-      "rows: line {line}: a cell has a line break, and enough commas to be hiding a row. "
-        + "Look for a stray quote, or else take the line break out"
+    expect run_command("{each("draft", "finalize 0")} {plain_inputs} 2026-06-30") == warned(
+      line,
+      refused(
+        "rows: line {line}: a cell has a line break, and enough commas to be hiding a row. "
+          + "Look for a stray quote, or else take the line break out"
+      ),
     )
   })
 }

@@ -4,6 +4,7 @@ part intake_rules, proofs/intake
 import time { Date }
 import ./book { Book, Conflict, repeats_cost, repeats_refund }
 import ./expenses { Cost, Expenses, Refund }
+import ./names { Name }
 import ./terms { Terms }
 import ./valuation { Ineligibility }
 

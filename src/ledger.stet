@@ -100,6 +100,11 @@ pub fn Ledger.draft(self, terms: Terms, expenses: Expenses, through: Date) -> Cl
     intake.sorts_refunds(expenses, @left_out.refunds.values(), result.refunds, costs, taken)
   }
 
+  // No new cost is left out for a category or a subaward that the terms have in another spelling.
+  claim if succeeds {
+    intake.respells_no_name(expenses.costs, costs_in(@claims), terms)
+  }
+
   // With every earlier claim, this itemizes each eligible dollar once, as a direct cost or as
   // match.
   claim if succeeds { rules.has_each_id_once(@claims + [result]) }

@@ -1,6 +1,6 @@
 import ./expenses { Cost, Refund }
 import ./samples { costs_only, day, name, rows, sample_terms, with_travel_budget }
-import ./terms { Rate }
+import ./terms { Rate, Subaward }
 
 fn new_ledger() -> Ledger { Ledger(name("river-26")) }
 
@@ -298,4 +298,48 @@ test "a refund still waits if its cost is excluded under both spellings" {
   _ = ledger.submit(no_match(), "00420,2026-02-01,meals,900,,,")
   expect ledger.submit(no_match(), "420,2026-02-01,meals,900,,,\nr,2026-03-01,,-900,,,00420") == 0
   expect ledger.submit(no_match(), "00420,2026-02-01,travel,900,,,") == 0
+}
+
+type Column = category | subaward
+
+test "a new cost stops the draft just if it respells a name in the terms" (
+  words: [[Glyph; 3]; 2],
+  ways: [[u8; 4]; 2],
+  row: (Column, Bool, Bool),
+) {
+  (column, is_match, is_late) = row
+  word = words[each(0, 1)]
+  (listed, typed) = (spell(words[0], ways[0]), spell(word, ways[1]))
+  var terms = no_match(), file = rows("a,2026-02-01,travel,100,,Lab,")
+  if is_match { file.costs[0].purpose = :matching }
+  if is_late { file.costs[0].incurred = day("2027-01-01") }
+  match column {
+    :category => (terms.categories[1], file.costs[0].category) = (listed, typed)
+    :subaward => (terms.subawards[0].name, file.costs[0].subaward) = (listed, typed)
+  }
+
+  is_respelled = word == words[0] and typed.key != listed.key
+  next = new_ledger().draft(terms, file, day("2026-03-31")) catch e {
+    expect is_respelled and "{e}".starts_with("a has ") and "{e}".contains("terms' {listed} ")
+    return
+  }
+
+  expect not is_respelled
+  expect next.excluded.is_empty() == (word == words[0] and not is_late)
+}
+
+test "terms are refused just if two subawards have one name, however it's written" (
+  words: [[Glyph; 3]; 2],
+  ways: [[u8; 4]; 2],
+) {
+  word = words[each(0, 1)]
+  var award = no_match()
+  award.subawards[0].name = spell(words[0], ways[0])
+  award.subawards.push(Subaward { name: spell(word, ways[1]), cap: 1 })
+  text = json.encode(award)
+  if word == words[0] {
+    expect terms.read(text) fails terms.Invalid(_)
+  } else {
+    expect terms.read(text) == award
+  }
 }

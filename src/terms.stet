@@ -58,6 +58,9 @@ pub Invalid is Shown {
 
 // Refuses a name that it doesn't know, since a misspelled term would otherwise be ignored.
 pub fn read(text: Str) -> Terms {
+  // No subaward has a second cap, under any spelling.
+  claim if succeeds { result.subawards.all_distinct(subaward => subaward.name.outline()) }
+
   var terms = json.decode_strict<Terms>(text)
   var dates = Set<Date>(), partners = Set<Text>(), budgeted = Set<Text>()
   for rate in terms.overhead_rates {

@@ -1,6 +1,8 @@
 # Notes
 
 ## Open questions
+- If final claims used two spellings of one subaward, should the costs under the one that's dropped from the terms move to the other? Today they're no longer eligible, as with any dropped subaward, so the next draft repays them. To keep one, refund it in full and enter it under a new id.
+- Should terms that list two categories, one the other respelled, be refused as such subawards are? Today they're two categories, so a budget or a bar on overhead covers only the spelling that it names.
 - With `whole_dollars`, is it right to round up money that's owed to the funder? If $10.40 is owed, the claim repays $11.00 and carries $0.60. Repaying $10.00 would keep 40 cents that were refunded or are over a limit, against rules 5, 8 and 12.
 - Is it right that this can repay more than was ever paid? If $100.60 was claimed before the term was on, and is all refunded, the claim repays $101.00, and the reimbursement to date is -0.40 until a later claim collects it. No other amount keeps rules 8, 15 and 16.
 
@@ -35,6 +37,7 @@
 - An id with an invisible character in it, such as a zero-width space, stops the draft, since it could pass a claimed expense off as a new one.
 - So does a new id that's one on record, or another row's, *respelled*: the same but for the kind or number of its spaces, the kind of dash, invisible or full-width characters, or a number's leading zeros. Pasting, or saving from a spreadsheet, can make such changes.
 - A refund stops the draft if it would wait for a cost whose id, respelled, is that of one that this claim or an earlier one takes in. That goes for a refund of 0, and for one that's already waiting on record. A row with the refund's id that names the cost as it's claimed clears this, even in the file that brings the cost.
+- A new cost with a respelled category or subaward stops the draft even if it's match, or would be excluded for another reason. One that's already claimed doesn't, and nor does a refund.
 - Costs use up a cap or a budget in the order that they were claimed, and within a claim by date and then id. Room that a refund or an amendment frees goes to the costs next in order, without their being submitted again, and they earn overhead at their own date's rate.
 - A claim has the "Over budget" column and the "Over the budget" row only if its terms have a budget line, or earlier claims left something over budget. An award that never had a budget or no-overhead categories keeps the draft codes that earlier builds gave.
 - A claim has the "Cents carried" row only if `whole_dollars` is true, or earlier claims left cents carried. An award that never had the term true keeps the draft codes that earlier builds gave, even if it's written as `false`. A `null` is refused.

@@ -54,6 +54,26 @@ pub fn check_ids(book: Book, left_out: LeftOut, file: Expenses) {
   }
 }
 
+// Fails if a cost that isn't in the book has a category or a subaward that the terms spell another
+// way. One that's in the book can't be changed, and may have been claimed under other terms.
+pub fn check_names(book: Book, terms: Terms, costs: [Cost]) {
+  claim if succeeds { respells_no_name(costs, book.all_costs(), terms) }
+
+  categories = Map.of(terms.categories, name => (name.outline(), name))
+  partners = Map.of(terms.subawards, subaward => (subaward.name.outline(), subaward.name))
+  for cost in costs {
+    if book.costs.has(cost.id.key) { continue }
+    if not terms.allows(cost.category) and categories.get(cost.category.outline()) is some(listed) {
+      fail Conflict.respelled_name(cost.id, "category", cost.category, listed)
+    }
+
+    name = cost.subaward else continue
+    if terms.cap_of(name.key) is none and partners.get(name.outline()) is some(listed) {
+      fail Conflict.respelled_name(cost.id, "subaward", name, listed)
+    }
+  }
+}
+
 // Fails if a refund is waiting for a cost that the book has under another spelling, since it would
 // never be applied. Call this once `left_out` has noted the claim's refunds.
 pub fn check_waiting(book: Book, left_out: LeftOut) {

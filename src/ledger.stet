@@ -183,6 +183,7 @@ pub fn Ledger.draft(self, terms: Terms, expenses: Expenses, through: Date) -> Cl
 
   if terms.award.key != @award.key { fail Mismatch.other_award(terms.award, @award) }
   intake.check_ids(@book, @left_out, expenses)
+  intake.check_names(@book, terms, expenses.costs)
   period = Period { claim_number: @claims.size + 1, through }
   var book = copy @book, left_out = copy @left_out
   excluded = intake.admit_costs(edit book, terms, period, expenses.costs)

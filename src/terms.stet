@@ -36,6 +36,7 @@ pub Terms is Json
 pub type Invalid =
   | two_rates(Date)
   | two_subawards(Name)
+  | respelled_subaward(first: Name, second: Name)
   | stray_subaward_category(Name)
   | stray_no_overhead_category(Name)
   | stray_budget_category(Name)
@@ -47,6 +48,8 @@ pub Invalid is Shown {
     match self {
       :two_rates(date) => "two overhead rates start on {date}"
       :two_subawards(name) => "subaward {name} is listed twice"
+      :respelled_subaward(first, second) =>
+        "subawards {first} and {second} have the same name {names.but_for_spelling}"
       :stray_subaward_category(name) => "subaward category {name} isn't one of the categories"
       :stray_no_overhead_category(name) => "no-overhead category {name} isn't one of the categories"
       :stray_budget_category(name) => "budget category {name} isn't one of the categories"
@@ -59,16 +62,21 @@ pub Invalid is Shown {
 // Refuses a name that it doesn't know, since a misspelled term would otherwise be ignored.
 pub fn read(text: Str) -> Terms {
   // No subaward has a second cap, under any spelling.
-  claim if succeeds { result.subawards.all_distinct(subaward => subaward.name.outline()) }
+  claim if succeeds {
+    result.subawards.all_distinct(subaward => subaward.name.outline())
+  }
 
   var terms = json.decode_strict<Terms>(text)
-  var dates = Set<Date>(), partners = Set<Text>(), budgeted = Set<Text>()
+  var dates = Set<Date>(), partners = Map<Text, Name>(), budgeted = Set<Text>()
   for rate in terms.overhead_rates {
     if not dates.add(rate.from) { fail Invalid.two_rates(rate.from) }
   }
 
   for subaward in terms.subawards {
-    if not partners.add(subaward.name.key) { fail Invalid.two_subawards(subaward.name) }
+    name = subaward.name
+    first = partners.put(name.outline(), name) else continue
+    if first.key == name.key { fail Invalid.two_subawards(name) }
+    fail Invalid.respelled_subaward(first, name)
   }
 
   for category in terms.subaward_categories {

@@ -1171,3 +1171,14 @@ test "a claim that was made with both spellings still loads, and the next repays
       .contains("to the funder: $2,000.00\n")
   })
 }
+
+test "twelve thousand isn't read as twelve" with scenarios {
+  row = each("S-1,2026-02-02,partners,12.000,,Delta Lab,,Testing", "R-1,2026-02-02,,-12.000,,,E-1,")
+  with_river_award(() => {
+    write_rows("E-1,2026-02-01,travel,100.00,,,,Flight\n{row}")
+    expect run_command("{each("draft", "finalize 0")} {plain_inputs} 2026-03-31") == refused(
+      "rows: line 3: the amount has three digits after its point, so it could be in thousands. "
+        + "Write it with two, and with no mark between thousands"
+    )
+  })
+}

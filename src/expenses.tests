@@ -180,3 +180,40 @@ test "quotes in different columns, or a third one, are reported as stray too" {
   text = "{header.trim()},description,memo\na,2026-02-01,travel,1,,,,\",\n{last}\n"
   expect read(text) fails BadRow { line: 2, mistake: :hidden_row }
 }
+
+// Returns what's read from a cost's or a refund's row with this amount, or none if it's refused.
+fn amount_in(cell: Str, is_refund: Bool) -> Usd? {
+  padding = each("", " ", "\t")
+  (sign, cost_id) = if is_refund { ("-", "b") } else { (each("", "+"), "") }
+  text = "{header}a,2026-02-01,travel,{padding}{sign}{cell}{padding},,,{cost_id}\n"
+  found = read(text) catch e {
+    expect "{e}".contains("line 2")
+    return none
+  }
+
+  if is_refund { found.refunds[0].amount } else { found.costs[0].amount }
+}
+
+type Dollars = Int where 0 <= it <= 99_999_999
+type Cents = Int where 0 <= it <= 99
+
+test "an amount with points between its thousands is never read as another" (
+  dollars: Dollars,
+  is_refund: Bool,
+) {
+  amount = dollars * each(1, 10, 1000)
+  found = amount_in(amount.with_commas().replace(",", "."), is_refund)
+  expect found == if amount < 1000 { Usd.units(amount * 100) } else { none }
+}
+
+test "an amount is read with any number of decimals but three" (
+  dollars: Dollars,
+  cents: Cents,
+  is_refund: Bool,
+) {
+  places = each(0..7)
+  decimals = "{cents.zero_pad(2)}0000".first_bytes(places)
+  kept = if places == 0 { 0 } else if places == 1 { cents / 10 * 10 } else { cents }
+  found = amount_in("{dollars}.{decimals}", is_refund)
+  expect found == if places == 3 { none } else { Usd.units(dollars * 100 + kept) }
+}

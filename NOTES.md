@@ -58,4 +58,4 @@
 - A claims file that no longer matches its checksum is refused, though its layout and line endings may change. One from before there were checksums gets one at its next `finalize`.
 - Running the last `finalize` again prints that claim, and adds nothing.
 - Totals by category give a category's name exactly as it's spelled, even if a spreadsheet would take it for a formula. `finalize` doesn't take `--by-category`.
-- Amounts have at most two decimal places, and percentages four. To keep the arithmetic in range, an overhead rate is at most 1000%, and an award's costs add up to at most a quadrillion dollars.
+- Amounts have at most two decimal places, and percentages four, not counting zeros at the end. Only the expenses file refuses three digits after the point, so in the terms 25.000 is $25.00. To keep the arithmetic in range, an overhead rate is at most 1000%, and an award's costs add up to at most a quadrillion dollars.

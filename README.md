@@ -46,7 +46,7 @@ They're CSV in UTF-8, as in [example/q2.csv](example/q2.csv). The file can hold 
 | `id` | Identifies the expense for the life of the award |
 | `date` | The day that the cost was incurred, or the refund received |
 | `category` | Compared with the terms' categories |
-| `amount` | Such as 1200.50. A refund's is negative |
+| `amount` | Such as 1200.50. A refund's is negative. One with exactly three digits after its point stops the draft, since 12.000 may mean twelve thousand |
 | `use` | `match`, or else `claim` or blank. To split an invoice, enter two rows |
 | `subaward` | The subaward's name, or blank |
 | `refund_of` | For a refund, the id of its cost. Otherwise blank |

@@ -48,6 +48,9 @@ Row is csv.Csv
 const stray_quote_advice: Text = "a cell has a line break, and enough commas to be hiding a row. "
   + "Look for a stray quote, or else take the line break out"
 
+const thousands_advice: Text = "the amount has three digits after its point, so it could be in "
+  + "thousands. Write it with two, and with no mark between thousands"
+
 pub table Mistake | message: Str {
   repeated_id     | "an earlier row has the same id"
   invisible_in_id | "the id has an invisible character in it"
@@ -56,6 +59,7 @@ pub table Mistake | message: Str {
   unlinked_refund | "a negative amount needs refund_of, the id of the cost that was refunded"
   positive_refund | "a refund's amount must be negative"
   too_large       | "the amount is over a quadrillion"
+  three_decimals  | thousands_advice
   hidden_row      | stray_quote_advice
 }
 
@@ -87,10 +91,16 @@ pub fn read(text: Str) -> Expenses {
     row = reader.decode<Row>(options)
     if not ids.add(row.id.key) { fail BadRow { line: reader.line, mistake: :repeated_id } }
     expenses.add(row) catch mistake { fail BadRow { line: reader.line, mistake } }
+    if reader.get("amount") is some(typed) and has_three_decimals(typed) {
+      fail BadRow { line: reader.line, mistake: :three_decimals }
+    }
   }
 
   expenses
 }
+
+// In much of Europe, 12.000 is twelve thousand.
+fn has_three_decimals(amount: Str) -> Bool { amount.trim().cut('.').1?.size == 3 }
 
 const line_breaks = ascii_set("\r\n")
 

@@ -49,6 +49,15 @@ test "no other columns change what's read, or the line of a mistake" (others: [(
   }
 }
 
+test "nor does a line break around any of our own headings" {
+  var headings = header.trim().split(',').map(cell => Text(cell))
+  at = each(0..headings.size)
+  headings[at] = each("\"{headings[at]}\n\"", "\"\r\n{headings[at]}\"")
+  text = "{headings.join(",")}\na,2026-02-01,travel,"
+  expect read("{text}10,,,") == rows("a,2026-02-01,travel,10,,,")
+  expect refusal("{text}{each("12.000", "ten")},,,").contains("line 3")
+}
+
 test "but a column that's used can't be there twice" {
   twice = each("amount", " Amount", "description,DESCRIPTION")
   expect read("{twice},{header}") fails csv.ParseError { kind: :duplicate_column, .. }

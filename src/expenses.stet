@@ -78,8 +78,9 @@ pub MissingColumn is Shown {
 // Fails at the first row that's unclear, since skipping a refund would overcharge the funder.
 pub fn read(text: Str) -> Expenses {
   check_no_row_is_hidden(text)
-  tidied = with_tidy_headings(text)
-  var reader = csv.named_reader(tidied, ',')
+  numbered = with_numbered_headings(text)
+  var reader = csv.named_reader(numbered, ',')
+  reader.rename_columns(column_name)
   options = csv.RecordOptions { allow_missing: ["description"], trim_cells: true }
   for name in csv.column_names<Row>() {
     if name != "description" and not reader.names.has(name) { fail MissingColumn { name } }
@@ -152,17 +153,20 @@ pub fn rows_with_line_breaks(text: Str) -> List<Int> {
   lines
 }
 
-// Spells our columns as Row does, and numbers the others, since the reader refuses a repeated name.
-fn with_tidy_headings(text: Str) -> Text {
+// The reader refuses a repeated name. Each heading keeps its text, so that no row's line changes.
+fn with_numbered_headings(text: Str) -> Text {
   var header = csv.reader(text, ','), changes = List<csv.Change>()
   if not header.next() { return text }
-  for at, heading in header.row {
-    name = heading.trim().lower_ascii()
-    tidy = if csv.column_names<Row>().has(name) { name } else { "{at}:{heading}" }
-    changes.push(:set(header.row_number, at, tidy))
-  }
+  for at, heading in header.row { changes.push(:set(header.row_number, at, "{at}:{heading}")) }
 
   csv.with_changes(text, csv.Writer.for_programs(','), changes)
+}
+
+// Spells our columns as Row does, and leaves the others numbered.
+fn column_name(numbered: Str) -> Text {
+  heading = numbered.cut(':').1 else panic("each heading has been numbered")
+  name = heading.trim().lower_ascii()
+  if csv.column_names<Row>().has(name) { name } else { numbered }
 }
 
 fn Expenses.add(edit self, row: Row) {

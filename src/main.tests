@@ -1182,3 +1182,45 @@ test "twelve thousand isn't read as twelve" with scenarios {
     )
   })
 }
+
+test "a description of two lines is printed as one, and saved as it was" with scenarios {
+  page = """
+    Claim 1 for RIVER-26, through 2026-03-31 (DRAFT)
+
+    Costs claimed
+      Id   Date        Category  Direct   Base  Rate  Overhead  Description
+      E-1  2026-02-01  travel     12.00  12.00   10%      1.20  Parking lot B level 2
+
+    Excluded
+      Id   Date        Category  Amount  Description
+      E-2  2026-02-02  meals      30.00  Lunch for two
+        * Not eligible: the award doesn't allow the category meals.
+
+    Summary                   Earlier claims  This claim     To date
+      Direct costs                      0.00       12.00       12.00
+      Overhead                          0.00        1.20        1.20
+      Over the ceiling                  0.00        0.00        0.00
+      Match shortfall                   0.00       -2.64       -2.64
+      Reimbursement                     0.00       10.56       10.56
+
+      Match required                    0.00        2.64        2.64
+      Match put up                      0.00        0.00        0.00
+      Left under the ceiling                              249,989.44
+        * The organization must cover 20% of all costs to date, which is 2.64, and has covered 0.00.
+        * The shortfall of 2.64 is withheld until more match is put up.
+
+    Amount claimed: $10.56
+
+    """
+  with_river_award(() => {
+    write_rows(
+      "E-1,2026-02-01,travel,12.0000,,,,\"Parking\r\nlot B\tlevel 2\"\n"
+        + "E-2,2026-02-02,meals,30.00,,,,\"Lunch\n\nfor two\""
+    )
+    expect run_command("draft {plain_inputs} 2026-03-31")
+      == warned(2, warned(4, success("{page}Draft code: bb8d8941c2b7\n")))
+    expect run_command("finalize bb8d8941c2b7 {plain_inputs} 2026-03-31").exit_code == 0
+    expect run_command("show 1 --claims claims") == success(page.replace("DRAFT", "FINAL"))
+    expect (read_file("claims") else "").contains(`"Parking\r\nlot B\tlevel 2"`)
+  })
+}

@@ -44,7 +44,7 @@
 - Carried cents don't count toward our share. After the award's last claim they stay unclaimed, unless the term is turned off for one more.
 - A cost that's over budget or in a no-overhead category still shows its day's rate, on a smaller base. Its reasons count each dollar once: as over budget, or else as in a no-overhead category, or else as over a cap.
 - A row that's unreadable, an id that's twice in one file, or a claimed id whose details have changed stops the draft. Only a description may change. To correct a final cost, or move it to or from match, refund it in full and enter it under a new id.
-- A lone carriage return in a cell counts as a line break.
+- A line break is a line feed or a carriage return, even a lone one. Any other control character or line separator in a description is printed as U+FFFD.
 - A row gets one warning, however many line breaks it has, and even if it's otherwise blank. The warnings are also given when the draft stops, up to any place where the file isn't valid CSV.
 - A file with no rows also stops the draft if its headings run over two lines that each have six commas or more. A stray quote in a heading can hide a short file's rows that way, without any one cell having enough commas.
 - A new cost with the same date, amount and description as another is claimed, and flagged as a possible duplicate, which doesn't stop the draft. The other's description counts both as it was claimed and as it is in the file. A cost with another description isn't flagged, and nor is a refund under a new id.

@@ -50,7 +50,7 @@ They're CSV in UTF-8, as in [example/q2.csv](example/q2.csv). The file can hold 
 | `use` | `match`, or else `claim` or blank. To split an invoice, enter two rows |
 | `subaward` | The subaward's name, or blank |
 | `refund_of` | For a refund, the id of its cost. Otherwise blank |
-| `description` | Any text |
+| `description` | Any text. Each run of line breaks and tabs in it is printed as one space, and saved as it is |
 
 An id is *respelled* if it differs only in the kind or number of its spaces, the kind of dash, a number's leading zeros, or invisible or full-width characters, as 420 does from 00420. A new id that's another one respelled stops the draft. So does a refund that would wait for a cost that's claimed under its id respelled. To clear that, give the refund a row that names the cost as it's claimed.
 

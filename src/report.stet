@@ -70,7 +70,19 @@ fn cost_cells(cost: Cost, figures: [Text]) -> List<Text> {
 
   var cells: List<Text> = ["{cost.id}", "{cost.incurred}", category]
   cells.extend(figures)
-  cells + [cost.description]
+  cells + [on_one_line(cost.description)]
+}
+
+// Makes one space of each run of line breaks and tabs, which a table would show as unprintable.
+fn on_one_line(description: Str) -> Text {
+  var line = "", is_in_run = false
+  for c in description.chars {
+    is_gap = c is '\r' | '\n' | '\t'
+    if not is_gap { line.push_char(c) } else if not is_in_run { line.push(' ') }
+    is_in_run = is_gap
+  }
+
+  line
 }
 
 fn refund_cells(refund: Refund) -> List<Text> {

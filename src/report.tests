@@ -27,7 +27,7 @@ test "a negative claim is owed to the funder" {
 test "a cell can't add a line or control the terminal" {
   file = expenses.read("description,{header}\"one\ntwo\",a,2026-02-01,\"x\u{1b}[2J\ny\",1,,,")
   text = render(new_ledger().draft(sample_terms(), file, day("2026-03-31")), :draft)
-  expect text.contains("one\u{fffd}two\n") and text.contains("category x\u{fffd}[2J\u{fffd}y.\n")
+  expect text.contains("one two\n") and text.contains("category x\u{fffd}[2J\u{fffd}y.\n")
   expect not text.contains("\u{1b}")
 }
 

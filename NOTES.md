@@ -3,8 +3,6 @@
 ## Open questions
 - If final claims used two spellings of one subaward, should the costs under the one that's dropped from the terms move to the other? Today they're no longer eligible, as with any dropped subaward, so the next draft repays them. To keep one, refund it in full and enter it under a new id.
 - Should terms that list two categories, one the other respelled, be refused as such subawards are? Today they're two categories, so a budget or a bar on overhead covers only the spelling that it names.
-- With `whole_dollars`, is it right to round up money that's owed to the funder? If $10.40 is owed, the claim repays $11.00 and carries $0.60. Repaying $10.00 would keep 40 cents that were refunded or are over a limit, against rules 5, 8 and 12.
-- Is it right that this can repay more than was ever paid? If $100.60 was claimed before the term was on, and is all refunded, the claim repays $101.00, and the reimbursement to date is -0.40 until a later claim collects it. No other amount keeps rules 8, 15 and 16.
 
 ## What must always hold
 1. No dollar is claimed twice.
@@ -41,13 +39,15 @@
 - Costs use up a cap or a budget in the order that they were claimed, and within a claim by date and then id. Room that a refund or an amendment frees goes to the costs next in order, without their being submitted again, and they earn overhead at their own date's rate.
 - A claim has the "Over budget" column and the "Over the budget" row only if its terms have a budget line, or earlier claims left something over budget. An award that never had a budget or no-overhead categories keeps the draft codes that earlier builds gave.
 - A claim has the "Cents carried" row only if `whole_dollars` is true, or earlier claims left cents carried. An award that never had the term true keeps the draft codes that earlier builds gave, even if it's written as `false`. A `null` is refused.
+- With `whole_dollars`, money that's owed to the funder is rounded up, so that no refunded cent stays claimed. If $10.40 is owed, the claim repays $11.00 and carries $0.60.
+- That can repay more than was ever paid. If $100.60 was claimed before the term was on, and is all refunded, the claim repays $101.00, and the reimbursement to date is -0.40 until a later claim collects it.
 - Carried cents don't count toward our share. After the award's last claim they stay unclaimed, unless the term is turned off for one more.
 - A cost that's over budget or in a no-overhead category still shows its day's rate, on a smaller base. Its reasons count each dollar once: as over budget, or else as in a no-overhead category, or else as over a cap.
 - A row that's unreadable, an id that's twice in one file, or a claimed id whose details have changed stops the draft. Only a description may change. To correct a final cost, or move it to or from match, refund it in full and enter it under a new id.
 - A line break is a line feed or a carriage return, even a lone one. Any other control character or line separator in a description is printed as U+FFFD.
 - A row gets one warning, however many line breaks it has, and even if it's otherwise blank. The warnings are also given when the draft stops, up to any place where the file isn't valid CSV.
 - A file with no rows also stops the draft if its headings run over two lines that each have six commas or more. A stray quote in a heading can hide a short file's rows that way, without any one cell having enough commas.
-- A new cost with the same date, amount and description as another is claimed, and flagged as a possible duplicate, which doesn't stop the draft. The other's description counts both as it was claimed and as it is in the file. A cost with another description isn't flagged, and nor is a refund under a new id.
+- A new cost with the same date, amount and description as another is claimed, and flagged as a possible duplicate, which doesn't stop the draft. The other's description counts both as it was claimed and as it is in the file. A cost with another description isn't flagged, and nor is a copy of a fully refunded cost, or a refund under a new id.
 - An excluded cost doesn't use up its id, and is only claimed if it's submitted again.
 - A refund follows its cost, so its own category, use and subaward are ignored. One that names no known cost, or is more than what's left of a claimed cost, stops the draft.
 - A refund waits only for its cost. It's applied even if it's dated after the claim's last day, or after the award ends. One that an earlier build left waiting for its date is applied in the next claim, and the claim that left it out still gives that reason.

@@ -56,7 +56,7 @@ An id is *respelled* if it differs only in the kind or number of its spaces, the
 
 A cost that isn't already claimed also stops the draft if its category or subaward isn't in the terms, but is one of theirs respelled. Any other unknown name is excluded.
 
-Ids that differ by lookalike letters, such as O and 0, count as different. A cost that comes back under such an id is claimed again. It's flagged if its date, amount and description match another's, but that doesn't stop the draft.
+Ids that differ by lookalike letters, such as O and 0, count as different. A cost that comes back under such an id is claimed again. It's flagged if its date, amount and description match another's, but that doesn't stop the draft. A copy of a fully refunded cost isn't flagged, since that's how a cost is corrected.
 
 Two stray quotes, such as ditto marks, make one cell of the rows between them. So a cell stops the draft if it has a line break and also at least as many commas as the file has columns, less one. That goes for every column, used or ignored, and for the headings. The message gives the line on which the row begins. Look there for a stray quote, or else take the line break out. A cell with fewer commas is accepted, since it looks just like a note of two lines.
 
@@ -119,7 +119,7 @@ Only tested:
 - The summary's "Cents carried" row and its note, for those same awards, which turn `whole_dollars` on and off.
 - That an award without a budget, no-overhead categories or whole dollars keeps the claims, codes and checksums that earlier builds gave it.
 - That stray quotes can't hide a row without a warning, and which rows are warned of.
-- Reading the files, matching names, refusing an id that could be another, flagging possible duplicates, and the report's wording and layout.
+- Reading the files, matching names, refusing an id that could be another or an amount that could be in thousands, flagging possible duplicates, and the report's wording and layout.
 - That the code changes with any part of a draft, and that the claims file reads back as it was saved.
 - Saving the claims file, including two runs at once, a crash, a power loss and a failing disk.
 - Size: a draft with 100,000 expenses on record takes about a second and 500 MB. Each claim records the rows that it excluded as repeats, so after 20 quarters of whole-award files, the claims file is 380 MB and `finalize` takes 3 seconds and 1.6 GB.

@@ -60,3 +60,17 @@ Match shortfall,,0.00,0.00,0.00,,
 Cents carried,,0.00,-0.75,-0.75,,
 Reimbursement,99000000.00,5250005.00,1000000.00,6250005.00,92749995.00,
 CSV
+
+# Another 50,000 costs have a note of two lines and an unknown category, so their refunds wait.
+awk 'BEGIN {
+  print "id,date,category,amount,use,subaward,refund_of,description"
+  for (i = 0; i < 50000; i++) {
+    printf "M-%d,2026-12-01,meals,100,,Lab,,\"Lunch\n%d\"\nS-%d,2026-12-20,,-50,,,M-%d,\n", i, i, i, i
+  }
+}' > meals.csv
+"$PROGRAM" draft --terms whole.json --expenses meals.csv --claims claims.json \
+  --through 2026-12-31 > draft 2> warnings
+grep -qF 'Amount claimed: $0.00' draft
+grep -q ' Lunch 49999$' draft
+test "$(grep -c 'stray quote' warnings)" -eq 50000
+tail -n 1 warnings | grep -q 'line 149999: '

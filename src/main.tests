@@ -1,5 +1,4 @@
 // These tests run the real main on a simulated machine.
-import arrays
 import server/scenarios {
   CommandResult, check_all_or_nothing, check_concurrent, read_file, run_command, write_file,
 }
@@ -1094,7 +1093,7 @@ test "just the rows with a line break are warned of, and the draft stays the sam
   var plain = "", broken = "", warnings = ""
   for at, (id, rest) in lines {
     broken.add(ending)  // A blank line counts, though it isn't a row.
-    [used, ignored] = arrays.map(breaks[at], each => each?.text() else "")
+    (used, ignored) = (breaks[at][0]?.text() else "", breaks[at][1]?.text() else "")
     if used != "" or ignored != "" { warnings.add(line_break_warning(broken.count("\n") + 1)) }
     plain.add("{id},{rest},\n")
     broken.add("\"{id}{used}\",{rest},\"{ignored}\"{ending}")

@@ -32,7 +32,7 @@ They're JSON, as in [example/terms.json](example/terms.json). Dates are written 
 | `ceiling` | The most that the funder pays in all, with overhead |
 | `match_percent` | The organization's share of all costs: direct, overhead and match. For a dollar-for-dollar match, write 50 |
 | `overhead_rates` | Each `percent` applies `from` its date until the next one's. One has to cover `start` |
-| `subawards` | Optional. Each has a `name`, and the `cap` on its spending that earns overhead. Two whose names are one [respelled](#the-expenses) are refused |
+| `subawards` | Optional. Each has a `name`, and the `cap` on its spending that earns overhead. The terms are refused if one name is another [respelled](#the-expenses) |
 | `subaward_categories` | Optional. A cost in one of these is excluded unless it names its subaward |
 | `budget` | Optional. Each line has a `category`, and the `amount` that's the most direct cost that the funder pays in it over the whole award. That may be 0. A category with no line has no limit |
 | `no_overhead_categories` | Optional. A cost in one of these earns no overhead |
@@ -54,7 +54,7 @@ They're CSV in UTF-8, as in [example/q2.csv](example/q2.csv). The file can hold 
 
 An id is *respelled* if it differs only in the kind or number of its spaces, the kind of dash, a number's leading zeros, or invisible or full-width characters, as 420 does from 00420. A new id that's another one respelled stops the draft. So does a refund that would wait for a cost that's claimed under its id respelled. To clear that, give the refund a row that names the cost as it's claimed.
 
-A cost that isn't already claimed also stops the draft if its category or subaward isn't in the terms, but is one of theirs respelled. Any other unknown name is excluded.
+A cost that isn't already claimed also stops the draft if its category or subaward isn't in the terms, but is one of theirs respelled. With any other unknown name, it's excluded.
 
 Ids that differ by lookalike letters, such as O and 0, count as different. A cost that comes back under such an id is claimed again. It's flagged if its date, amount and description match another's, but that doesn't stop the draft. A copy of a fully refunded cost isn't flagged, since that's how a cost is corrected.
 
@@ -88,7 +88,7 @@ Proved of every draft, taken together with all the earlier claims, under the ter
 - A cost that was taken in counts for its amount less its refunds, or for nothing if its date, category or subaward is no longer eligible. It's all a direct cost or all match, as its row says.
 - A refund is applied if, and only if, the cost that it names has been taken in, whatever the refund's date. One that has to wait is remembered until then, unless a row with its id replaces it. The claim that applies or replaces it lists it.
 - No refund is left waiting for a cost that has been taken in under its id respelled. This is checked on every draft, which stops if one would be. Which ids count as respelled is only tested.
-- No new cost has a category or subaward that the terms have only in another spelling, and no two of the terms' subawards are one respelled. These too are checked on every draft, and which names count is only tested.
+- No cost that isn't already claimed has a category or subaward that the terms have only respelled. This too is checked on every draft, and which names count is only tested.
 - Direct costs use up their category's budget in turn, and the rest is over budget. So the direct costs claimed in a category are never more than its budget. Overhead comes on top of that.
 - A direct cost earns overhead at its own date's rate, on the part that's within the budget, and earns none in a no-overhead category. A subaward's costs use up its cap in turn, and only the part below the cap earns overhead.
 - The direct costs, overhead, match and amount over budget to date are the sums of the items.
@@ -109,6 +109,7 @@ Where the proofs stop:
 
 Checked as it runs:
 - Whenever a claim is finalized or loaded, its items add up to its totals, and it starts where the last one ended.
+- Whenever the terms file is read, no subaward's name is another's respelled.
 - Whenever the claims file is loaded, it matches its checksum. That catches an edit or damage. It doesn't catch an older copy of the whole file, or someone who rewrites the checksum or marks the file as having none. A file from before there were checksums has only the first check, until its next `finalize`.
 
 Only tested:

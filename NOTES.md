@@ -1,9 +1,5 @@
 # Notes
 
-## Open questions
-- If final claims used two spellings of one subaward, should the costs under the one that's dropped from the terms move to the other? Today they're no longer eligible, as with any dropped subaward, so the next draft repays them. To keep one, refund it in full and enter it under a new id.
-- Should terms that list two categories, one the other respelled, be refused as such subawards are? Today they're two categories, so a budget or a bar on overhead covers only the spelling that it names.
-
 ## What must always hold
 1. No dollar is claimed twice.
 2. No dollar is both match and reimbursed.

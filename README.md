@@ -56,6 +56,8 @@ An id is *respelled* if it differs only in the kind or number of its spaces, the
 
 A cost that isn't already claimed also stops the draft if its category or subaward isn't in the terms, but is one of theirs respelled. With any other unknown name, it's excluded.
 
+If final claims used two spellings of one subaward, the terms have to drop one. Its costs don't move to the other, so the next draft repays them. To keep one, refund it in full and enter it under a new id. Two spellings of a category in the terms are two categories, so a budget or a bar on overhead covers only the spelling that it names.
+
 Ids that differ by lookalike letters, such as O and 0, count as different. A cost that comes back under such an id is claimed again. It's flagged if its date, amount and description match another's, but that doesn't stop the draft. A copy of a fully refunded cost isn't flagged, since that's how a cost is corrected.
 
 Two stray quotes, such as ditto marks, make one cell of the rows between them. So a cell stops the draft if it has a line break and also at least as many commas as the file has columns, less one. That goes for every column, used or ignored, and for the headings. The message gives the line on which the row begins. Look there for a stray quote, or else take the line break out. A cell with fewer commas is accepted, since it looks just like a note of two lines.
@@ -70,7 +72,7 @@ So stray quotes can still hide a row, even a complete one or a refund, and then 
 5. The claim is what's left, less what earlier claims asked for. So later match releases a shortfall, and a refund or an amendment shows as an adjustment. A claim can come out as money owed to the funder.
 6. With `whole_dollars`, that's rounded down to the dollar, and the summary shows the rest as "Cents carried". So $10.40 that's due is claimed as $10.00, and $10.40 that's owed to the funder is repaid as $11.00. Carried cents are part of what's due next time, and once the term is off, the next claim collects them.
 
-[NOTES.md](NOTES.md) has the finer rules, the limits and any open questions.
+[NOTES.md](NOTES.md) has the finer rules.
 
 ## Totals by category
 `--by-category` prints CSV with these headings. `show` uses that claim's own terms and figures.

@@ -1,8 +1,7 @@
-import ./samples { day, name, rows, sample_terms }
+import ./samples { day, first_draft, rows, sample_terms }
 
 fn code_for(lines: List<Str>) -> Text {
-  history = Ledger(name("RIVER-26"))
-  code_of(history.draft(sample_terms(), rows(lines.join("\n")), day("2026-03-31")))
+  code_of(first_draft(sample_terms(), rows(lines.join("\n"))))
 }
 
 test "a draft's code depends on what's in it, and not on the order of the rows" {
@@ -15,7 +14,7 @@ test "a draft's code depends on what's in it, and not on the order of the rows" 
 
 test "the code covers every part of a claim" {
   file = rows("a,2026-02-01,travel,9,,,\nx,2026-02-01,meals,5,,,\nr,2026-09-01,,-1,,,x")
-  reviewed = Ledger(name("RIVER-26")).draft(sample_terms(), file, day("2026-03-31"))
+  reviewed = first_draft(sample_terms(), file)
   var edited = copy reviewed
   match each(0..8) {
     0 => edited.number = 2

@@ -1,5 +1,5 @@
 import ./money { Usd }
-import ./samples { day, name, rows, sample_terms }
+import ./samples { day, name, new_ledger, rows, sample_terms }
 
 // These are as earlier builds wrote them, but for their layout. Don't write them again.
 const version_1: [u8] = embed "golden/version-1.json"
@@ -19,7 +19,7 @@ fn draft(history: Ledger, text: Str) -> Claim {
 }
 
 fn sample_ledger() -> Ledger {
-  var history = Ledger(name("RIVER-26"))
+  var history = new_ledger()
   for text in [first_rows, "t,2026-03-01,,-200,,,a\nc,2026-03-01,travel,7,,,"] {
     history = history.with_claim(draft(history, text))
   }

@@ -1,22 +1,14 @@
 import ./expenses { Cost, Refund }
-import ./samples { costs_only, day, name, rows, sample_terms, with_travel_budget }
-import ./terms { Rate, Subaward }
-
-fn new_ledger() -> Ledger { Ledger(name("river-26")) }
-
-fn no_match() -> Terms { Terms { ..sample_terms(), match_percent: 0 } }
-
-// Drafts a claim for these rows, makes it final, and returns its amount.
-fn Ledger.submit(edit self, terms: Terms, text: Str) -> Usd {
-  next = @draft(terms, rows(text), day("2027-12-31"))
-  self = @with_claim(next)
-  next.amount()
+import ./samples {
+  costs_only, day, first_draft, name, new_ledger, no_match, rows, sample_terms, submit,
+  with_travel_budget,
 }
+import ./terms { Rate, Subaward }
 
 test "the same rows claim nothing a second time" {
   var ledger = new_ledger()
-  expect ledger.submit(no_match(), "a,2026-02-01,travel,100,,,") == 110
-  expect ledger.submit(no_match(), "a,2026-02-01,travel,100,,,") == 0
+  expect submit(edit ledger, no_match(), "a,2026-02-01,travel,100,,,").amount() == 110
+  expect submit(edit ledger, no_match(), "a,2026-02-01,travel,100,,,").amount() == 0
   expect ledger.claims[1].lines.is_empty()
 }
 
@@ -24,35 +16,37 @@ test "nor does a row whose id was changed by pasting it, or by a spreadsheet" {
   (first, second) = each(("INV 7", "INV\u{a0}7"), ("E-1", "E\u{2011}1"), ("0042", "42"))
 
   var ledger = new_ledger()
-  expect ledger.submit(no_match(), "{first},2026-02-01,travel,100,,,") == 110
-  expect ledger.submit(no_match(), "{second},2026-02-01,travel,100,,,") fails :mistakable_id(_, _)
+  expect submit(edit ledger, no_match(), "{first},2026-02-01,travel,100,,,").amount() == 110
+  expect submit(edit ledger, no_match(), "{second},2026-02-01,travel,100,,,") fails :mistakable_id(
+    _, _,
+  )
 }
 
 test "nor does retyping an id that an earlier build took in with an invisible character" {
   var file = rows("a,2026-02-01,travel,100,,,")
   file.costs[0].id = name("a\u{200b}")
-  var ledger = new_ledger().with_claim(new_ledger().draft(no_match(), file, day("2026-03-31")))
-  expect ledger.submit(no_match(), "a,2026-02-01,travel,100,,,") fails :mistakable_id(_, _)
+  var ledger = new_ledger().with_claim(first_draft(no_match(), file))
+  expect submit(edit ledger, no_match(), "a,2026-02-01,travel,100,,,") fails :mistakable_id(_, _)
 }
 
 test "a late expense has its own day's rate, and what earlier claims left of the cap" {
   var ledger = new_ledger()
-  expect ledger.submit(no_match(), "a,2026-08-01,partners,20000,,Lab,") == 23_000
-  expect ledger.submit(no_match(), "b,2026-02-01,partners,8000,,Lab,") == 8500
-  expect ledger.submit(no_match(), "c,2026-01-01,partners,100,,Lab,") == 100
+  expect submit(edit ledger, no_match(), "a,2026-08-01,partners,20000,,Lab,").amount() == 23_000
+  expect submit(edit ledger, no_match(), "b,2026-02-01,partners,8000,,Lab,").amount() == 8500
+  expect submit(edit ledger, no_match(), "c,2026-01-01,partners,100,,Lab,").amount() == 100
 }
 
 test "a refund gives back its cost's overhead, and frees that much of the cap" {
   var ledger = new_ledger()
-  _ = ledger.submit(no_match(), "a,2026-02-01,partners,1000,,Trust,")
-  _ = ledger.submit(no_match(), "b,2026-08-01,partners,300,,Trust,")
-  expect ledger.submit(no_match(), "r,2026-09-01,,-400,,,a") == -400 - 40 + 45
+  submit(edit ledger, no_match(), "a,2026-02-01,partners,1000,,Trust,")
+  submit(edit ledger, no_match(), "b,2026-08-01,partners,300,,Trust,")
+  expect submit(edit ledger, no_match(), "r,2026-09-01,,-400,,,a").amount() == -400 - 40 + 45
   expect ledger.claims[2].lines.map(line => line.after.base) == [600, 300]
 }
 
 test "a refund that's more than its cost stops the draft, whatever its date" {
   file = rows("a,2026-02-01,travel,1000,,,\nr,2026-04-02,,-9000,,,a")
-  expect new_ledger().draft(no_match(), file, day("2026-03-31")) fails :refund_too_large(_, 1000)
+  expect first_draft(no_match(), file) fails :refund_too_large(_, 1000)
 }
 
 // Each refund may be of any size, early or late, and new or with an earlier one's id.
@@ -74,42 +68,44 @@ test "no final claim leaves a later one that can't be drafted" (files: [[(u8, Bo
 
 test "later match releases a shortfall, and a refund of that match takes it back" {
   var ledger = new_ledger()
-  expect ledger.submit(sample_terms(), "a,2026-02-01,travel,1000,,,") == 880
-  expect ledger.submit(sample_terms(), "m,2026-03-01,salaries,275,match,,") == 220
-  expect ledger.submit(sample_terms(), "n,2026-03-01,salaries,50,match,,") == 0
-  expect ledger.submit(sample_terms(), "r,2026-04-01,,-275,,,m") == -180
+  expect submit(edit ledger, sample_terms(), "a,2026-02-01,travel,1000,,,").amount() == 880
+  expect submit(edit ledger, sample_terms(), "m,2026-03-01,salaries,275,match,,").amount() == 220
+  expect submit(edit ledger, sample_terms(), "n,2026-03-01,salaries,50,match,,").amount() == 0
+  expect submit(edit ledger, sample_terms(), "r,2026-04-01,,-275,,,m").amount() == -180
 }
 
 test "the ceiling counts across claims, and raising it releases what was over" {
   var ledger = new_ledger()
-  expect ledger.submit(no_match(), "a,2026-02-01,travel,90000,,,") == 99_000
-  expect ledger.submit(no_match(), "b,2026-02-01,travel,10000,,,") == 1000
-  expect ledger.submit(no_match(), "r,2026-03-01,,-5000,,,a") == 0
-  expect ledger.submit(Terms { ..no_match(), ceiling: 200_000 }, "") == 4500
+  expect submit(edit ledger, no_match(), "a,2026-02-01,travel,90000,,,").amount() == 99_000
+  expect submit(edit ledger, no_match(), "b,2026-02-01,travel,10000,,,").amount() == 1000
+  expect submit(edit ledger, no_match(), "r,2026-03-01,,-5000,,,a").amount() == 0
+  expect submit(edit ledger, Terms { ..no_match(), ceiling: 200_000 }, "").amount() == 4500
 }
 
 test "amended terms adjust what was claimed" {
   var ledger = new_ledger()
-  _ = ledger.submit(no_match(), "a,2026-02-01,travel,100,,,")
+  submit(edit ledger, no_match(), "a,2026-02-01,travel,100,,,")
   final_rates = [Rate { from: day("2026-01-01"), percent: 12.5 }]
-  expect ledger.submit(Terms { ..no_match(), overhead_rates: final_rates }, "") == 2.50
-  expect ledger.submit(Terms { ..no_match(), categories: [name("partners")] }, "") == -112.50
-  expect ledger.submit(no_match(), "a,2026-02-01,travel,100,,,") == 110
+  expect submit(edit ledger, Terms { ..no_match(), overhead_rates: final_rates }, "").amount()
+    == 2.50
+  expect submit(edit ledger, Terms { ..no_match(), categories: [name("partners")] }, "").amount()
+    == -112.50
+  expect submit(edit ledger, no_match(), "a,2026-02-01,travel,100,,,").amount() == 110
 }
 
 test "room in a budget goes to the costs next in order, at their own day's rate" {
   var ledger = new_ledger()
   terms = Terms { ..with_travel_budget(1000), match_percent: 0 }
-  expect ledger.submit(terms, "a,2026-02-01,travel,1000,,,") == 1100
-  expect ledger.submit(terms, "b,2026-08-01,travel,300,,,") == 0
-  expect ledger.submit(terms, "c,2026-01-01,travel,300,,,") == 0
-  expect ledger.submit(terms, "r,2026-09-01,,-400,,,a") == -40 + 45 + 10
-  expect ledger.submit(no_match(), "") == 220
+  expect submit(edit ledger, terms, "a,2026-02-01,travel,1000,,,").amount() == 1100
+  expect submit(edit ledger, terms, "b,2026-08-01,travel,300,,,").amount() == 0
+  expect submit(edit ledger, terms, "c,2026-01-01,travel,300,,,").amount() == 0
+  expect submit(edit ledger, terms, "r,2026-09-01,,-400,,,a").amount() == -40 + 45 + 10
+  expect submit(edit ledger, no_match(), "").amount() == 220
 }
 
 test "a claim can't hide what's over budget, or put more over than was spent" {
   file = rows("a,2026-02-01,travel,100,,,\nb,2026-02-01,salaries,500,,,")
-  var edited = new_ledger().draft(with_travel_budget(60), file, day("2026-03-31"))
+  var edited = first_draft(with_travel_budget(60), file)
   match each(0..3) {
     0 => edited.lines[0].after.over_budget = none
     1 => edited.after.reimbursable += 40
@@ -125,41 +121,41 @@ test "a claim can't hide what's over budget, or put more over than was spent" {
 test "in whole dollars, the cents carry forward until they make a dollar or the term is off" {
   var ledger = new_ledger()
   (whole, exact) = (costs_only(whole_dollars: true), costs_only(whole_dollars: false))
-  expect ledger.submit(whole, "a,2026-02-01,travel,100.60,,,") == 100
-  expect ledger.submit(whole, "b,2026-05-01,travel,100.60,,,") == 101
-  expect ledger.submit(whole, "c,2026-08-01,travel,0.79,,,") == 0
-  expect ledger.submit(exact, "") == 0.99
-  expect ledger.submit(whole, "d,2026-11-01,travel,5.50,,,") == 5
+  expect submit(edit ledger, whole, "a,2026-02-01,travel,100.60,,,").amount() == 100
+  expect submit(edit ledger, whole, "b,2026-05-01,travel,100.60,,,").amount() == 101
+  expect submit(edit ledger, whole, "c,2026-08-01,travel,0.79,,,").amount() == 0
+  expect submit(edit ledger, exact, "").amount() == 0.99
+  expect submit(edit ledger, whole, "d,2026-11-01,travel,5.50,,,").amount() == 5
 }
 
 test "what's owed to the funder is rounded up, so no refunded cent stays claimed" {
   var ledger = new_ledger()
   whole = costs_only(whole_dollars: true)
-  expect ledger.submit(whole, "a,2026-02-01,travel,100,,,") == 100
-  expect ledger.submit(whole, "r,2026-03-01,,-10.40,,,a") == -11
-  expect ledger.submit(whole, "s,2026-03-01,,-0.60,,,a") == 0
-  expect ledger.submit(whole, "t,2026-03-01,,-0.01,,,a") == -1
+  expect submit(edit ledger, whole, "a,2026-02-01,travel,100,,,").amount() == 100
+  expect submit(edit ledger, whole, "r,2026-03-01,,-10.40,,,a").amount() == -11
+  expect submit(edit ledger, whole, "s,2026-03-01,,-0.60,,,a").amount() == 0
+  expect submit(edit ledger, whole, "t,2026-03-01,,-0.01,,,a").amount() == -1
 }
 
 test "nor does a cent over a ceiling that has been lowered" {
   var ledger = new_ledger()
   whole = costs_only(whole_dollars: true)
-  expect ledger.submit(whole, "a,2026-02-01,travel,100,,,") == 100
-  expect ledger.submit(Terms { ..whole, ceiling: 99.99 }, "") == -1
+  expect submit(edit ledger, whole, "a,2026-02-01,travel,100,,,").amount() == 100
+  expect submit(edit ledger, Terms { ..whole, ceiling: 99.99 }, "").amount() == -1
 }
 
 test "repaying all of a claim that had cents overpays the funder, until a later claim" {
   var ledger = new_ledger()
   (whole, exact) = (costs_only(whole_dollars: true), costs_only(whole_dollars: false))
-  expect ledger.submit(exact, "a,2026-02-01,travel,100.60,,,") == 100.60
-  expect ledger.submit(whole, "r,2026-03-01,,-100.60,,,a") == -101
-  expect ledger.submit(whole, "") == 0
-  expect ledger.submit(exact, "") == 0.40
+  expect submit(edit ledger, exact, "a,2026-02-01,travel,100.60,,,").amount() == 100.60
+  expect submit(edit ledger, whole, "r,2026-03-01,,-100.60,,,a").amount() == -101
+  expect submit(edit ledger, whole, "").amount() == 0
+  expect submit(edit ledger, exact, "").amount() == 0.40
 }
 
 test "a claim can't hide its carried cents, or carry any without the term" {
   file = rows("a,2026-02-01,travel,100.60,,,")
-  var edited = new_ledger().draft(costs_only(whole_dollars: true), file, day("2026-03-31"))
+  var edited = first_draft(costs_only(whole_dollars: true), file)
   match each(0..3) {
     0 => edited.after.cents_carried = none
     1 => edited.after.reimbursable += 0.60
@@ -169,13 +165,18 @@ test "a claim can't hide its carried cents, or carry any without the term" {
   expect new_ledger().with_claim(edited) fails Mismatch.does_not_add_up(1)
 }
 
+test "the award's name may be in another case" {
+  var ledger = new_ledger("river-26")
+  expect submit(edit ledger, no_match(), "a,2026-02-01,travel,100,,,").amount() == 110
+}
+
 test "another award's terms are refused" {
-  var ledger = Ledger(name("LAKE-25"))
-  expect ledger.submit(no_match(), "") fails Mismatch.other_award(_, _)
+  var ledger = new_ledger("LAKE-25")
+  expect submit(edit ledger, no_match(), "") fails Mismatch.other_award(_, _)
 }
 
 test "a claim can't be made final twice, or with figures that don't add up" {
-  first = new_ledger().draft(no_match(), rows("a,2026-02-01,travel,100,,,"), day("2026-03-31"))
+  first = first_draft(no_match(), rows("a,2026-02-01,travel,100,,,"))
   expect new_ledger().with_claim(first).with_claim(first) fails Mismatch.does_not_add_up(2)
 
   var edited = copy first
@@ -192,7 +193,7 @@ test "a claim can't be made final twice, or with figures that don't add up" {
   }
 
   expect new_ledger().with_claim(edited) fails Mismatch.does_not_add_up(1)
-  expect Ledger(name("LAKE-25")).with_claim(first) fails Mismatch.other_award(_, _)
+  expect new_ledger("LAKE-25").with_claim(first) fails Mismatch.other_award(_, _)
 }
 
 test "the largest costs at the highest rate stay in range" {
@@ -203,7 +204,8 @@ test "the largest costs at the highest rate stay in range" {
   }
 
   var ledger = new_ledger()
-  expect ledger.submit(terms, "a,2026-02-01,travel,1000000000000000,,,") == money.max_amount
+  expect submit(edit ledger, terms, "a,2026-02-01,travel,1000000000000000,,,").amount()
+    == money.max_amount
 }
 
 // The ways that each part of an id can come out, once it has been pasted or exported.
@@ -241,7 +243,7 @@ fn accepts_both(first: Name, place: Place, second: Name) -> Bool {
   }
 
   if place is :awaited_cost | :waiting_refund { earlier.costs[0].category = name("meals") }
-  ledger = new_ledger().with_claim(new_ledger().draft(no_match(), earlier, day("2026-03-31")))
+  ledger = new_ledger().with_claim(first_draft(no_match(), earlier))
   _ = ledger.draft(no_match(), later, day("2026-06-30")) catch _ { return false }
   true
 }
@@ -295,9 +297,11 @@ test "however its id is respelled, a cost never stays claimed once it's refunded
 
 test "a refund still waits if its cost is excluded under both spellings" {
   var ledger = new_ledger()
-  _ = ledger.submit(no_match(), "00420,2026-02-01,meals,900,,,")
-  expect ledger.submit(no_match(), "420,2026-02-01,meals,900,,,\nr,2026-03-01,,-900,,,00420") == 0
-  expect ledger.submit(no_match(), "00420,2026-02-01,travel,900,,,") == 0
+  submit(edit ledger, no_match(), "00420,2026-02-01,meals,900,,,")
+  expect submit(edit ledger, no_match(), "420,2026-02-01,meals,900,,,\nr,2026-03-01,,-900,,,00420")
+      .amount()
+    == 0
+  expect submit(edit ledger, no_match(), "00420,2026-02-01,travel,900,,,").amount() == 0
 }
 
 type Column = category | subaward
@@ -319,7 +323,7 @@ test "a new cost stops the draft just if it respells a name in the terms" (
   }
 
   is_respelled = word == words[0] and typed.key != listed.key
-  next = new_ledger().draft(terms, file, day("2026-03-31")) catch e {
+  next = first_draft(terms, file) catch e {
     expect is_respelled and "{e}".starts_with("a has ") and "{e}".contains("terms' {listed} ")
     return
   }

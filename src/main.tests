@@ -2,13 +2,8 @@
 import server/scenarios {
   CommandResult, check_all_or_nothing, check_concurrent, read_file, run_command, write_file,
 }
-import ./samples { header }
+import ./samples { example_claim_2, example_q1, example_q2, example_terms, header }
 import ./names
-
-const terms_file: [u8] = embed "../example/terms.json"
-const first_quarter: [u8] = embed "../example/q1.csv"
-const second_quarter: [u8] = embed "../example/q2.csv"
-const second_claim: [u8] = embed "../example/claim-2.txt"
 
 const init_line = "init --terms terms --claims claims"
 const q1 = "--terms terms --expenses q1 --claims claims --through 2026-03-31"
@@ -16,7 +11,7 @@ const q2 = "--terms terms --expenses q2 --claims claims --through 2026-06-30"
 
 // Runs the scene on a machine that has the example's files, and a claims file with no claims.
 fn with_award(scene: fn()) {
-  files: [(Str, [u8]); 3] = [("terms", terms_file), ("q1", first_quarter), ("q2", second_quarter)]
+  files: [(Str, [u8]); 3] = [("terms", example_terms), ("q1", example_q1), ("q2", example_q2)]
   scenarios.run(main, autostart: false, files: files, () => {
     expect run_command(init_line).exit_code == 0
     scene()
@@ -77,9 +72,9 @@ test "a mistake in a file says where it is" with scenarios {
     )
     write_file("q1", "{header}r,2026-02-01,,-5,,,a")
     expect run_command("draft {q1}") == refused("r refunds a, but no cost has that id")
-    write_file("terms", terms_file.replace("250000,", "250000"))
+    write_file("terms", example_terms.replace("250000,", "250000"))
     expect run_command("draft {q1}").stderr.starts_with("grantclaim: terms: line 7: must be JSON")
-    write_file("terms", terms_file.replace("RIVER", "LAKE"))
+    write_file("terms", example_terms.replace("RIVER", "LAKE"))
     expect run_command("draft {q1}")
       == refused("the terms are for LAKE-26, but the claims are for RIVER-26")
   })
@@ -96,7 +91,7 @@ test "a wrong command line exits with 2" with scenarios {
 test "the example's two quarters" with scenarios {
   with_award(() => {
     expect run_command(finalize_line(q1)).stdout.ends_with("\nAmount claimed: $39,296.00\n")
-    expect run_command(finalize_line(q2)) == CommandResult { stdout: second_claim.utf8_lossy() }
+    expect run_command(finalize_line(q2)) == CommandResult { stdout: example_claim_2.utf8_lossy() }
     expect run_command("draft {q2}").stdout.contains("\nAmount claimed: $0.00\n")
   })
 }
@@ -105,7 +100,7 @@ test "a final claim is shown as it was, whatever happens later" with scenarios {
   with_award(() => {
     expect run_command("show --claims claims").stdout == "There are no final claims yet.\n"
     first = run_command(finalize_line(q1))
-    write_file("terms", terms_file.replace(`"percent": 10`, `"percent": 5`))
+    write_file("terms", example_terms.replace(`"percent": 10`, `"percent": 5`))
     expect run_command(finalize_line(q2)).exit_code == 0
     expect run_command("show 1 --claims claims") == first
     expect run_command("show 3 --claims claims") == refused("claims: there's no claim 3")
@@ -134,8 +129,8 @@ test "a draft can't be made final once its files have changed" with scenarios {
   with_award(() => {
     line = finalize_line(q1)
     match each(0..3) {
-      0 => write_file("q1", first_quarter.replace("1200.00", "1200.01"))
-      1 => write_file("terms", terms_file.replace("250000", "260000"))
+      0 => write_file("q1", example_q1.replace("1200.00", "1200.01"))
+      1 => write_file("terms", example_terms.replace("250000", "260000"))
       else => expect run_command(finalize_line(q1.replace("03-31", "01-31"))).exit_code == 0
     }
 
@@ -150,7 +145,7 @@ test "finalize doesn't create a claims file, or replace another file" with scena
     line = finalize_line(q1)
     expect run_command(line.replace("claims claims", "claims clams")).exit_code == 1
     expect run_command(line.replace("claims claims", "claims terms")).exit_code == 1
-    expect read_file("clams") is none and read_file("terms") == terms_file.utf8_lossy()
+    expect read_file("clams") is none and read_file("terms") == example_terms.utf8_lossy()
   })
 }
 

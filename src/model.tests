@@ -8,7 +8,7 @@ import ./ledger { Claim, Ledger }
 import ./money { Usd }
 import ./reasons
 import ./report
-import ./samples { day, header, name }
+import ./samples { day, header, new_ledger }
 import ./terms
 
 type Cents = Int where 0 <= it <= 400
@@ -505,7 +505,7 @@ fn check_event(edit model: Model, edit real: Ledger, event: Event) {
 }
 
 fn check_award(deal: Deal, events: [Event]) {
-  var model = Model { deal }, real = Ledger(name("A"))
+  var model = Model { deal }, real = new_ledger("A")
   for event in events { check_event(edit model, edit real, event) }
   last = Filing { through: 13, repeats_old_rows: true, drops_excluded_rows: false, reloads: true }
   check_claim(edit model, edit real, last)

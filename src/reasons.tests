@@ -1,14 +1,9 @@
 import ./expenses
 import ./ledger { Ledger }
-import ./samples { costs_only, day, header, name, rows, sample_terms, with_travel_budget }
-import ./terms { Rate, Subaward }
-
-// Makes the next claim final, and returns it.
-fn submit(edit history: Ledger, terms: Terms, text: Str) -> Claim {
-  next = history.draft(terms, rows(text), day("2026-09-30"))
-  history = history.with_claim(next)
-  next
+import ./samples {
+  costs_only, day, header, name, new_ledger, sample_terms, submit, with_travel_budget,
 }
+import ./terms { Rate, Subaward }
 
 fn first_line_reasons(edit history: Ledger, terms: Terms, text: Str) -> List<Text> {
   next = submit(edit history, terms, text)
@@ -16,8 +11,8 @@ fn first_line_reasons(edit history: Ledger, terms: Terms, text: Str) -> List<Tex
 }
 
 test "each exclusion says why" {
-  var history = Ledger(name("RIVER-26"))
-  next = submit(edit history, sample_terms(), """
+  var history = new_ledger()
+  text = """
     a,2025-12-31,travel,1,,,
     b,2026-02-01,meals,1,,,
     c,2026-02-01,partners,1,,,
@@ -25,7 +20,8 @@ test "each exclusion says why" {
     e,2026-10-01,travel,1,,,
     f,2027-01-01,travel,1,,,
     r,2026-03-01,,-1,,,b
-    """)
+    """
+  next = submit(edit history, sample_terms(), text, through: "2026-09-30")
   expect next.excluded.map(each => for_excluded_cost(each.cost, each.reason)) == [
     "Not eligible: incurred before the award started on 2026-01-01.",
     "Not eligible: the award doesn't allow the category meals.",
@@ -39,7 +35,7 @@ test "each exclusion says why" {
 }
 
 test "a refund that's waiting, or is then replaced, says why" {
-  var history = Ledger(name("RIVER-26"))
+  var history = new_ledger()
   waits = "Refunds b, which hasn't been claimed. If it ever is, this will be applied."
   for (text, reason) in [
     ("a,2026-02-01,travel,9,,,\nb,2026-11-01,travel,9,,,\nr,2026-12-01,,-2,,,b", waits),
@@ -53,14 +49,14 @@ test "a refund that's waiting, or is then replaced, says why" {
       "Was waiting to be applied, but a cost with the same id has replaced it.",
     ),
   ] {
-    next = submit(edit history, sample_terms(), text)
+    next = submit(edit history, sample_terms(), text, through: "2026-09-30")
     expect next.refunds.excluded.map(each => for_excluded_refund(each.refund, each.reason))
       == [reason]
   }
 }
 
 test "each change to a cost says why" {
-  var history = Ledger(name("RIVER-26")), terms = sample_terms()
+  var history = new_ledger(), terms = sample_terms()
   expect first_line_reasons(edit history, terms, "a,2026-02-01,partners,1200,,Trust,")
     == ["200.00 is over Trust's cap of 1,000.00, and earns no overhead."]
 
@@ -79,7 +75,7 @@ test "each change to a cost says why" {
 }
 
 test "a no-overhead category says so, and isn't mistaken for a cap" {
-  var history = Ledger(name("RIVER-26"))
+  var history = new_ledger()
   barred = Terms { ..sample_terms(), no_overhead_categories: [name("Travel")] }
   earns_none = "1,200.00 earns no overhead, since the award pays none on travel."
   expect first_line_reasons(edit history, barred, "a,2026-02-01,travel,1200,,Trust,")
@@ -94,7 +90,7 @@ test "a no-overhead category says so, and isn't mistaken for a cap" {
 }
 
 test "a budget says what's over it and how that has changed, and isn't mistaken for a cap" {
-  var history = Ledger(name("RIVER-26"))
+  var history = new_ledger()
   row = "a,2026-02-01,travel,1200,,Trust,"
   expect first_line_reasons(edit history, with_travel_budget(500), row)
     == ["700.00 is over the travel budget of 500.00, so it's withheld and earns no overhead."]
@@ -114,7 +110,7 @@ test "a budget says what's over it and how that has changed, and isn't mistaken 
 }
 
 test "what's over budget is withheld, covers part of the share, and can be released" {
-  var history = Ledger(name("RIVER-26"))
+  var history = new_ledger()
   expect for_totals(submit(edit history, with_travel_budget(900), "a,2026-02-01,travel,1000,,,"))
     == [
       "Costs to date are 100.00 over the budget, and that can't be claimed.",
@@ -126,16 +122,16 @@ test "what's over budget is withheld, covers part of the share, and can be relea
 }
 
 test "a cost with nothing left isn't called eligible again when only its rate has changed" {
-  var history = Ledger(name("RIVER-26"))
+  var history = new_ledger()
   no_overhead = [Rate { from: day("2026-01-01"), percent: 0 }]
   terms = Terms { ..sample_terms(), overhead_rates: no_overhead }
-  _ = submit(edit history, terms, "a,2026-02-01,travel,9,,,\nr,2026-03-01,,-9,,,a")
+  submit(edit history, terms, "a,2026-02-01,travel,9,,,\nr,2026-03-01,,-9,,,a")
   expect first_line_reasons(edit history, sample_terms(), "")
     == ["The terms have been amended, but nothing is left of it to claim."]
 }
 
 test "what's withheld or released says why" {
-  var history = Ledger(name("RIVER-26"))
+  var history = new_ledger()
   expect for_totals(submit(edit history, sample_terms(), "a,2026-02-01,travel,100000,,,")) == [
     "Costs to date are 10,000.00 over the award's ceiling of 100,000.00, and that can't be claimed.",
     "The organization must cover 20% of all costs to date, which is 22,000.00, and has covered "
@@ -147,33 +143,33 @@ test "what's withheld or released says why" {
 }
 
 test "what was withheld on a cost isn't called released when the cost is refunded" {
-  var history = Ledger(name("RIVER-26"))
-  _ = submit(edit history, sample_terms(), "a,2026-02-01,travel,1000,,,")
+  var history = new_ledger()
+  submit(edit history, sample_terms(), "a,2026-02-01,travel,1000,,,")
   expect for_totals(submit(edit history, sample_terms(), "r,2026-03-01,,-1000,,,a"))
     == ["220.00 that earlier claims withheld is offset by the fall in costs, and isn't paid."]
 }
 
 test "cents that are carried or collected aren't taken for a fall in costs, or for a release" {
-  var history = Ledger(name("RIVER-26"))
+  var history = new_ledger()
   whole = costs_only(whole_dollars: true)
-  _ = submit(edit history, Terms { ..whole, ceiling: 100 }, "a,2026-02-01,travel,150.60,,,")
+  submit(edit history, Terms { ..whole, ceiling: 100 }, "a,2026-02-01,travel,150.60,,,")
   expect for_totals(submit(edit history, whole, "")) == [
     "50.60 that earlier claims withheld is released.",
     "0.60 is carried to a later claim, since the funder takes only whole dollars.",
   ]
 
-  _ = submit(edit history, Terms { ..whole, ceiling: 150.60 }, "b,2026-02-02,travel,20,,,")
+  submit(edit history, Terms { ..whole, ceiling: 150.60 }, "b,2026-02-02,travel,20,,,")
   expect for_totals(submit(edit history, costs_only(whole_dollars: false), "r,2026-03-01,,-20,,,b"))
     == ["20.00 that earlier claims withheld is offset by the fall in costs, and isn't paid."]
 }
 
 test "a cost that comes back under a new id is flagged, unless the first was refunded in full" {
-  var history = Ledger(name("RIVER-26"))
+  var history = new_ledger()
   expect first_line_reasons(edit history, sample_terms(), "a,2026-02-01,travel,9,,,").is_empty()
   expect first_line_reasons(edit history, sample_terms(), "b,2026-02-01,salaries,9,match,,")
     == ["Check for a duplicate: a has the same date, amount and description."]
 
-  _ = submit(edit history, sample_terms(), "r,2026-03-01,,-9,,,a\ns,2026-03-01,,-9,,,b")
+  submit(edit history, sample_terms(), "r,2026-03-01,,-9,,,a\ns,2026-03-01,,-9,,,b")
   expect first_line_reasons(edit history, sample_terms(), "c,2026-02-01,travel,9,,,").is_empty()
 }
 
@@ -185,7 +181,7 @@ fn draft_alike(history: Ledger, costs: [(Str, Str)]) -> Claim {
 }
 
 test "it's flagged too if the first one's description has been reworded" {
-  var history = Ledger(name("RIVER-26"))
+  var history = new_ledger()
   history = history.with_claim(draft_alike(history, [("a", "Misc")]))
   next = draft_alike(history, [("a", "Flights"), ("b", "Flights")])
   expect for_line(next.terms, next.lines[0], [])
@@ -198,7 +194,7 @@ test "a cost is flagged just if an earlier one matches it, as claimed or as it i
   claimed: [Wording; 2],
   in_file: [Wording; 4],
 ) {
-  var history = Ledger(name("RIVER-26"))
+  var history = new_ledger()
   first = [("a", claimed[0].name), ("b", claimed[1].name)]
   history = history.with_claim(draft_alike(history, first))
   second = [("a", 0), ("b", 1), ("c", 2), ("d", 3)].map(((id, at)) => (id, in_file[at].name))

@@ -1,24 +1,19 @@
-import ./ledger { Ledger }
-import ./samples { day, header, name, rows, sample_terms }
+import ./samples {
+  day, example_claim_2, example_q1, example_q2, example_terms, first_draft, header, new_ledger,
+  rows, sample_terms,
+}
 import ./terms
 
-const terms_file: [u8] = embed "../example/terms.json"
-const first_quarter: [u8] = embed "../example/q1.csv"
-const second_quarter: [u8] = embed "../example/q2.csv"
-const second_claim: [u8] = embed "../example/claim-2.txt"
-
-fn new_ledger() -> Ledger { Ledger(name("RIVER-26")) }
-
 test "the example's second claim has every kind of section" {
-  award = terms.read(terms_file.utf8_lossy())
-  first = new_ledger().draft(award, expenses.read(first_quarter.utf8_lossy()), day("2026-03-31"))
+  award = terms.read(example_terms.utf8_lossy())
+  first = first_draft(award, expenses.read(example_q1.utf8_lossy()))
   history = new_ledger().with_claim(first)
-  second = history.draft(award, expenses.read(second_quarter.utf8_lossy()), day("2026-06-30"))
-  expect render(second, :final) == second_claim.utf8_lossy()
+  second = history.draft(award, expenses.read(example_q2.utf8_lossy()), day("2026-06-30"))
+  expect render(second, :final) == example_claim_2.utf8_lossy()
 }
 
 test "a negative claim is owed to the funder" {
-  first = new_ledger().draft(sample_terms(), rows("a,2026-02-01,travel,1000,,,"), day("2026-03-31"))
+  first = first_draft(sample_terms(), rows("a,2026-02-01,travel,1000,,,"))
   history = new_ledger().with_claim(first)
   second = history.draft(sample_terms(), rows("r,2026-04-01,,-100,,,a"), day("2026-06-30"))
   expect render(second, :draft).ends_with("\nAmount owed to the funder: $88.00\n")
@@ -26,7 +21,7 @@ test "a negative claim is owed to the funder" {
 
 test "a cell can't add a line or control the terminal" {
   file = expenses.read("description,{header}\"one\ntwo\",a,2026-02-01,\"x\u{1b}[2J\ny\",1,,,")
-  text = render(new_ledger().draft(sample_terms(), file, day("2026-03-31")), :draft)
+  text = render(first_draft(sample_terms(), file), :draft)
   expect text.contains("one two\n") and text.contains("category x\u{fffd}[2J\u{fffd}y.\n")
   expect not text.contains("\u{1b}")
 }
@@ -50,7 +45,7 @@ fn page_with(description: Str) -> Text {
     d,2026-04-01,meals,6,,,
     """)
   for edit cost in file.costs { cost.description = description }
-  history = new_ledger().with_claim(new_ledger().draft(sample_terms(), file, day("2026-03-31")))
+  history = new_ledger().with_claim(first_draft(sample_terms(), file))
   file.refunds = rows("r,2026-04-01,,-1,,,a").refunds
   render(history.draft(sample_terms(), file, day("2026-06-30")), :final)
 }

@@ -1,9 +1,15 @@
-// Values that several modules' tests share.
+// Values and helpers that several modules' tests share.
 import time { Date }
 import ./expenses { Expenses }
+import ./ledger { Claim, Ledger }
 import ./money { Amount }
 import ./names { Name }
 import ./terms { BudgetLine, Rate, Terms }
+
+pub const example_terms: [u8] = embed "../example/terms.json"
+pub const example_q1: [u8] = embed "../example/q1.csv"
+pub const example_q2: [u8] = embed "../example/q2.csv"
+pub const example_claim_2: [u8] = embed "../example/claim-2.txt"
 
 // The rates are out of order on purpose.
 pub const terms_json = """
@@ -27,6 +33,8 @@ pub fn sample_terms() -> Terms {
   terms.read(terms_json) catch e { panic("the sample terms are valid") }
 }
 
+pub fn no_match() -> Terms { Terms { ..sample_terms(), match_percent: 0 } }
+
 pub fn with_travel_budget(amount: Amount) -> Terms {
   Terms { ..sample_terms(), budget: [BudgetLine { category: name("Travel"), amount }] }
 }
@@ -45,4 +53,23 @@ pub const header = "id,date,category,amount,use,subaward,refund_of\n"
 
 pub fn rows(text: Str) -> Expenses {
   expenses.read("{header}{text}") catch e { panic("those rows are valid") }
+}
+
+pub fn new_ledger(award: Str = "RIVER-26") -> Ledger { Ledger(name(award)) }
+
+// An award's first claim, through its first quarter.
+pub fn first_draft(terms: Terms, file: Expenses) -> Claim {
+  new_ledger().draft(terms, file, day("2026-03-31"))
+}
+
+// Drafts the next claim from these rows, makes it final, and returns it.
+pub fn submit(
+  edit history: Ledger,
+  terms: Terms,
+  text: Str,
+  through: Str = "2027-12-31",
+) -> ignorable Claim {
+  next = history.draft(terms, rows(text), day(through))
+  history = history.with_claim(next)
+  next
 }

@@ -6,20 +6,29 @@ import ./samples { example_claim_2, example_q1, example_q2, example_terms, heade
 import ./names
 
 const init_line = "init --terms terms --claims claims"
-const q1 = "--terms terms --expenses q1 --claims claims --through 2026-03-31"
-const q2 = "--terms terms --expenses q2 --claims claims --through 2026-06-30"
 
-// Runs the scene on a machine that has the example's files, and a claims file with no claims.
-fn with_award(scene: fn()) {
-  files: [(Str, [u8]); 3] = [("terms", example_terms), ("q1", example_q1), ("q2", example_q2)]
+// Runs the scene on a machine that has the files "terms", "rows" and "claims", with no claims yet.
+pub fn with_award(award: [u8], rows: Str, scene: fn()) {
+  files: [(Str, [u8]); 2] = [("terms", award), ("rows", rows.bytes)]
   scenarios.run(main, autostart: false, files: files, () => {
-    expect run_command(init_line).exit_code == 0
+    expect run_command(init_line) == success("Started a claims file, with no claims in it yet.\n")
     scene()
   })
 }
 
-fn refused(message: Str) -> CommandResult {
-  CommandResult { exit_code: 1, stderr: "grantclaim: {message}\n" }
+// The terms of an award for 2026, which have these JSON members besides its name and dates.
+pub fn terms_of(award: Str, members: List<Str>) -> Text {
+  """
+    \{"award": "{award}", "start": "2026-01-01", "end": "2026-12-31",
+    {members.join(", ")}}
+    """
+}
+
+// The rows have every column, with the description last.
+pub fn write_rows(rows: Str) { write_file("rows", "{header.trim()},description\n{rows}\n") }
+
+pub fn inputs_through(day: Str) -> Text {
+  "--terms terms --expenses rows --claims claims --through {day}"
 }
 
 // Drafts a claim, and returns the command that makes it final.
@@ -29,8 +38,59 @@ fn finalize_line(inputs: Str) -> Text {
   "finalize {code.trim()} {inputs}"
 }
 
+pub fn run_draft(through: Str) -> CommandResult { run_command("draft {inputs_through(through)}") }
+
+pub fn draft_totals(through: Str) -> CommandResult {
+  run_command("draft {inputs_through(through)} --by-category")
+}
+
+pub fn run_finalize(through: Str) -> CommandResult {
+  run_command(finalize_line(inputs_through(through)))
+}
+
+// Runs the test once for each command. It's for files that are refused before the code is read.
+pub fn draft_or_finalize(through: Str) -> CommandResult {
+  run_command("{each("draft", "finalize 0")} {inputs_through(through)}")
+}
+
+// Makes the first claim final, and checks that it's saved just as an earlier build saved it.
+pub fn finalize_as_before(checksum: Str) {
+  expect run_finalize("2026-03-31").exit_code == 0
+  expect (read_file("claims") else "").contains(checksum)
+}
+
+pub fn success(stdout: Str) -> CommandResult { CommandResult { stdout } }
+
+pub fn totals(rows: Str) -> CommandResult {
+  success("category,budget,earlier,this_claim,to_date,left,over_budget\n{rows}\n")
+}
+
+pub fn refused(message: Str) -> CommandResult {
+  CommandResult { exit_code: 1, stderr: "grantclaim: {message}\n" }
+}
+
+pub fn line_break_warning(line: Int) -> Text {
+  "grantclaim: rows: line {line}: warning: a cell has a line break. Look for a stray quote, which "
+    + "could be hiding a row\n"
+}
+
+pub fn warned(line: Int, outcome: CommandResult) -> CommandResult {
+  CommandResult { ..outcome, stderr: line_break_warning(line) + outcome.stderr }
+}
+
+const q1 = "--terms terms --expenses q1 --claims claims --through 2026-03-31"
+const q2 = "--terms terms --expenses q2 --claims claims --through 2026-06-30"
+
+fn with_example(scene: fn()) {
+  with_award(example_terms, header, () => {
+    write_file("q1", example_q1)
+    write_file("q2", example_q2)
+    scene()
+  })
+}
+
 test "a draft is printed, and changes nothing" with scenarios {
-  with_award(() => {
+  with_example(() => {
     before = read_file("claims")
     first = run_command("draft {q1}")
     expect first.exit_code == 0 and first.stderr == ""
@@ -42,7 +102,7 @@ test "a draft is printed, and changes nothing" with scenarios {
 }
 
 test "a claims file is never started again, or taken to be empty" with scenarios {
-  with_award(() => {
+  with_example(() => {
     expect run_command(init_line) == refused("claims: it already exists")
     expect run_command("draft {q1.replace("claims claims", "claims clams")}")
       == refused("clams: no such file. For a new award, run init first")
@@ -53,7 +113,7 @@ test "a claims file is never started again, or taken to be empty" with scenarios
 }
 
 test "a claims file that has been edited can't be used to claim a cost again" with scenarios {
-  with_award(() => {
+  with_example(() => {
     expect run_command(finalize_line(q1)).exit_code == 0
     line = finalize_line(q2)
     edited = (read_file("claims") else "").replace("E-102", "E-999")
@@ -65,7 +125,7 @@ test "a claims file that has been edited can't be used to claim a cost again" wi
 }
 
 test "a mistake in a file says where it is" with scenarios {
-  with_award(() => {
+  with_example(() => {
     write_file("q1", "{header}a,2026-02-01,travel,-5,,,")
     expect run_command("draft {q1}") == refused(
       "q1: line 2: a negative amount needs refund_of, the id of the cost that was refunded"
@@ -81,7 +141,7 @@ test "a mistake in a file says where it is" with scenarios {
 }
 
 test "a wrong command line exits with 2" with scenarios {
-  with_award(() => {
+  with_example(() => {
     expect run_command("draft {q1.replace("03-31", "02-30")}").exit_code == 2
     expect run_command("").exit_code == 2
     expect run_command("--help").stdout.contains("usage")
@@ -89,7 +149,7 @@ test "a wrong command line exits with 2" with scenarios {
 }
 
 test "the example's two quarters" with scenarios {
-  with_award(() => {
+  with_example(() => {
     expect run_command(finalize_line(q1)).stdout.ends_with("\nAmount claimed: $39,296.00\n")
     expect run_command(finalize_line(q2)) == CommandResult { stdout: example_claim_2.utf8_lossy() }
     expect run_command("draft {q2}").stdout.contains("\nAmount claimed: $0.00\n")
@@ -97,7 +157,7 @@ test "the example's two quarters" with scenarios {
 }
 
 test "a final claim is shown as it was, whatever happens later" with scenarios {
-  with_award(() => {
+  with_example(() => {
     expect run_command("show --claims claims").stdout == "There are no final claims yet.\n"
     first = run_command(finalize_line(q1))
     write_file("terms", example_terms.replace(`"percent": 10`, `"percent": 5`))
@@ -114,7 +174,7 @@ test "a final claim is shown as it was, whatever happens later" with scenarios {
 }
 
 test "finalizing again adds nothing" with scenarios {
-  with_award(() => {
+  with_example(() => {
     line = finalize_line(q1)
     first = run_command(line).stdout
     saved = read_file("claims")
@@ -126,7 +186,7 @@ test "finalizing again adds nothing" with scenarios {
 }
 
 test "a draft can't be made final once its files have changed" with scenarios {
-  with_award(() => {
+  with_example(() => {
     line = finalize_line(q1)
     match each(0..3) {
       0 => write_file("q1", example_q1.replace("1200.00", "1200.01"))
@@ -141,7 +201,7 @@ test "a draft can't be made final once its files have changed" with scenarios {
 }
 
 test "finalize doesn't create a claims file, or replace another file" with scenarios {
-  with_award(() => {
+  with_example(() => {
     line = finalize_line(q1)
     expect run_command(line.replace("claims claims", "claims clams")).exit_code == 1
     expect run_command(line.replace("claims claims", "claims terms")).exit_code == 1
@@ -150,7 +210,7 @@ test "finalize doesn't create a claims file, or replace another file" with scena
 }
 
 test "two commands at once act as if one ran after the other" with scenarios {
-  with_award(() => {
+  with_example(() => {
     line = finalize_line(q1)
     rival = finalize_line(q1.replace("03-31", "01-31"))
     check_concurrent(line, each(line, rival, "draft {q1}", init_line))
@@ -158,38 +218,20 @@ test "two commands at once act as if one ran after the other" with scenarios {
 }
 
 test "whatever fails, a claim is either final or not made" with scenarios {
-  with_award(() => {
+  with_example(() => {
     expect run_command(finalize_line(q1.replace("03-31", "02-28"))).exit_code == 0
     check_all_or_nothing(finalize_line(q1), reads: ["draft {q1}"])
   })
 }
 
-const plain_terms = """
-  \{"award": "A-1", "start": "2026-01-01", "end": "2026-12-31", "ceiling": 100000,
-  "categories": ["salaries", "travel"], "match_percent": 20,
-  "overhead_rates": [\{"from": "2026-01-01", "percent": 10}]}
-  """
+const plain_terms = terms_of("A-1", [
+  `"ceiling": 100000, "categories": ["salaries", "travel"], "match_percent": 20`,
+  `"overhead_rates": [{"from": "2026-01-01", "percent": 10}]`,
+])
 
 // An earlier build saved these. Each has one claim, and the second leaves R-2 waiting for its date.
 const before_correction: [u8] = embed "golden/before-correction.json"
 const waiting_for_date: [u8] = embed "golden/waiting-for-date.json"
-
-const plain_inputs = "--terms terms --expenses rows --claims claims --through"
-
-// Runs the scene on an award with `plain_terms`. Without `claims`, it's a new one.
-fn with_plain_award(claims: [u8]?, rows: Str, scene: fn()) {
-  files: [(Str, [u8]); 2] = [("terms", plain_terms.bytes), ("rows", rows.bytes)]
-  scenarios.run(main, autostart: false, files: files, () => {
-    match claims {
-      some(saved) => write_file("claims", saved)
-      none => expect run_command(init_line).exit_code == 0
-    }
-
-    scene()
-  })
-}
-
-fn success(stdout: Str) -> CommandResult { CommandResult { stdout } }
 
 test "a correction that's dated after the last day counts in this claim, and once" with scenarios {
   rows = """
@@ -228,12 +270,12 @@ test "a correction that's dated after the last day counts in this claim, and onc
     Amount owed to the funder: $9,160.00
 
     """
-  with_plain_award(before_correction, rows, () => {
-    expect run_command("draft {plain_inputs} 2026-06-30")
-      == success("{page}Draft code: e0d819a68bc3\n")
-    expect run_command("finalize e0d819a68bc3 {plain_inputs} 2026-06-30")
+  with_award(plain_terms, rows, () => {
+    write_file("claims", before_correction)
+    expect run_draft("2026-06-30") == success("{page}Draft code: e0d819a68bc3\n")
+    expect run_command("finalize e0d819a68bc3 {inputs_through("2026-06-30")}")
       == success(page.replace("DRAFT", "FINAL"))
-    expect run_command("draft {plain_inputs} 2026-09-30") == success("""
+    expect run_draft("2026-09-30") == success("""
       Claim 3 for A-1, through 2026-09-30 (DRAFT)
 
       Excluded as repeats
@@ -267,8 +309,9 @@ test "a refund that was left waiting for its date is applied in the next claim" 
     M-2,2026-06-30,salaries,3000.00,match,,,Director
     """
   again = each("", "\nR-2,2026-07-05,,-500.00,,,E-2,")
-  with_plain_award(waiting_for_date, rows + again, () => {
-    expect run_command("draft {plain_inputs} 2026-06-30") == success("""
+  with_award(plain_terms, rows + again, () => {
+    write_file("claims", waiting_for_date)
+    expect run_draft("2026-06-30") == success("""
       Claim 2 for A-1, through 2026-06-30 (DRAFT)
 
       Costs put up as match
@@ -305,10 +348,9 @@ test "a refund that was left waiting for its date is applied in the next claim" 
 }
 
 test "the claim that left it waiting still gives the reason that it gave then" with scenarios {
-  with_plain_award(waiting_for_date, header, () => {
-    if each(false, true) {
-      expect run_command(finalize_line("{plain_inputs} 2026-06-30")).exit_code == 0
-    }
+  with_award(plain_terms, header, () => {
+    write_file("claims", waiting_for_date)
+    if each(false, true) { expect run_finalize("2026-06-30").exit_code == 0 }
 
     expect run_command("show 1 --claims claims") == success("""
       Claim 1 for A-1, through 2026-03-31 (FINAL)
@@ -355,8 +397,8 @@ test "a late refund is applied with a new cost, and waits with an excluded one" 
     E-2,2026-04-02,travel,300.00,,,,Truck,
     R-2,2026-04-08,,-50.00,,,E-2,Fuel credit,
     """
-  with_plain_award(none, rows, () => {
-    expect run_command("draft {plain_inputs} 2026-03-31") == warned(2, success("""
+  with_award(plain_terms, rows, () => {
+    expect run_draft("2026-03-31") == warned(2, success("""
       Claim 1 for A-1, through 2026-03-31 (DRAFT)
 
       Costs claimed
@@ -411,8 +453,9 @@ test "stray quotes can't hide the rows between them" with scenarios {
 
     """
   (rows, line) = each((dittos, 3), (in_ignored_column, 2))
-  with_plain_award(before_correction, rows, () => {
-    expect run_command("{each("draft", "finalize 0")} {plain_inputs} 2026-06-30") == warned(
+  with_award(plain_terms, rows, () => {
+    write_file("claims", before_correction)
+    expect draft_or_finalize("2026-06-30") == warned(
       line,
       refused(
         "rows: line {line}: a cell has a line break, and enough commas to be hiding a row. "
@@ -443,26 +486,9 @@ const wetland_limits = """
   \{"category": "equipment", "amount": 42000}], "no_overhead_categories": ["equipment", "Stipends"]
   """
 
-// Writes the terms of WET-26, which have these besides its name and dates.
-fn write_terms(members: List<Str>) {
-  write_file(
-    "terms",
-    `{"award": "WET-26", "start": "2026-01-01", "end": "2026-12-31", ` + members.join(", ") + "}",
-  )
-}
-
-fn with_wetland_award(members: List<Str>, rows: Str, scene: fn()) {
-  scenarios.run(main, autostart: false, () => {
-    write_terms(members)
-    write_file("rows", rows)
-    expect run_command(init_line).exit_code == 0
-    scene()
-  })
-}
-
 test "a claim shows what's over budget, until none is left and there's no budget" with scenarios {
-  with_wetland_award([wetland_terms, wetland_limits], wetland_rows, () => {
-    expect run_command(finalize_line("{plain_inputs} 2026-03-31")) == success("""
+  with_award(terms_of("WET-26", [wetland_terms, wetland_limits]), wetland_rows, () => {
+    expect run_finalize("2026-03-31") == success("""
       Claim 1 for WET-26, through 2026-03-31 (FINAL)
 
       Costs claimed
@@ -494,9 +520,9 @@ test "a claim shows what's over budget, until none is left and there's no budget
 
       """)
 
-    write_terms([wetland_terms])
+    write_file("terms", terms_of("WET-26", [wetland_terms]))
     write_file("rows", header)
-    expect run_command(finalize_line("{plain_inputs} 2026-06-30")) == success("""
+    expect run_finalize("2026-06-30") == success("""
       Claim 2 for WET-26, through 2026-06-30 (FINAL)
 
       Adjustments to earlier claims
@@ -525,35 +551,24 @@ test "a claim shows what's over budget, until none is left and there's no budget
 
       """)
 
-    third = run_command("draft {plain_inputs} 2026-09-30")
+    third = run_draft("2026-09-30")
     expect third.exit_code == 0 and not third.stdout.contains("budget")
   })
 }
 
 test "a budget line for a category that the award doesn't have is refused" with scenarios {
-  with_wetland_award([wetland_terms], wetland_rows, () => {
-    write_terms([wetland_terms, `"budget": [{"category": "travle", "amount": 5000}]`])
-    expect run_command("draft {plain_inputs} 2026-03-31")
+  with_award(terms_of("WET-26", [wetland_terms]), wetland_rows, () => {
+    write_file("terms", terms_of("WET-26", [
+      wetland_terms,
+      `"budget": [{"category": "travle", "amount": 5000}]`,
+    ]))
+    expect run_draft("2026-03-31")
       == refused("terms: budget category travle isn't one of the categories")
   })
 }
 
-fn totals(rows: Str) -> CommandResult {
-  success("category,budget,earlier,this_claim,to_date,left,over_budget\n{rows}\n")
-}
-
-fn draft_totals(through: Str) -> CommandResult {
-  run_command("draft {plain_inputs} {through} --by-category")
-}
-
-// Makes the first claim final, and checks that it's saved just as a build without budgets saved it.
-fn finalize_as_before(checksum: Str) {
-  expect run_command(finalize_line("{plain_inputs} 2026-03-31")).exit_code == 0
-  expect (read_file("claims") else "").contains(checksum)
-}
-
 test "totals by category are the same for a draft and for its final claim" with scenarios {
-  with_wetland_award([wetland_terms, wetland_limits], wetland_rows, () => {
+  with_award(terms_of("WET-26", [wetland_terms, wetland_limits]), wetland_rows, () => {
     expected = totals("""
       salaries,120000.00,0.00,30000.00,30000.00,90000.00,0.00
       travel,5000.00,0.00,5000.00,5000.00,0.00,1800.00
@@ -566,15 +581,15 @@ test "totals by category are the same for a draft and for its final claim" with 
       Reimbursement,300000.00,0.00,134600.00,134600.00,165400.00,
       """)
     expect draft_totals("2026-03-31") == expected
-    expect run_command(finalize_line("{plain_inputs} 2026-03-31")).exit_code == 0
+    expect run_finalize("2026-03-31").exit_code == 0
     expect run_command("show 1 --claims claims --by-category") == expected
   })
 }
 
 test "a new budget reaches back, and an old claim keeps its own totals" with scenarios {
-  with_wetland_award([wetland_terms], wetland_rows, () => {
+  with_award(terms_of("WET-26", [wetland_terms]), wetland_rows, () => {
     finalize_as_before("8c68b28df1eae68a3898d2b53bb8932d14372d091fa3722283f30ea32f0c505f")
-    write_terms([wetland_terms, wetland_limits])
+    write_file("terms", terms_of("WET-26", [wetland_terms, wetland_limits]))
     write_file("rows", "{header}E-7,2026-04-30,salaries,10000.00,,,")
     second = totals("""
       salaries,120000.00,30000.00,10000.00,40000.00,80000.00,0.00
@@ -589,7 +604,7 @@ test "a new budget reaches back, and an old claim keeps its own totals" with sce
       """)
     expect draft_totals("2026-06-30") == second
     if each(false, true) {
-      expect run_command(finalize_line("{plain_inputs} 2026-06-30")).exit_code == 0
+      expect run_finalize("2026-06-30").exit_code == 0
       expect run_command("show 2 --claims claims --by-category") == second
     }
 
@@ -624,9 +639,12 @@ test "a refund's room goes to a late invoice first, and match uses none" with sc
     T-5,2025-12-30,travel,900.00,,,,Before the award
     R-1,2026-07-08,,-500.00,,,T-1,Airline credit
     """
-  with_wetland_award([award], first, () => {
+  with_award(terms_of("WET-26", [award]), first, () => {
     finalize_as_before("739660c3c461ccf531d3cb24fc75363349e2b550c01d28b6fe1faf467a717c8d")
-    write_terms([award, `"budget": [{"category": "Travel", "amount": 5000}]`])
+    write_file("terms", terms_of("WET-26", [
+      award,
+      `"budget": [{"category": "Travel", "amount": 5000}]`,
+    ]))
     write_file("rows", second)
     expect draft_totals("2026-06-30") == totals("""
       travel,5000.00,3000.00,2000.00,5000.00,0.00,1000.00
@@ -651,7 +669,7 @@ test "dollars that earn no overhead leave a subaward's cap for later costs" with
     S-2,2026-02-10,travel,3000.00,,Delta Lab,,Boat hire
     S-3,2026-03-10,testing,4500.00,,Delta Lab,,Water testing
     """
-  with_wetland_award([award], rows, () => {
+  with_award(terms_of("WET-26", [award]), rows, () => {
     expect draft_totals("2026-03-31") == totals("""
       equipment,,0.00,6000.00,6000.00,,0.00
       travel,1000.00,0.00,1000.00,1000.00,0.00,2000.00
@@ -676,7 +694,7 @@ test "the budget comes before the ceiling and the match" with scenarios {
     E-2,2026-02-10,travel,3000.00,,,,Flights
     E-3,2026-03-31,salaries,1000.00,match,,,Director
     """
-  with_wetland_award([award], rows, () => {
+  with_award(terms_of("WET-26", [award]), rows, () => {
     expect draft_totals("2026-03-31") == totals("""
       salaries,,0.00,10000.00,10000.00,,0.00
       travel,2000.00,0.00,2000.00,2000.00,0.00,1000.00
@@ -709,9 +727,9 @@ test "the terms' categories come first, and then the dropped ones" with scenario
     E-6,2026-05-02,"supplies, lab",40.00,,,,Gloves
     """
   categories = `"categories": ["Salaries", "Meals", "Supplies, lab", "Travel", "Rent"]`
-  with_wetland_award([award, categories], first, () => {
+  with_award(terms_of("WET-26", [award, categories]), first, () => {
     finalize_as_before("19c1aefa749f00fab109969624b1a573be3f32b718e5c3b749076faa56b2f78d")
-    write_terms([award, amended])
+    write_file("terms", terms_of("WET-26", [award, amended]))
     write_file("rows", second)
     expect draft_totals("2026-06-30") == totals("""
       "Supplies, lab",0.00,0.00,0.00,0.00,0.00,40.00
@@ -728,7 +746,7 @@ test "the terms' categories come first, and then the dropped ones" with scenario
 }
 
 test "only a draft or one final claim can be totaled" with scenarios {
-  with_award(() => {
+  with_example(() => {
     result = run_command("{each("show --claims claims", finalize_line(q1))} --by-category")
     expect result.exit_code == 2 and result.stdout == ""
     expect run_command("show 1 --claims claims --by-category")
@@ -737,7 +755,6 @@ test "only a draft or one final claim can be totaled" with scenarios {
 }
 
 const city_terms = """
-  \{"award": "CITY-26", "start": "2026-01-01", "end": "2026-12-31",
   "categories": ["salaries", "travel"], "ceiling": 50000,
   "overhead_rates": [\{"from": "2026-01-01", "percent": 10}]
   """
@@ -751,19 +768,8 @@ const city_rows = """
 const in_cents = `"match_percent": 0`
 const in_dollars = `"match_percent": 0, "whole_dollars": true`
 
-fn write_city_terms(members: Str) { write_file("terms", "{city_terms}, {members}}") }
-
-fn with_city_award(members: Str, rows: Str, scene: fn()) {
-  scenarios.run(main, autostart: false, () => {
-    write_city_terms(members)
-    write_file("rows", rows)
-    expect run_command(init_line).exit_code == 0
-    scene()
-  })
-}
-
 test "a claim in whole dollars shows its cents, until they've been collected" with scenarios {
-  with_city_award(in_dollars, city_rows, () => {
+  with_award(terms_of("CITY-26", [city_terms, in_dollars]), city_rows, () => {
     first = totals("""
       salaries,,0.00,1000.00,1000.00,,0.00
       travel,,0.00,122.33,122.33,,0.00
@@ -774,7 +780,7 @@ test "a claim in whole dollars shows its cents, until they've been collected" wi
       Reimbursement,50000.00,0.00,1234.00,1234.00,48766.00,
       """)
     expect draft_totals("2026-03-31") == first
-    expect run_command(finalize_line("{plain_inputs} 2026-03-31")).stdout.ends_with("""
+    expect run_finalize("2026-03-31").stdout.ends_with("""
       Summary                   Earlier claims  This claim    To date
         Direct costs                      0.00    1,122.33   1,122.33
         Overhead                          0.00      112.23     112.23
@@ -792,8 +798,8 @@ test "a claim in whole dollars shows its cents, until they've been collected" wi
 
       """)
 
-    write_city_terms(in_cents)
-    expect run_command(finalize_line("{plain_inputs} 2026-06-30")).stdout.ends_with("""
+    write_file("terms", terms_of("CITY-26", [city_terms, in_cents]))
+    expect run_finalize("2026-06-30").stdout.ends_with("""
         Cents carried                    -0.56        0.56       0.00
         Reimbursement                 1,234.00        0.56   1,234.56
 
@@ -805,7 +811,7 @@ test "a claim in whole dollars shows its cents, until they've been collected" wi
 
       """)
 
-    third = run_command("draft {plain_inputs} 2026-09-30")
+    third = run_draft("2026-09-30")
     expect third.exit_code == 0 and not third.stdout.contains("carried")
     expect run_command("show 1 --claims claims --by-category") == first
   })
@@ -816,7 +822,7 @@ test "less than a dollar is all carried" with scenarios {
     id,date,category,amount,use,subaward,refund_of,description
     E-1,2026-01-31,travel,0.90,,,,Toll
     """
-  with_city_award(in_dollars, rows, () => {
+  with_award(terms_of("CITY-26", [city_terms, in_dollars]), rows, () => {
     expect draft_totals("2026-03-31") == totals("""
       salaries,,0.00,0.00,0.00,,0.00
       travel,,0.00,0.90,0.90,,0.00
@@ -835,7 +841,7 @@ test "the row is there even if no cents are carried, and costs keep their own" w
     E-1,2026-01-31,salaries,100.50,,,,Staff
     E-2,2026-02-10,travel,99.50,,,,Train
     """
-  with_city_award(in_dollars, rows, () => {
+  with_award(terms_of("CITY-26", [city_terms, in_dollars]), rows, () => {
     expect draft_totals("2026-03-31") == totals("""
       salaries,,0.00,100.50,100.50,,0.00
       travel,,0.00,99.50,99.50,,0.00
@@ -858,7 +864,7 @@ test "the cents are dropped after the budget and the match" with scenarios {
     E-2,2026-02-10,travel,800.70,,,,Flights
     E-3,2026-03-31,salaries,400.10,match,,,Director
     """
-  with_city_award(award, rows, () => {
+  with_award(terms_of("CITY-26", [city_terms, award]), rows, () => {
     expect draft_totals("2026-03-31") == totals("""
       salaries,,0.00,10000.00,10000.00,,0.00
       travel,500.25,0.00,500.25,500.25,0.00,300.45
@@ -873,7 +879,8 @@ test "the cents are dropped after the budget and the match" with scenarios {
 
 test "turning the term on makes the next claim whole, and leaves the last as it was"
     with scenarios {
-  with_city_award(each(in_cents, "{in_cents}, \"whole_dollars\": false"), city_rows, () => {
+  off = each(in_cents, "{in_cents}, \"whole_dollars\": false")
+  with_award(terms_of("CITY-26", [city_terms, off]), city_rows, () => {
     first = totals("""
       salaries,,0.00,1000.00,1000.00,,0.00
       travel,,0.00,122.33,122.33,,0.00
@@ -884,7 +891,7 @@ test "turning the term on makes the next claim whole, and leaves the last as it 
       """)
     expect draft_totals("2026-03-31") == first
     finalize_as_before("21d36feb5d9056e8de0eb6d2b03fc0a9e5b10b8fd290b540de80c73455ce6459")
-    write_city_terms(in_dollars)
+    write_file("terms", terms_of("CITY-26", [city_terms, in_dollars]))
     write_file("rows", "{header}E-3,2026-04-30,salaries,500.76,,,")
     expect draft_totals("2026-06-30") == totals("""
       salaries,,1000.00,500.76,1500.76,,0.00
@@ -900,34 +907,11 @@ test "turning the term on makes the next claim whole, and leaves the last as it 
 }
 
 test "whole_dollars can't be a word" with scenarios {
-  with_city_award(in_cents, city_rows, () => {
-    write_city_terms("{in_cents}, \"whole_dollars\": \"yes\"")
-    expect run_command("draft {plain_inputs} 2026-03-31")
+  with_award(terms_of("CITY-26", [city_terms, in_cents]), city_rows, () => {
+    write_file("terms", terms_of("CITY-26", [city_terms, in_cents, `"whole_dollars": "yes"`]))
+    expect run_draft("2026-03-31")
       == refused(`terms: line 3: "whole_dollars": must be true or false`)
   })
-}
-
-const river_terms = """
-  \{"award": "RIVER-26", "start": "2026-01-01", "end": "2027-12-31",
-  "categories": ["salaries", "travel", "supplies", "partners"], "ceiling": 250000,
-  "match_percent": 20, "overhead_rates": [\{"from": "2026-01-01", "percent": 10},
-  \{"from": "2026-04-01", "percent": 12.5}],
-  "subawards": [\{"name": "Delta Lab", "cap": 25000}], "subaward_categories": ["partners"]}
-  """
-
-fn with_river_award(scene: fn()) {
-  scenarios.run(main, autostart: false, files: [("terms", river_terms.bytes)], () => {
-    expect run_command(init_line).exit_code == 0
-    scene()
-  })
-}
-
-// The rows have every column, with the description last.
-fn write_rows(rows: Str) { write_file("rows", "{header.trim()},description\n{rows}\n") }
-
-fn submit_rows(through: Str, rows: Str) {
-  write_rows(rows)
-  expect run_command(finalize_line("{plain_inputs} {through}")).exit_code == 0
 }
 
 // An earlier build saved this. It excludes 00420, claims it as 420, and leaves R-1 waiting for
@@ -942,26 +926,27 @@ const respelled_flight: Text = "R-1 refunds 00420, and 420 is the id 00420 but f
   + "420. If not, give one of them a new id"
 
 test "a refund can't wait for a cost that was claimed with its id respelled" with scenarios {
-  with_river_award(() => {
-    submit_rows("2026-03-31", "00420,{flight}")
+  with_award(example_terms, header, () => {
+    write_rows("00420,{flight}")
+    expect run_finalize("2026-03-31").exit_code == 0
     if each(true, false) {
-      submit_rows("2026-06-30", "420,{flight}")
+      write_rows("420,{flight}")
+      expect run_finalize("2026-06-30").exit_code == 0
       write_rows(cancellation)
     } else {
       write_rows("420,{flight}\n{cancellation}")
     }
 
-    expect run_command("{each("draft", "finalize 0")} {plain_inputs} 2026-09-30")
-      == refused(respelled_flight)
+    expect draft_or_finalize("2026-09-30") == refused(respelled_flight)
   })
 }
 
 test "nor can one on record go on waiting, until a row names the cost as claimed" with scenarios {
-  with_river_award(() => {
+  with_award(example_terms, header, () => {
     write_file("claims", waiting_for_respelled)
     expect run_command("show 3 --claims claims").stdout.contains("Refunds 00420, which hasn't been")
     write_rows("E-9,2026-10-05,supplies,50.00,,,,Gloves")
-    expect run_command("draft {plain_inputs} 2026-12-31") == refused(respelled_flight)
+    expect run_draft("2026-12-31") == refused(respelled_flight)
 
     write_rows(cancellation.replace("00420", "420"))
     expect draft_totals("2026-12-31") == totals("""
@@ -974,35 +959,27 @@ test "nor can one on record go on waiting, until a row names the cost as claimed
       Match shortfall,,-202.50,202.50,0.00,,
       Reimbursement,250000.00,810.00,-810.00,0.00,250000.00,
       """)
-    expect run_command(finalize_line("{plain_inputs} 2026-12-31")).exit_code == 0
+    expect run_finalize("2026-12-31").exit_code == 0
     write_rows("")
-    expect run_command("draft {plain_inputs} 2027-03-31").exit_code == 0
+    expect run_draft("2027-03-31").exit_code == 0
   })
 }
 
 test "the same goes if the respelled cost comes while the refund is waiting" with scenarios {
-  with_river_award(() => {
-    submit_rows("2026-03-31", "00420,{flight}\n{cancellation}")
+  with_award(example_terms, header, () => {
+    write_rows("00420,{flight}\n{cancellation}")
+    expect run_finalize("2026-03-31").exit_code == 0
     write_rows("420,{flight}")
-    expect run_command("draft {plain_inputs} 2026-06-30") == refused(respelled_flight)
+    expect run_draft("2026-06-30") == refused(respelled_flight)
 
     write_rows("420,{flight}\n{cancellation.replace("00420", "420")}")
-    page = run_command("draft {plain_inputs} 2026-06-30").stdout
+    page = run_draft("2026-06-30").stdout
     expect page.contains("Reduced by refund R-1 of 900.00") and page.contains("claimed: $0.00\n")
   })
 }
 
-fn line_break_warning(line: Int) -> Text {
-  "grantclaim: rows: line {line}: warning: a cell has a line break. Look for a stray quote, which "
-    + "could be hiding a row\n"
-}
-
-fn warned(line: Int, outcome: CommandResult) -> CommandResult {
-  CommandResult { ..outcome, stderr: line_break_warning(line) + outcome.stderr }
-}
-
 test "ditto marks that hide a whole row bring a warning" with scenarios {
-  with_river_award(() => {
+  with_award(example_terms, header, () => {
     write_file(
       "rows",
       """
@@ -1025,7 +1002,7 @@ test "ditto marks that hide a whole row bring a warning" with scenarios {
       """)
     expect draft_totals("2026-03-31") == warned(3, expected)
 
-    finalized = run_command(finalize_line("{plain_inputs} 2026-03-31"))
+    finalized = run_finalize("2026-03-31")
     shown = run_command("show 1 --claims claims")
     expect finalized == warned(3, success(shown.stdout))
     expect shown.stderr == ""
@@ -1044,12 +1021,14 @@ test "wherever ditto marks fall, a row is listed, refused or swallowed with a wa
   var starts: List<Text> = [header.trim()]
   for at in 1..=3 { starts.push("E-{at},2026-02-01,travel,1,,,") }
   if each(false, true) { starts[upper] = starts[upper].trim_suffix(",") }  // It's a cell short.
-  with_river_award(
+  with_award(
+    example_terms,
+    header,
     () => for pattern in 0..64 {
       var marks = [0; 4]
       (marks[upper], marks[lower]) = (pattern / 8, pattern % 8)
       write_file("rows", List.filled_by(4, at => with_dittos(starts[at], marks[at])).join("\n"))
-      result = run_command("draft {plain_inputs} 2026-03-31")
+      result = run_draft("2026-03-31")
       if result.exit_code == 1 and result.stdout == "" { continue }
 
       var last_listed = 1  // the line of the headings
@@ -1060,7 +1039,7 @@ test "wherever ditto marks fall, a row is listed, refused or swallowed with a wa
           expect result.stderr.contains(line_break_warning(last_listed))
         }
       }
-    }
+    },
   )
 }
 
@@ -1094,12 +1073,11 @@ test "just the rows with a line break are warned of, and the draft stays the sam
     broken.add("\"{id}{used}\",{rest},\"{ignored}\"{ending}")
   }
 
-  with_river_award(() => {
+  with_award(example_terms, header, () => {
     write_file("rows", plain)
-    expected = success(run_command("draft {plain_inputs} 2026-03-31").stdout)
+    expected = success(run_draft("2026-03-31").stdout)
     write_file("rows", broken)
-    expect run_command("draft {plain_inputs} 2026-03-31")
-      == CommandResult { ..expected, stderr: warnings }
+    expect run_draft("2026-03-31") == CommandResult { ..expected, stderr: warnings }
   })
 }
 
@@ -1108,10 +1086,9 @@ test "a draft that stops still gives its warnings" with scenarios {
     ("R-1,2026-02-01,,-1,,,E-2,", "R-1 refunds E-2, but no cost has that id"),
     ("E-2,2026-02-01,,1,,,,", "rows: line 4: a cost needs a category"),
   )
-  with_river_award(() => {
+  with_award(example_terms, header, () => {
     write_rows("E-1,2026-02-01,travel,9,,,,\"Two\nlines\"\n{row}")
-    expect run_command("{each("draft", "finalize 0")} {plain_inputs} 2026-03-31")
-      == warned(2, refused(problem))
+    expect draft_or_finalize("2026-03-31") == warned(2, refused(problem))
   })
 }
 
@@ -1121,9 +1098,9 @@ test "a name that's one of the terms' respelled stops the draft" with scenarios 
     ("tra\u{ad}vel,4000.00,,", "category tra\u{ad}vel", "travel"),
     ("travel\u{200b},4000.00,,", "category travel\u{200b}", "travel"),
   )
-  with_river_award(() => {
+  with_award(example_terms, header, () => {
     write_rows("E-1,2026-02-01,travel,100.00,,,,Flight\nS-7,2026-02-02,{cells},,Water testing")
-    expect run_command("{each("draft", "finalize 0")} {plain_inputs} 2026-03-31") == refused(
+    expect draft_or_finalize("2026-03-31") == refused(
       "S-7 has the {has}, which is the terms' {listed} {names.but_for_spelling}. Write it as the "
         + "terms do"
     )
@@ -1140,11 +1117,11 @@ const testing_twice = """
   """
 
 test "a subaward can't have a second cap under another spelling" with scenarios {
-  with_river_award(() => {
+  with_award(example_terms, header, () => {
     second = "25000}, \{\"name\": \"Delta\u{a0}Lab\", \"cap\": 25000}"
-    write_file("terms", river_terms.replace("25000}", second))
+    write_file("terms", example_terms.replace("25000}", second))
     write_rows(testing_twice)
-    expect run_command("draft {plain_inputs} 2026-03-31") == refused(
+    expect run_draft("2026-03-31") == refused(
       "terms: subawards Delta Lab and Delta\u{a0}Lab have the same name {names.but_for_spelling}"
     )
   })
@@ -1152,25 +1129,24 @@ test "a subaward can't have a second cap under another spelling" with scenarios 
 
 test "a claim that was made with both spellings still loads, and the next repays one"
     with scenarios {
-  with_river_award(() => {
+  with_award(example_terms, header, () => {
     write_file("claims", two_spellings)
     expect run_command("show 1 --claims claims").stdout.ends_with("Amount claimed: $44,000.00\n")
     write_rows(testing_twice)
-    page = run_command("draft {plain_inputs} 2026-06-30").stdout
+    page = run_draft("2026-06-30").stdout
     expect page.contains("No longer eligible") and page.contains("to the funder: $22,000.00\n")
 
     // It's corrected as any final cost is, and then shares the one cap.
     write_rows("R-2,2026-04-01,,-25000,,,S-2,\nS-3,2026-03-02,partners,25000,,Delta Lab,,Testing")
-    expect run_command("draft {plain_inputs} 2026-06-30").stdout
-      .contains("to the funder: $2,000.00\n")
+    expect run_draft("2026-06-30").stdout.contains("to the funder: $2,000.00\n")
   })
 }
 
 test "twelve thousand isn't read as twelve" with scenarios {
   row = each("S-1,2026-02-02,partners,12.000,,Delta Lab,,Testing", "R-1,2026-02-02,,-12.000,,,E-1,")
-  with_river_award(() => {
+  with_award(example_terms, header, () => {
     write_rows("E-1,2026-02-01,travel,100.00,,,,Flight\n{row}")
-    expect run_command("{each("draft", "finalize 0")} {plain_inputs} 2026-03-31") == refused(
+    expect draft_or_finalize("2026-03-31") == refused(
       "rows: line 3: the amount has three digits after its point, so it could be in thousands. "
         + "Write it with two, and with no mark between thousands"
     )
@@ -1206,14 +1182,14 @@ test "a description of two lines is printed as one, and saved as it was" with sc
     Amount claimed: $10.56
 
     """
-  with_river_award(() => {
+  with_award(example_terms, header, () => {
     write_rows(
       "E-1,2026-02-01,travel,12.0000,,,,\"Parking\r\nlot B\tlevel 2\"\n"
         + "E-2,2026-02-02,meals,30.00,,,,\"Lunch\n\nfor two\""
     )
-    expect run_command("draft {plain_inputs} 2026-03-31")
+    expect run_draft("2026-03-31")
       == warned(2, warned(4, success("{page}Draft code: bb8d8941c2b7\n")))
-    expect run_command("finalize bb8d8941c2b7 {plain_inputs} 2026-03-31").exit_code == 0
+    expect run_command("finalize bb8d8941c2b7 {inputs_through("2026-03-31")}").exit_code == 0
     expect run_command("show 1 --claims claims") == success(page.replace("DRAFT", "FINAL"))
     expect (read_file("claims") else "").contains(`"Parking\r\nlot B\tlevel 2"`)
   })

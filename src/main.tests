@@ -1,9 +1,9 @@
-// These tests run the real main on a simulated machine.
+// These tests run the real main on a simulated machine. This file has the helpers, and then the
+// tests of the commands themselves. end_to_end/ has a file for each other subject.
 import server/scenarios {
   CommandResult, check_all_or_nothing, check_concurrent, read_file, run_command, write_file,
 }
 import ./samples { example_claim_2, example_q1, example_q2, example_terms, header }
-import ./names
 
 const init_line = "init --terms terms --claims claims"
 
@@ -140,11 +140,31 @@ test "a mistake in a file says where it is" with scenarios {
   })
 }
 
+test "twelve thousand isn't read as twelve" with scenarios {
+  row = each("S-1,2026-02-02,partners,12.000,,Delta Lab,,Testing", "R-1,2026-02-02,,-12.000,,,E-1,")
+  with_award(example_terms, header, () => {
+    write_rows("E-1,2026-02-01,travel,100.00,,,,Flight\n{row}")
+    expect draft_or_finalize("2026-03-31") == refused(
+      "rows: line 3: the amount has three digits after its point, so it could be in thousands. "
+        + "Write it with two, and with no mark between thousands"
+    )
+  })
+}
+
 test "a wrong command line exits with 2" with scenarios {
   with_example(() => {
     expect run_command("draft {q1.replace("03-31", "02-30")}").exit_code == 2
     expect run_command("").exit_code == 2
     expect run_command("--help").stdout.contains("usage")
+  })
+}
+
+test "only a draft or one final claim can be totaled" with scenarios {
+  with_example(() => {
+    result = run_command("{each("show --claims claims", finalize_line(q1))} --by-category")
+    expect result.exit_code == 2 and result.stdout == ""
+    expect run_command("show 1 --claims claims --by-category")
+      == refused("claims: there's no claim 1")
   })
 }
 
@@ -221,235 +241,5 @@ test "whatever fails, a claim is either final or not made" with scenarios {
   with_example(() => {
     expect run_command(finalize_line(q1.replace("03-31", "02-28"))).exit_code == 0
     check_all_or_nothing(finalize_line(q1), reads: ["draft {q1}"])
-  })
-}
-
-test "only a draft or one final claim can be totaled" with scenarios {
-  with_example(() => {
-    result = run_command("{each("show --claims claims", finalize_line(q1))} --by-category")
-    expect result.exit_code == 2 and result.stdout == ""
-    expect run_command("show 1 --claims claims --by-category")
-      == refused("claims: there's no claim 1")
-  })
-}
-
-const city_terms = """
-  "categories": ["salaries", "travel"], "ceiling": 50000,
-  "overhead_rates": [\{"from": "2026-01-01", "percent": 10}]
-  """
-
-const city_rows = """
-  id,date,category,amount,use,subaward,refund_of,description
-  E-1,2026-01-31,salaries,1000.00,,,,Staff
-  E-2,2026-02-10,travel,122.33,,,,Train
-  """
-
-const in_cents = `"match_percent": 0`
-const in_dollars = `"match_percent": 0, "whole_dollars": true`
-
-test "a claim in whole dollars shows its cents, until they've been collected" with scenarios {
-  with_award(terms_of("CITY-26", [city_terms, in_dollars]), city_rows, () => {
-    first = totals("""
-      salaries,,0.00,1000.00,1000.00,,0.00
-      travel,,0.00,122.33,122.33,,0.00
-      Overhead,,0.00,112.23,112.23,,
-      Over the ceiling,,0.00,0.00,0.00,,
-      Match shortfall,,0.00,0.00,0.00,,
-      Cents carried,,0.00,-0.56,-0.56,,
-      Reimbursement,50000.00,0.00,1234.00,1234.00,48766.00,
-      """)
-    expect draft_totals("2026-03-31") == first
-    expect run_finalize("2026-03-31").stdout.ends_with("""
-      Summary                   Earlier claims  This claim    To date
-        Direct costs                      0.00    1,122.33   1,122.33
-        Overhead                          0.00      112.23     112.23
-        Over the ceiling                  0.00        0.00       0.00
-        Match shortfall                   0.00        0.00       0.00
-        Cents carried                     0.00       -0.56      -0.56
-        Reimbursement                     0.00    1,234.00   1,234.00
-
-        Match required                    0.00        0.00       0.00
-        Match put up                      0.00        0.00       0.00
-        Left under the ceiling                              48,766.00
-          * 0.56 is carried to a later claim, since the funder takes only whole dollars.
-
-      Amount claimed: $1,234.00
-
-      """)
-
-    write_file("terms", terms_of("CITY-26", [city_terms, in_cents]))
-    expect run_finalize("2026-06-30").stdout.ends_with("""
-        Cents carried                    -0.56        0.56       0.00
-        Reimbursement                 1,234.00        0.56   1,234.56
-
-        Match required                    0.00        0.00       0.00
-        Match put up                      0.00        0.00       0.00
-        Left under the ceiling                              48,765.44
-
-      Amount claimed: $0.56
-
-      """)
-
-    third = run_draft("2026-09-30")
-    expect third.exit_code == 0 and not third.stdout.contains("carried")
-    expect run_command("show 1 --claims claims --by-category") == first
-  })
-}
-
-test "less than a dollar is all carried" with scenarios {
-  rows = """
-    id,date,category,amount,use,subaward,refund_of,description
-    E-1,2026-01-31,travel,0.90,,,,Toll
-    """
-  with_award(terms_of("CITY-26", [city_terms, in_dollars]), rows, () => {
-    expect draft_totals("2026-03-31") == totals("""
-      salaries,,0.00,0.00,0.00,,0.00
-      travel,,0.00,0.90,0.90,,0.00
-      Overhead,,0.00,0.09,0.09,,
-      Over the ceiling,,0.00,0.00,0.00,,
-      Match shortfall,,0.00,0.00,0.00,,
-      Cents carried,,0.00,-0.99,-0.99,,
-      Reimbursement,50000.00,0.00,0.00,0.00,50000.00,
-      """)
-  })
-}
-
-test "the row is there even if no cents are carried, and costs keep their own" with scenarios {
-  rows = """
-    id,date,category,amount,use,subaward,refund_of,description
-    E-1,2026-01-31,salaries,100.50,,,,Staff
-    E-2,2026-02-10,travel,99.50,,,,Train
-    """
-  with_award(terms_of("CITY-26", [city_terms, in_dollars]), rows, () => {
-    expect draft_totals("2026-03-31") == totals("""
-      salaries,,0.00,100.50,100.50,,0.00
-      travel,,0.00,99.50,99.50,,0.00
-      Overhead,,0.00,20.00,20.00,,
-      Over the ceiling,,0.00,0.00,0.00,,
-      Match shortfall,,0.00,0.00,0.00,,
-      Cents carried,,0.00,0.00,0.00,,
-      Reimbursement,50000.00,0.00,220.00,220.00,49780.00,
-      """)
-  })
-}
-
-test "the cents are dropped after the budget and the match" with scenarios {
-  award = """
-    "match_percent": 20, "whole_dollars": true, "budget": [\{"category": "travel", "amount": 500.25}]
-    """
-  rows = """
-    id,date,category,amount,use,subaward,refund_of,description
-    E-1,2026-01-31,salaries,10000.00,,,,Staff
-    E-2,2026-02-10,travel,800.70,,,,Flights
-    E-3,2026-03-31,salaries,400.10,match,,,Director
-    """
-  with_award(terms_of("CITY-26", [city_terms, award]), rows, () => {
-    expect draft_totals("2026-03-31") == totals("""
-      salaries,,0.00,10000.00,10000.00,,0.00
-      travel,500.25,0.00,500.25,500.25,0.00,300.45
-      Overhead,,0.00,1050.02,1050.02,,
-      Over the ceiling,,0.00,0.00,0.00,,
-      Match shortfall,,0.00,-1749.62,-1749.62,,
-      Cents carried,,0.00,-0.65,-0.65,,
-      Reimbursement,50000.00,0.00,9800.00,9800.00,40200.00,
-      """)
-  })
-}
-
-test "turning the term on makes the next claim whole, and leaves the last as it was"
-    with scenarios {
-  off = each(in_cents, "{in_cents}, \"whole_dollars\": false")
-  with_award(terms_of("CITY-26", [city_terms, off]), city_rows, () => {
-    first = totals("""
-      salaries,,0.00,1000.00,1000.00,,0.00
-      travel,,0.00,122.33,122.33,,0.00
-      Overhead,,0.00,112.23,112.23,,
-      Over the ceiling,,0.00,0.00,0.00,,
-      Match shortfall,,0.00,0.00,0.00,,
-      Reimbursement,50000.00,0.00,1234.56,1234.56,48765.44,
-      """)
-    expect draft_totals("2026-03-31") == first
-    finalize_as_before("21d36feb5d9056e8de0eb6d2b03fc0a9e5b10b8fd290b540de80c73455ce6459")
-    write_file("terms", terms_of("CITY-26", [city_terms, in_dollars]))
-    write_file("rows", "{header}E-3,2026-04-30,salaries,500.76,,,")
-    expect draft_totals("2026-06-30") == totals("""
-      salaries,,1000.00,500.76,1500.76,,0.00
-      travel,,122.33,0.00,122.33,,0.00
-      Overhead,,112.23,50.07,162.30,,
-      Over the ceiling,,0.00,0.00,0.00,,
-      Match shortfall,,0.00,0.00,0.00,,
-      Cents carried,,0.00,-0.83,-0.83,,
-      Reimbursement,50000.00,1234.56,550.00,1784.56,48215.44,
-      """)
-    expect run_command("show 1 --claims claims --by-category") == first
-  })
-}
-
-test "whole_dollars can't be a word" with scenarios {
-  with_award(terms_of("CITY-26", [city_terms, in_cents]), city_rows, () => {
-    write_file("terms", terms_of("CITY-26", [city_terms, in_cents, `"whole_dollars": "yes"`]))
-    expect run_draft("2026-03-31")
-      == refused(`terms: line 3: "whole_dollars": must be true or false`)
-  })
-}
-
-test "a name that's one of the terms' respelled stops the draft" with scenarios {
-  (cells, has, listed) = each(
-    ("partners,4000.00,,Delta\u{a0}Lab", "subaward Delta\u{a0}Lab", "Delta Lab"),
-    ("tra\u{ad}vel,4000.00,,", "category tra\u{ad}vel", "travel"),
-    ("travel\u{200b},4000.00,,", "category travel\u{200b}", "travel"),
-  )
-  with_award(example_terms, header, () => {
-    write_rows("E-1,2026-02-01,travel,100.00,,,,Flight\nS-7,2026-02-02,{cells},,Water testing")
-    expect draft_or_finalize("2026-03-31") == refused(
-      "S-7 has the {has}, which is the terms' {listed} {names.but_for_spelling}. Write it as the "
-        + "terms do"
-    )
-  })
-}
-
-// An earlier build saved this. Its terms list Delta Lab twice, once with a non-breaking space, and
-// it claims `testing_twice` under them.
-const two_spellings: [u8] = embed "golden/two-spellings.json"
-
-const testing_twice = """
-  S-1,2026-02-02,partners,25000.00,,Delta Lab,,Testing
-  S-2,2026-03-02,partners,25000.00,,Delta\u{a0}Lab,,Testing
-  """
-
-test "a subaward can't have a second cap under another spelling" with scenarios {
-  with_award(example_terms, header, () => {
-    second = "25000}, \{\"name\": \"Delta\u{a0}Lab\", \"cap\": 25000}"
-    write_file("terms", example_terms.replace("25000}", second))
-    write_rows(testing_twice)
-    expect run_draft("2026-03-31") == refused(
-      "terms: subawards Delta Lab and Delta\u{a0}Lab have the same name {names.but_for_spelling}"
-    )
-  })
-}
-
-test "a claim that was made with both spellings still loads, and the next repays one"
-    with scenarios {
-  with_award(example_terms, header, () => {
-    write_file("claims", two_spellings)
-    expect run_command("show 1 --claims claims").stdout.ends_with("Amount claimed: $44,000.00\n")
-    write_rows(testing_twice)
-    page = run_draft("2026-06-30").stdout
-    expect page.contains("No longer eligible") and page.contains("to the funder: $22,000.00\n")
-
-    // It's corrected as any final cost is, and then shares the one cap.
-    write_rows("R-2,2026-04-01,,-25000,,,S-2,\nS-3,2026-03-02,partners,25000,,Delta Lab,,Testing")
-    expect run_draft("2026-06-30").stdout.contains("to the funder: $2,000.00\n")
-  })
-}
-
-test "twelve thousand isn't read as twelve" with scenarios {
-  row = each("S-1,2026-02-02,partners,12.000,,Delta Lab,,Testing", "R-1,2026-02-02,,-12.000,,,E-1,")
-  with_award(example_terms, header, () => {
-    write_rows("E-1,2026-02-01,travel,100.00,,,,Flight\n{row}")
-    expect draft_or_finalize("2026-03-31") == refused(
-      "rows: line 3: the amount has three digits after its point, so it could be in thousands. "
-        + "Write it with two, and with no mark between thousands"
-    )
   })
 }

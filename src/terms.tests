@@ -1,4 +1,5 @@
-import ./samples { day, name, sample_terms, terms_json }
+import ./names { Glyph, spell }
+import ./samples { day, name, no_match, sample_terms, terms_json }
 
 // Returns why the sample terms are refused after this edit.
 fn refusal(before: Str, after: Str) -> Text {
@@ -33,6 +34,18 @@ test "terms that are unclear or impossible are refused" {
   expect refusal("100000", "-1") == `"ceiling": must be from 0 to a quadrillion`
   expect refusal("RIVER-26", " ") == `"award": can't be blank`
   expect refusal(`"subawards"`, `"sub_awards"`).contains("sub_awards")
+}
+
+test "terms are refused just if two subawards have one name, however it's written" (
+  words: [[Glyph; 3]; 2],
+  ways: [[u8; 4]; 2],
+) {
+  word = words[each(0, 1)]
+  var award = no_match()
+  award.subawards[0].name = spell(words[0], ways[0])
+  award.subawards.push(Subaward { name: spell(word, ways[1]), cap: 1 })
+  text = json.encode(award)
+  if word == words[0] { expect read(text) fails Invalid(_) } else { expect read(text) == award }
 }
 
 // Returns why the sample terms are refused with this term added.

@@ -29,7 +29,7 @@ test "a claimed cost can't come back changed, or as match" {
   expect sample_book().find_cost(cost(row)) fails Conflict.id_taken(_, 1)
 }
 
-test "nor can a refund, and the two can't share an id" {
+test "an applied refund can't come back changed, or share an id with a cost" {
   book = sample_book()
   row = each("r,2026-04-02,,-30,,,a", "r,2026-04-01,,-3,,,a", "r,2026-04-01,,-30,,,b")
   expect book.find_refund(refund(row)) fails Conflict.id_taken(_, 2)
@@ -45,7 +45,7 @@ test "refunds can add up to their cost, and no more" {
   expect book.spending().map(each => each.net) == [0]
 }
 
-test "the total stays in range" {
+test "a cost that takes the book's total over a quadrillion is refused" {
   var book = sample_book()
   book.add_cost(cost("b,2026-02-01,travel,999999999999900,,,"), 3)
   expect book.add_cost(cost("c,2026-02-01,travel,0.01,,,"), 3) fails :total_too_large(_)

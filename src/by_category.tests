@@ -34,7 +34,7 @@ test "a dropped category is listed only in the claim that takes its costs back" 
   expect category_lines(history).is_empty()
 }
 
-test "and not at all if they were all over budget" {
+test "a dropped category isn't listed if its costs were all over budget" {
   var history = new_ledger()
   submit(edit history, with_travel_budget(0), "a,2026-02-01,travel,5,,,")
   expect category_lines(history)[1] == "travel,0.00,0.00,0.00,0.00,0.00,5.00"
@@ -42,7 +42,7 @@ test "and not at all if they were all over budget" {
   expect category_lines(history).is_empty()
 }
 
-test "its name is in lower case, and is otherwise as it was written" {
+test "a dropped category's name is in lower case, and is otherwise as it was written" {
   var history = new_ledger()
   submit(edit history, with_categories(["Bußgeld"]), "a,2026-02-01,Bußgeld,5,,,")
   submit(edit history, with_categories([]), "")

@@ -49,7 +49,7 @@ test "no other columns change what's read, or the line of a mistake" (others: [(
   }
 }
 
-test "nor does a line break around any of our own headings" {
+test "a line break around a used heading changes neither what's read nor the line of a mistake" {
   var headings = header.trim().split(',').map(cell => Text(cell))
   at = each(0..headings.size)
   headings[at] = each("\"{headings[at]}\n\"", "\"\r\n{headings[at]}\"")
@@ -58,7 +58,7 @@ test "nor does a line break around any of our own headings" {
   expect refusal("{text}{each("12.000", "ten")},,,").contains("line 3")
 }
 
-test "but a column that's used can't be there twice" {
+test "a column that's used can't be there twice" {
   twice = each("amount", " Amount", "description,DESCRIPTION")
   expect read("{twice},{header}") fails csv.ParseError { kind: :duplicate_column, .. }
 }
@@ -176,12 +176,12 @@ test "a heading's stray quote can't hide the only row by adding columns" {
   expect read(text) fails BadRow { line: 1, mistake: :hidden_row }
 }
 
-test "but a file with no rows may have a heading of two lines" {
+test "a file with no rows may have a heading of two lines" {
   note = "\"Vendor,\nif any\""
   expect read(each("{note},{header}", "{header.trim()},{note}\n")) == Expenses {}
 }
 
-test "quotes in different columns, or a third one, are reported as stray too" {
+test "quotes are reported as stray even if they're in different columns, or there are three" {
   last = each(
     "b,2026-02-01,travel,1,,,,,\"",
     "b,2026-02-01,travel,1,,,,\",\nc,2026-02-01,travel,1,,,,\",",

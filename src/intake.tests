@@ -61,7 +61,7 @@ test "a refund that's waiting for its cost can be corrected meanwhile" {
   expect desk.book.spending().map(each => each.net) == [7]
 }
 
-test "one that an earlier build left waiting, and that's too large, has to be corrected" {
+test "a refund that an earlier build left waiting, and that's too large, has to be corrected" {
   var desk = Desk {}
   _ = desk.submit("2026-03-31", "a,2026-02-01,travel,9,,,")
   desk.leave_waiting("r,2027-02-01,,-20,,,a")
@@ -84,7 +84,7 @@ test "a cost replaces a waiting refund with the same id, and the claim says so" 
   expect desk.book.spending().map(each => each.net) == [9, 5]
 }
 
-test "so does a cost that's excluded, even once the refund is due" {
+test "an excluded cost replaces a waiting refund with the same id, even once the refund is due" {
   var desk = Desk {}
   _ = desk.submit("2026-03-31", "a,2026-02-01,travel,9,,,")
   desk.leave_waiting("r,2026-04-01,,-2,,,a")
@@ -94,7 +94,7 @@ test "so does a cost that's excluded, even once the refund is due" {
   expect desk.book.spending().map(each => each.net) == [9, 5]
 }
 
-test "so does another refund, but not the same one again" {
+test "a waiting refund is replaced by another refund with its id, but not by the same one again" {
   var desk = Desk {}
   (early, late) = ("b,2026-02-01,travel,500,,,", "a,2026-10-01,travel,1000,,,")
   _ = desk.submit("2026-03-31", "{early}\n{late}\nr,2026-07-02,,-900,,,a")

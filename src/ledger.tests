@@ -119,7 +119,7 @@ test "what's owed to the funder is rounded up, so no refunded cent stays claimed
   expect submit(edit ledger, whole, "t,2026-03-01,,-0.01,,,a").amount() == -1
 }
 
-test "nor does a cent over a ceiling that has been lowered" {
+test "in whole dollars, no cent over a lowered ceiling stays claimed" {
   var ledger = new_ledger()
   whole = costs_only(whole_dollars: true)
   expect submit(edit ledger, whole, "a,2026-02-01,travel,100,,,").amount() == 100

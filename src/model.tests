@@ -516,7 +516,10 @@ test "every claim of an award agrees with the model" (deal: Deal, events: List<E
 }
 
 // A refund only waits, or a cap is only shared, if there are several claims with rows between them.
-test "so does every claim of a busy award" (deal: Deal, quarters: [([Event; 5], Filing); 4]) {
+test "every claim of a busy award agrees with the model" (
+  deal: Deal,
+  quarters: [([Event; 5], Filing); 4],
+) {
   check_award(
     deal,
     quarters.flat_map(((events, filing)) => copy events[..] + [:file_claim(filing)]),

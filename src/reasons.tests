@@ -180,7 +180,7 @@ fn draft_alike(history: Ledger, costs: [(Str, Str)]) -> Claim {
   history.draft(sample_terms(), file, day("2026-09-30"))
 }
 
-test "it's flagged too if the first one's description has been reworded" {
+test "a cost under a new id is flagged even if the first one's description has been reworded" {
   var history = new_ledger()
   history = history.with_claim(draft_alike(history, [("a", "Misc")]))
   next = draft_alike(history, [("a", "Flights"), ("b", "Flights")])

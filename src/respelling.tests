@@ -2,7 +2,7 @@ import ./expenses { Cost, Expenses, Refund }
 import ./names { Glyph, Name, spell }
 import ./samples { day, first_draft, name, new_ledger, no_match, rows, submit }
 
-test "nor does a row whose id was changed by pasting it, or by a spreadsheet" {
+test "a claimed row is refused if its id was changed by pasting it, or by a spreadsheet" {
   (first, second) = each(("INV 7", "INV\u{a0}7"), ("E-1", "E\u{2011}1"), ("0042", "42"))
 
   var ledger = new_ledger()
@@ -12,7 +12,7 @@ test "nor does a row whose id was changed by pasting it, or by a spreadsheet" {
   )
 }
 
-test "nor does retyping an id that an earlier build took in with an invisible character" {
+test "an id that an earlier build took in with an invisible character is refused when retyped" {
   var file = rows("a,2026-02-01,travel,100,,,")
   file.costs[0].id = name("a\u{200b}")
   var ledger = new_ledger().with_claim(first_draft(no_match(), file))
@@ -45,7 +45,7 @@ test "one id is never taken for two, however it's written" (id: [Glyph; 3], ways
   if first.key != second.key { expect not accepts_both(first, each(Place.all), second) }
 }
 
-test "but ids that read differently are accepted" (ids: [[Glyph; 3]; 2], ways: [[u8; 4]; 2]) {
+test "ids that read differently are accepted" (ids: [[Glyph; 3]; 2], ways: [[u8; 4]; 2]) {
   (first, second) = (spell(ids[0], ways[0]), spell(ids[1], ways[1]))
   if ids[0] != ids[1] { expect accepts_both(first, each(Place.all), second) }
 }

@@ -16,7 +16,7 @@ test "what's over the ceiling counts toward the organization's share" {
   expect split(1100, 0, 20) == (880, 100, 120)
 }
 
-test "odd terms and amounts" {
+test "costs of nothing or a cent are settled, and so is a match of 0% or 100%" {
   expect split(0, 0, 20) == (0, 0, 0)
   expect split(0.01, 0, 20) == (0, 0, 0.01)
   expect split(700, 0, 0) == (700, 0, 0)

@@ -49,7 +49,7 @@ test "match and ineligible costs earn no overhead, and use none of a cap" {
     == [Value { matched: 900 }, Value {}, Value { direct: 900, base: 900, rate: 10, overhead: 90 }]
 }
 
-test "nor does a cost in a no-overhead category" {
+test "a cost in a no-overhead category earns no overhead, and uses none of a cap" {
   terms = Terms { ..sample_terms(), no_overhead_categories: [name("TRAVEL")] }
   found = values(
     """

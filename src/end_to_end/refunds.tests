@@ -178,7 +178,7 @@ test "a refund that was left waiting for its date is applied in the next claim" 
   })
 }
 
-test "the claim that left it waiting still gives the reason that it gave then" with scenarios {
+test "a claim that left a refund waiting for its date still gives that reason" with scenarios {
   with_award(plain_terms, header, () => {
     write_file("claims", waiting_for_date)
     if each(false, true) { expect run_finalize("2026-06-30").exit_code == 0 }
@@ -246,7 +246,8 @@ test "a refund can't wait for a cost that was claimed with its id respelled" wit
   })
 }
 
-test "nor can one on record go on waiting, until a row names the cost as claimed" with scenarios {
+test "a refund on record that waits for a respelled cost stops drafts until a row corrects it"
+    with scenarios {
   with_award(example_terms, header, () => {
     write_file("claims", waiting_for_respelled)
     expect run_command("show 3 --claims claims").stdout.contains("Refunds 00420, which hasn't been")
@@ -270,7 +271,8 @@ test "nor can one on record go on waiting, until a row names the cost as claimed
   })
 }
 
-test "the same goes if the respelled cost comes while the refund is waiting" with scenarios {
+test "a cost that a refund waits for can come respelled only with a row that corrects the refund"
+    with scenarios {
   with_award(example_terms, header, () => {
     write_rows("00420,{flight}\n{cancellation}")
     expect run_finalize("2026-03-31").exit_code == 0

@@ -68,7 +68,7 @@ test "a claim in whole dollars shows its cents, until they've been collected" wi
   })
 }
 
-test "less than a dollar is all carried" with scenarios {
+test "in whole dollars, less than a dollar is all carried" with scenarios {
   rows = """
     id,date,category,amount,use,subaward,refund_of,description
     E-1,2026-01-31,travel,0.90,,,,Toll
@@ -86,7 +86,8 @@ test "less than a dollar is all carried" with scenarios {
   })
 }
 
-test "the row is there even if no cents are carried, and costs keep their own" with scenarios {
+test "in whole dollars, costs keep their cents, and Cents carried has a row even if it's 0"
+    with scenarios {
   rows = """
     id,date,category,amount,use,subaward,refund_of,description
     E-1,2026-01-31,salaries,100.50,,,,Staff
@@ -105,7 +106,7 @@ test "the row is there even if no cents are carried, and costs keep their own" w
   })
 }
 
-test "the cents are dropped after the budget and the match" with scenarios {
+test "a claim is rounded to whole dollars after the budget and the match" with scenarios {
   award = """
     "match_percent": 20, "whole_dollars": true, "budget": [\{"category": "travel", "amount": 500.25}]
     """
@@ -128,7 +129,7 @@ test "the cents are dropped after the budget and the match" with scenarios {
   })
 }
 
-test "turning the term on makes the next claim whole, and leaves the last as it was"
+test "turning whole_dollars on makes the next claim whole, and leaves the last as it was"
     with scenarios {
   off = each(in_cents, "{in_cents}, \"whole_dollars\": false")
   with_award(terms_of("CITY-26", [city_terms, off]), city_rows, () => {

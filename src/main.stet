@@ -8,6 +8,7 @@ import time { Date }
 import ./by_category
 import ./claims_file
 import ./expenses { Expenses }
+import ./expenses_file
 import ./ledger { Ledger }
 import ./report
 import ./terms { Terms }
@@ -68,14 +69,14 @@ fn read_terms(file: cli.File) -> Terms {
 // The warnings come first, since a hidden row may be why the file or the draft is refused.
 fn read_expenses(file: cli.File) -> Expenses {
   text = io.read_text(file.path())
-  for line in expenses.rows_with_line_breaks(text) {
+  for line in expenses_file.rows_with_line_breaks(text) {
     io.print_error(
       "grantclaim: {file.text()}: line {line}: warning: a cell has a line break. Look for a stray "
         + "quote, which could be hiding a row"
     )
   }
 
-  expenses.read(text) catch e { fail refusal_of(file, "{e}") }
+  expenses_file.read(text) catch e { fail refusal_of(file, "{e}") }
 }
 
 // A missing file isn't taken for an empty one, or a mistyped name would claim everything again.

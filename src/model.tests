@@ -2,13 +2,12 @@
 // The model counts in cents, and gives each row a month, where 1 to 12 are those of 2026.
 import ./by_category
 import ./claims_file
-import ./expenses
 import ./intake { ExcludedRefund }
 import ./ledger { Claim, Ledger }
 import ./money { Usd }
 import ./reasons
 import ./report
-import ./samples { day, header, new_ledger }
+import ./samples { day, expenses_in, header, new_ledger }
 import ./terms
 
 type Cents = Int where 0 <= it <= 400
@@ -446,7 +445,7 @@ fn check_totals(printed: Str, deal: Deal, earlier: Standing, now: Standing) {
 
 fn check_claim(edit model: Model, edit real: Ledger, filing: Filing) {
   (rows, fates) = model.file_claim(filing)
-  file = expenses.read("{header}{rows.join("\n")}")
+  file = expenses_in("{header}{rows.join("\n")}")
   var next = real.draft(terms.read(model.deal.json()), file, day(date_in(filing.through)))
   now = model.standing()
   earlier = replace(edit model.last, now)

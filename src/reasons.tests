@@ -1,7 +1,6 @@
-import ./expenses
 import ./ledger { Ledger }
 import ./samples {
-  costs_only, day, header, name, new_ledger, sample_terms, submit, with_travel_budget,
+  costs_only, day, expenses_in, header, name, new_ledger, sample_terms, submit, with_travel_budget,
 }
 import ./terms { Rate, Subaward }
 
@@ -176,7 +175,7 @@ test "a cost that comes back under a new id is flagged, unless the first was ref
 // Each row is an id and a description, for costs with one date and amount.
 fn draft_alike(history: Ledger, costs: [(Str, Str)]) -> Claim {
   lines = costs.map(((id, description)) => "{description},{id},2026-02-01,travel,9,,,")
-  file = expenses.read("description,{header}{lines.join("\n")}")
+  file = expenses_in("description,{header}{lines.join("\n")}")
   history.draft(sample_terms(), file, day("2026-09-30"))
 }
 

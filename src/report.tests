@@ -1,14 +1,14 @@
 import ./samples {
-  day, example_claim_2, example_q1, example_q2, example_terms, first_draft, header, new_ledger,
-  rows, sample_terms,
+  day, example_claim_2, example_q1, example_q2, example_terms, expenses_in, first_draft, header,
+  new_ledger, rows, sample_terms,
 }
 import ./terms
 
 test "the example's second claim has every kind of section" {
   award = terms.read(example_terms.utf8_lossy())
-  first = first_draft(award, expenses.read(example_q1.utf8_lossy()))
+  first = first_draft(award, expenses_in(example_q1.utf8_lossy()))
   history = new_ledger().with_claim(first)
-  second = history.draft(award, expenses.read(example_q2.utf8_lossy()), day("2026-06-30"))
+  second = history.draft(award, expenses_in(example_q2.utf8_lossy()), day("2026-06-30"))
   expect render(second, :final) == example_claim_2.utf8_lossy()
 }
 
@@ -20,7 +20,7 @@ test "a negative claim is owed to the funder" {
 }
 
 test "a cell can't add a line or control the terminal" {
-  file = expenses.read("description,{header}\"one\ntwo\",a,2026-02-01,\"x\u{1b}[2J\ny\",1,,,")
+  file = expenses_in("description,{header}\"one\ntwo\",a,2026-02-01,\"x\u{1b}[2J\ny\",1,,,")
   text = render(first_draft(sample_terms(), file), :draft)
   expect text.contains("one two\n") and text.contains("category x\u{fffd}[2J\u{fffd}y.\n")
   expect not text.contains("\u{1b}")

@@ -22,7 +22,7 @@ test "an id that an earlier build took in with an invisible character is refused
 type Place = claimed_cost | applied_refund | waiting_refund | awaited_cost | same_file
 
 // Says whether a cost can have the second id, when the first is in this place. It goes around
-// `expenses.read`, since an earlier build may have taken in an id that's now refused.
+// `expenses_file.read`, since an earlier build may have taken in an id that's now refused.
 fn accepts_both(first: Name, place: Place, second: Name) -> Bool {
   var earlier = rows("a,2026-02-01,travel,9,,,\nr,2026-03-01,,-2,,,a")
   var later = rows("b,2026-02-01,travel,5,,,\nc,2026-02-01,travel,7,,,")

@@ -1,6 +1,7 @@
 // Values and helpers that several modules' tests share.
 import time { Date }
 import ./expenses { Expenses }
+import ./expenses_file
 import ./ledger { Claim, Ledger }
 import ./money { Amount }
 import ./names { Name }
@@ -51,8 +52,11 @@ pub fn name(text: Str) -> Name { Name.read(text) else panic("that isn't blank") 
 
 pub const header = "id,date,category,amount,use,subaward,refund_of\n"
 
+// `text` is a whole file, with its headings.
+pub fn expenses_in(text: Str) -> Expenses { expenses_file.read(text) }
+
 pub fn rows(text: Str) -> Expenses {
-  expenses.read("{header}{text}") catch e { panic("those rows are valid") }
+  expenses_in("{header}{text}") catch e { panic("those rows are valid") }
 }
 
 pub fn new_ledger(award: Str = "RIVER-26") -> Ledger { Ledger(name(award)) }

@@ -1,0 +1,172 @@
+// Reads the accountant's file of costs and refunds.
+import csv
+import time { Date }
+import ./expenses { Cost, Expenses, Purpose, Refund }
+import ./money { Usd }
+import ./names { Name }
+
+// Only `description` may be missing from the header. If a misspelled `use` or `subaward` were taken
+// for a missing one, match would be claimed, and caps ignored.
+data Row {
+  id: Name,
+  date: Date,
+  category: Name?,
+  amount: Usd,
+  use: Name?,
+  subaward: Name?,
+  refund_of: Name?,
+  description: Text?,
+}
+
+Row is csv.Csv
+
+const stray_quote_advice: Text = "a cell has a line break, and enough commas to be hiding a row. "
+  + "Look for a stray quote, or else take the line break out"
+
+const thousands_advice: Text = "the amount has three digits after its point, so it could be in "
+  + "thousands. Write it with two, and with no mark between thousands"
+
+pub table Mistake | message: Str {
+  repeated_id     | "an earlier row has the same id"
+  invisible_in_id | "the id has an invisible character in it"
+  no_category     | "a cost needs a category"
+  unknown_use     | "use must be claim, match or blank"
+  unlinked_refund | "a negative amount needs refund_of, the id of the cost that was refunded"
+  positive_refund | "a refund's amount must be negative"
+  too_large       | "the amount is over a quadrillion"
+  three_decimals  | thousands_advice
+  hidden_row      | stray_quote_advice
+}
+
+pub data BadRow { line: Int, mistake: Mistake }
+
+pub BadRow is Shown {
+  fn text(self) -> Text { "line {@line}: {@mistake.message}" }
+}
+
+pub data MissingColumn { name: Text }
+
+pub MissingColumn is Shown {
+  fn text(self) -> Text { "the header has no column called {@name}" }
+}
+
+// Fails at the first row that's unclear, since skipping a refund would overcharge the funder.
+pub fn read(text: Str) -> Expenses {
+  check_no_row_is_hidden(text)
+  numbered = with_numbered_headings(text)
+  var reader = csv.named_reader(numbered, ',')
+  reader.rename_columns(column_name)
+  options = csv.RecordOptions { allow_missing: ["description"], trim_cells: true }
+  for name in csv.column_names<Row>() {
+    if name != "description" and not reader.names.has(name) { fail MissingColumn { name } }
+  }
+
+  var expenses = Expenses {}, ids = Set<Text>()
+  while reader.next() {
+    if reader.row.all(cell => cell.is_blank()) { continue }
+    row = reader.decode<Row>(options)
+    if not ids.add(row.id.key) { fail BadRow { line: reader.line, mistake: :repeated_id } }
+    add_row(edit expenses, row) catch mistake { fail BadRow { line: reader.line, mistake } }
+    if reader.get("amount") is some(typed) and has_three_decimals(typed) {
+      fail BadRow { line: reader.line, mistake: :three_decimals }
+    }
+  }
+
+  expenses
+}
+
+// In much of Europe, 12.000 is twelve thousand.
+fn has_three_decimals(amount: Str) -> Bool { amount.trim().cut('.').1?.size == 3 }
+
+const line_breaks = ascii_set("\r\n")
+
+// Two stray quotes make one cell of the rows between them, which is valid CSV. This reads the text
+// as it was typed, so that a heading's line break is still there, and a row may be of any length.
+fn check_no_row_is_hidden(text: Str) {
+  var reader = csv.reader(text, ',')
+  if not reader.next() { return }
+  (headings, first_line) = (reader.row, reader.line)
+  var has_rows = false
+  loop {
+    if reader.row.any(cell => could_hide_row(cell, headings.size)) {
+      fail BadRow { line: reader.line, mistake: :hidden_row }
+    }
+
+    if not reader.next() { break }
+    has_rows = true
+  }
+
+  if not has_rows and could_hide_every_row(headings) {
+    fail BadRow { line: first_line, mistake: :hidden_row }
+  }
+}
+
+fn has_line_break(cell: Str) -> Bool { cell.find_in(line_breaks) is not none }
+
+fn could_hide_row(cell: Str, columns: Int) -> Bool {
+  has_line_break(cell) and cell.count(",") >= columns - 1
+}
+
+// A quote in the headings that's closed in an earlier column makes the rest of that row headings
+// too, so the file seems to have more columns. Any later row would be refused as too short.
+fn could_hide_every_row(headings: [Text]) -> Bool {
+  fewest_columns = csv.column_names<Row>().size - 1  // all but the description
+  typed = headings.join(",")
+  typed.split_in(line_breaks).filter(line => line.count(",") >= fewest_columns - 1).size > 1
+}
+
+// The line on which each row with a line break begins, headings included. Stray quotes can spread a
+// row over cells that each look like a note, so any of these may be hiding one.
+pub fn rows_with_line_breaks(text: Str) -> List<Int> {
+  var reader = csv.reader(text, ','), lines = List<Int>()
+
+  // It stops where the text isn't CSV, which `read` refuses.
+  while reader.next() catch _ { false } {
+    if reader.row.any(cell => has_line_break(cell)) { lines.push(reader.line) }
+  }
+
+  lines
+}
+
+// The reader refuses a repeated name. Each heading keeps its text, so that no row's line changes.
+fn with_numbered_headings(text: Str) -> Text {
+  var header = csv.reader(text, ','), changes = List<csv.Change>()
+  if not header.next() { return text }
+  for at, heading in header.row { changes.push(:set(header.row_number, at, "{at}:{heading}")) }
+
+  csv.with_changes(text, csv.Writer.for_programs(','), changes)
+}
+
+// Spells our columns as Row does, and leaves the others numbered.
+fn column_name(numbered: Str) -> Text {
+  heading = numbered.cut(':').1 else panic("each heading has been numbered")
+  name = heading.trim().lower_ascii()
+  if csv.column_names<Row>().has(name) { name } else { numbered }
+}
+
+fn add_row(edit expenses: Expenses, row: Row) {
+  // An id that was pasted with one of these would look like a claimed one, and be claimed again.
+  if row.id.key.chars.any(names.is_invisible) { fail Mistake.invisible_in_id }
+  if not -money.max_amount <= row.amount <= money.max_amount { fail Mistake.too_large }
+  if row.refund_of is some(cost_id) {
+    if row.amount > 0 { fail Mistake.positive_refund }
+    expenses.refunds.push(Refund { id: row.id, received: row.date, cost_id, amount: -row.amount })
+    return
+  }
+
+  if row.amount < 0 { fail Mistake.unlinked_refund }
+  expenses.costs.push(Cost {
+    id: row.id,
+    incurred: row.date,
+    category: row.category else fail Mistake.no_category,
+    amount: row.amount,
+    purpose: purpose_of(row.use),
+    subaward: row.subaward,
+    description: row.description else "",
+  })
+}
+
+fn purpose_of(cell: Name?) -> Purpose {
+  word = cell else return :reimbursement
+  Purpose.all.first_where(purpose => purpose.word == word.key) else fail Mistake.unknown_use
+}

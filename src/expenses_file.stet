@@ -4,6 +4,7 @@ import time { Date }
 import ./expenses { Cost, Expenses, Purpose, Refund }
 import ./money { Usd }
 import ./names { Name }
+import ./stray_quotes
 
 // Only `description` may be missing from the header. If a misspelled `use` or `subaward` were taken
 // for a missing one, match would be claimed, and caps ignored.
@@ -20,8 +21,7 @@ data Row {
 
 Row is csv.Csv
 
-const stray_quote_advice: Text = "a cell has a line break, and enough commas to be hiding a row. "
-  + "Look for a stray quote, or else take the line break out"
+const required_columns = csv.column_names<Row>().filter(name => name != "description")
 
 const thousands_advice: Text = "the amount has three digits after its point, so it could be in "
   + "thousands. Write it with two, and with no mark between thousands"
@@ -35,7 +35,6 @@ pub table Mistake | message: Str {
   positive_refund | "a refund's amount must be negative"
   too_large       | "the amount is over a quadrillion"
   three_decimals  | thousands_advice
-  hidden_row      | stray_quote_advice
 }
 
 pub data BadRow { line: Int, mistake: Mistake }
@@ -51,14 +50,15 @@ pub MissingColumn is Shown {
 }
 
 // Fails at the first row that's unclear, since skipping a refund would overcharge the funder.
-pub fn read(text: Str) -> Expenses {
-  check_no_row_is_hidden(text)
+// Before that, it calls `warn` with the line of each row that could be hiding another.
+pub fn read(text: Str, warn: fn(Int)) -> Expenses {
+  stray_quotes.check(text, fewest_columns: required_columns.size, warn: warn)
   numbered = with_numbered_headings(text)
   var reader = csv.named_reader(numbered, ',')
   reader.rename_columns(column_name)
   options = csv.RecordOptions { allow_missing: ["description"], trim_cells: true }
-  for name in csv.column_names<Row>() {
-    if name != "description" and not reader.names.has(name) { fail MissingColumn { name } }
+  for name in required_columns {
+    if not reader.names.has(name) { fail MissingColumn { name } }
   }
 
   var expenses = Expenses {}, ids = Set<Text>()
@@ -77,56 +77,6 @@ pub fn read(text: Str) -> Expenses {
 
 // In much of Europe, 12.000 is twelve thousand.
 fn has_three_decimals(amount: Str) -> Bool { amount.trim().cut('.').1?.size == 3 }
-
-const line_breaks = ascii_set("\r\n")
-
-// Two stray quotes make one cell of the rows between them, which is valid CSV. This reads the text
-// as it was typed, so that a heading's line break is still there, and a row may be of any length.
-fn check_no_row_is_hidden(text: Str) {
-  var reader = csv.reader(text, ',')
-  if not reader.next() { return }
-  (headings, first_line) = (reader.row, reader.line)
-  var has_rows = false
-  loop {
-    if reader.row.any(cell => could_hide_row(cell, headings.size)) {
-      fail BadRow { line: reader.line, mistake: :hidden_row }
-    }
-
-    if not reader.next() { break }
-    has_rows = true
-  }
-
-  if not has_rows and could_hide_every_row(headings) {
-    fail BadRow { line: first_line, mistake: :hidden_row }
-  }
-}
-
-fn has_line_break(cell: Str) -> Bool { cell.find_in(line_breaks) is not none }
-
-fn could_hide_row(cell: Str, columns: Int) -> Bool {
-  has_line_break(cell) and cell.count(",") >= columns - 1
-}
-
-// A quote in the headings that's closed in an earlier column makes the rest of that row headings
-// too, so the file seems to have more columns. Any later row would be refused as too short.
-fn could_hide_every_row(headings: [Text]) -> Bool {
-  fewest_columns = csv.column_names<Row>().size - 1  // all but the description
-  typed = headings.join(",")
-  typed.split_in(line_breaks).filter(line => line.count(",") >= fewest_columns - 1).size > 1
-}
-
-// The line on which each row with a line break begins, headings included. Stray quotes can spread a
-// row over cells that each look like a note, so any of these may be hiding one.
-pub fn rows_with_line_breaks(text: Str) -> List<Int> {
-  var reader = csv.reader(text, ','), lines = List<Int>()
-
-  // It stops where the text isn't CSV, which `read` refuses.
-  while reader.next() catch _ { false } {
-    if reader.row.any(cell => has_line_break(cell)) { lines.push(reader.line) }
-  }
-
-  lines
-}
 
 // The reader refuses a repeated name. Each heading keeps its text, so that no row's line changes.
 fn with_numbered_headings(text: Str) -> Text {

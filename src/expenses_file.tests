@@ -1,12 +1,12 @@
-import ./samples { day, header, name, rows }
+import ./samples { day, expenses_in, header, name, rows }
 
-fn refusal(text: Str) -> Text {
-  _ = read(text) catch e { return "{e}" }
+pub fn refusal(text: Str) -> Text {
+  _ = expenses_in(text) catch e { return "{e}" }
   "accepted"
 }
 
 test "reads a spreadsheet's export, with its own columns and blank rows" {
-  found = read(
+  found = expenses_in(
     "\u{feff}Amount, ID ,Date,Vendor,Category,Use,Subaward,Refund_of,Description\r\n"
       + "12.5, a ,2026-02-01,Acme,travel,Match, Lab, ,\"Bus, return\"\r\n,,,,,,,,\r\n"
   )
@@ -26,7 +26,7 @@ test "reads a spreadsheet's export, with its own columns and blank rows" {
 
 test "columns that aren't used may share a heading" {
   row = "a,2026-02-01,travel,10,,,"
-  expect read("Name,Name,{header}Acme,Kim,{row}") == rows(row)
+  expect expenses_in("Name,Name,{header}Acme,Kim,{row}") == rows(row)
 }
 
 const other_headings: List<Text> = ["Name", " name", "", " ", "0", "1:Name", "\"Two\nlines\""]
@@ -42,8 +42,8 @@ test "no other columns change what's read, or the line of a mistake" (others: [(
   }
 
   text = "{each("", "\u{feff}", "\n")}{headings.join(",")}\n{cells.join(",")}\n"
-  expect read(text) == rows(row)
-  expect read(text + cells.join(",")) fails BadRow {
+  expect expenses_in(text) == rows(row)
+  expect expenses_in(text + cells.join(",")) fails BadRow {
     line: text.count("\n") + 1,
     mistake: :repeated_id,
   }
@@ -54,13 +54,13 @@ test "a line break around a used heading changes neither what's read nor the lin
   at = each(0..headings.size)
   headings[at] = each("\"{headings[at]}\n\"", "\"\r\n{headings[at]}\"")
   text = "{headings.join(",")}\na,2026-02-01,travel,"
-  expect read("{text}10,,,") == rows("a,2026-02-01,travel,10,,,")
+  expect expenses_in("{text}10,,,") == rows("a,2026-02-01,travel,10,,,")
   expect refusal("{text}{each("12.000", "ten")},,,").contains("line 3")
 }
 
 test "a column that's used can't be there twice" {
   twice = each("amount", " Amount", "description,DESCRIPTION")
-  expect read("{twice},{header}") fails csv.ParseError { kind: :duplicate_column, .. }
+  expect expenses_in("{twice},{header}") fails csv.ParseError { kind: :duplicate_column, .. }
 }
 
 test "a blank use means claim, and a negative amount is a refund" {
@@ -97,97 +97,19 @@ test "no date or amount is guessed at" {
     ("a,2026-02-01,travel,,,,", "amount"),
     (",2026-02-01,travel,1,,,", "id"),
   )
-  expect read("{header}{row}\n") fails csv.RecordError { line: 2, .. }
+  expect expenses_in("{header}{row}\n") fails csv.RecordError { line: 2, .. }
   expect refusal("{header}{row}\n").contains(column)
 }
 
 test "a misspelled column isn't taken for an empty one" {
   misspelled = header.replace("subaward", "sub_award")
-  expect read("{misspelled}a,2026-02-01,travel,1,,Lab,\n") fails MissingColumn { name: "subaward" }
+  expect expenses_in("{misspelled}a,2026-02-01,travel,1,,Lab,\n") fails MissingColumn {
+    name: "subaward",
+  }
 }
 
 test "a file with no header is refused" {
   expect refusal(each("", "a,2026-02-01,travel,1,,,\n")) == "the header has no column called id"
-}
-
-type RowCount = Int where 1 <= it <= 4
-type ExtraColumns = Int where 0 <= it <= 2
-
-// The cells of a sound file, headings first, with any unused columns before or after ours.
-fn grid(row_count: RowCount, before: ExtraColumns, after: ExtraColumns) -> List<List<Text>> {
-  List.filled_by(row_count + 1, at => {
-    ours = match at {
-      0 => "{header.trim()},description"
-      2 => "id2,2026-02-01,,-1,,,id1,"
-      else => "id{at},2026-02-01,travel,9,,,,Bus"
-    }
-
-    "{"memo,".repeat(before)}{ours}{",memo".repeat(after)}".split(',').map(cell => Text(cell))
-  })
-}
-
-test "wherever two quotes stray, every row is read or the file is refused" (
-  row_count: RowCount,
-  before: ExtraColumns,
-  after: ExtraColumns,
-  is_crlf: Bool,
-) {
-  sound = grid(row_count, before, after)
-  (columns, ending) = (sound[0].size, if is_crlf { "\r\n" } else { "\n" })
-  for opening in 0..sound.size * columns {
-    for closing in opening..sound.size * columns {
-      var cells = copy sound
-      cells[opening / columns][opening % columns].insert(0, "\"")
-      cells[closing / columns][closing % columns].add("\"")
-      found = read(cells.map(row => row.join(",")).join(ending)) catch _ { continue }
-      expect found.costs.size + found.refunds.size == row_count
-    }
-  }
-}
-
-type Commas = Int where 0 <= it <= 12
-
-test "a cell is refused just if it has a line break, and the commas of a row" (
-  extra: ExtraColumns,
-  row: u8,
-  column: u8,
-  commas: Commas,
-  break_at: u8,
-) {
-  var cells = grid(3, extra, 0)
-  columns = cells[0].size
-  var cell = ",".repeat(commas)
-  line_break = each("", "\n", "\r\n", "\r")
-  cell.insert(Int(break_at) % (commas + 1), line_break)
-
-  // It's a description or in an unused column, and may be a heading.
-  (at, free) = (Int(row) % cells.size, Int(column) % (extra + 1))
-  cells[at][if free == extra { columns - 1 } else { free }] = "\"{cell}\""
-  text = "\n{cells.map(each => each.join(",")).join("\n")}"
-  if line_break != "" and commas >= columns - 1 {
-    expect refusal(text).starts_with("line {at + 2}: ") and refusal(text).contains("stray quote")
-  } else {
-    expect read(text).costs.size == 2
-  }
-}
-
-test "a heading's stray quote can't hide the only row by adding columns" {
-  text = "{header.trim()},description,\"memo\nr,2026-04-03,,-900,,,a,Chain 12\",\n"
-  expect read(text) fails BadRow { line: 1, mistake: :hidden_row }
-}
-
-test "a file with no rows may have a heading of two lines" {
-  note = "\"Vendor,\nif any\""
-  expect read(each("{note},{header}", "{header.trim()},{note}\n")) == Expenses {}
-}
-
-test "quotes are reported as stray even if they're in different columns, or there are three" {
-  last = each(
-    "b,2026-02-01,travel,1,,,,,\"",
-    "b,2026-02-01,travel,1,,,,\",\nc,2026-02-01,travel,1,,,,\",",
-  )
-  text = "{header.trim()},description,memo\na,2026-02-01,travel,1,,,,\",\n{last}\n"
-  expect read(text) fails BadRow { line: 2, mistake: :hidden_row }
 }
 
 // Returns what's read from a cost's or a refund's row with this amount, or none if it's refused.
@@ -195,7 +117,7 @@ fn amount_in(cell: Str, is_refund: Bool) -> Usd? {
   padding = each("", " ", "\t")
   (sign, cost_id) = if is_refund { ("-", "b") } else { (each("", "+"), "") }
   text = "{header}a,2026-02-01,travel,{padding}{sign}{cell}{padding},,,{cost_id}\n"
-  found = read(text) catch e {
+  found = expenses_in(text) catch e {
     expect "{e}".contains("line 2")
     return none
   }

@@ -66,17 +66,19 @@ fn read_terms(file: cli.File) -> Terms {
   }
 }
 
-// The warnings come first, since a hidden row may be why the file or the draft is refused.
 fn read_expenses(file: cli.File) -> Expenses {
   text = io.read_text(file.path())
-  for line in expenses_file.rows_with_line_breaks(text) {
-    io.print_error(
-      "grantclaim: {file.text()}: line {line}: warning: a cell has a line break. Look for a stray "
-        + "quote, which could be hiding a row"
-    )
+  expenses_file.read(text, line => warn_of_line_break(file, line)) catch e {
+    fail refusal_of(file, "{e}")
   }
+}
 
-  expenses_file.read(text) catch e { fail refusal_of(file, "{e}") }
+// It's printed at once, since a hidden row may be why the file or the draft is then refused.
+fn warn_of_line_break(file: cli.File, line: Int) {
+  io.print_error(
+    "grantclaim: {file.text()}: line {line}: warning: a cell has a line break. Look for a stray "
+      + "quote, which could be hiding a row"
+  )
 }
 
 // A missing file isn't taken for an empty one, or a mistyped name would claim everything again.

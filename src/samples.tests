@@ -53,7 +53,9 @@ pub fn name(text: Str) -> Name { Name.read(text) else panic("that isn't blank") 
 pub const header = "id,date,category,amount,use,subaward,refund_of\n"
 
 // `text` is a whole file, with its headings.
-pub fn expenses_in(text: Str) -> Expenses { expenses_file.read(text) }
+pub fn expenses_in(text: Str) -> Expenses {
+  expenses_file.read(text, warn: _ => {})
+}
 
 pub fn rows(text: Str) -> Expenses {
   expenses_in("{header}{text}") catch e { panic("those rows are valid") }

@@ -2,6 +2,7 @@
 import csv
 import time { Date }
 import ./expenses { Cost, Expenses, Purpose, Refund }
+import ./headings
 import ./money { Usd }
 import ./names { Name }
 import ./stray_quotes
@@ -53,68 +54,56 @@ pub MissingColumn is Shown {
 // Before that, it calls `warn` with the line of each row that could be hiding another.
 pub fn read(text: Str, warn: fn(Int)) -> Expenses {
   stray_quotes.check(text, fewest_columns: required_columns.size, warn: warn)
-  numbered = with_numbered_headings(text)
-  var reader = csv.named_reader(numbered, ',')
-  reader.rename_columns(column_name)
-  options = csv.RecordOptions { allow_missing: ["description"], trim_cells: true }
+  headings.with_reader(text, csv.column_names<Row>(), reader => read_rows(edit reader))
+}
+
+fn read_rows(edit reader: csv.Reader) -> Expenses {
   for name in required_columns {
     if not reader.names.has(name) { fail MissingColumn { name } }
   }
 
+  options = csv.RecordOptions { allow_missing: ["description"], trim_cells: true }
   var expenses = Expenses {}, ids = Set<Text>()
   while reader.next() {
     if reader.row.all(cell => cell.is_blank()) { continue }
     row = reader.decode<Row>(options)
     if not ids.add(row.id.key) { fail BadRow { line: reader.line, mistake: :repeated_id } }
-    add_row(edit expenses, row) catch mistake { fail BadRow { line: reader.line, mistake } }
-    if reader.get("amount") is some(typed) and has_three_decimals(typed) {
-      fail BadRow { line: reader.line, mistake: :three_decimals }
+    typed_amount = reader.get("amount") else panic("amount is a required column")
+    add_row(edit expenses, row, typed_amount) catch mistake {
+      fail BadRow { line: reader.line, mistake }
     }
   }
 
   expenses
 }
 
-// In much of Europe, 12.000 is twelve thousand.
-fn has_three_decimals(amount: Str) -> Bool { amount.trim().cut('.').1?.size == 3 }
-
-// The reader refuses a repeated name. Each heading keeps its text, so that no row's line changes.
-fn with_numbered_headings(text: Str) -> Text {
-  var header = csv.reader(text, ','), changes = List<csv.Change>()
-  if not header.next() { return text }
-  for at, heading in header.row { changes.push(:set(header.row_number, at, "{at}:{heading}")) }
-
-  csv.with_changes(text, csv.Writer.for_programs(','), changes)
-}
-
-// Spells our columns as Row does, and leaves the others numbered.
-fn column_name(numbered: Str) -> Text {
-  heading = numbered.cut(':').1 else panic("each heading has been numbered")
-  name = heading.trim().lower_ascii()
-  if csv.column_names<Row>().has(name) { name } else { numbered }
-}
-
-fn add_row(edit expenses: Expenses, row: Row) {
+// It needs the amount as it was typed, since 12.000 and 12 are the same in a Row.
+fn add_row(edit expenses: Expenses, row: Row, typed_amount: Str) {
   // An id that was pasted with one of these would look like a claimed one, and be claimed again.
   if row.id.key.chars.any(names.is_invisible) { fail Mistake.invisible_in_id }
   if not -money.max_amount <= row.amount <= money.max_amount { fail Mistake.too_large }
   if row.refund_of is some(cost_id) {
     if row.amount > 0 { fail Mistake.positive_refund }
     expenses.refunds.push(Refund { id: row.id, received: row.date, cost_id, amount: -row.amount })
-    return
+  } else {
+    if row.amount < 0 { fail Mistake.unlinked_refund }
+    expenses.costs.push(Cost {
+      id: row.id,
+      incurred: row.date,
+      category: row.category else fail Mistake.no_category,
+      amount: row.amount,
+      purpose: purpose_of(row.use),
+      subaward: row.subaward,
+      description: row.description else "",
+    })
   }
 
-  if row.amount < 0 { fail Mistake.unlinked_refund }
-  expenses.costs.push(Cost {
-    id: row.id,
-    incurred: row.date,
-    category: row.category else fail Mistake.no_category,
-    amount: row.amount,
-    purpose: purpose_of(row.use),
-    subaward: row.subaward,
-    description: row.description else "",
-  })
+  // This is only a doubt, so it comes after everything that's certainly wrong.
+  if has_three_decimals(typed_amount) { fail Mistake.three_decimals }
 }
+
+// In much of Europe, 12.000 is twelve thousand.
+fn has_three_decimals(amount: Str) -> Bool { amount.trim().cut('.').1?.size == 3 }
 
 fn purpose_of(cell: Name?) -> Purpose {
   word = cell else return :reimbursement

@@ -97,6 +97,10 @@ fn Book.check_is_free(self, id: Name) {
   if @refunds.get(id.key) is some(booked) { fail Conflict.id_taken(id, booked.claim_number) }
 }
 
+pub fn Book.check_has_cost_of(self, refund: Refund) {
+  if not @costs.has(refund.cost_id.key) { fail Conflict.no_such_cost(refund) }
+}
+
 // Returns the number of the claim that has this cost, or none if it's new. Fails if its id was used
 // for something else, since that's either a new expense or an edit, and we can't tell which.
 pub fn Book.find_cost(self, cost: Cost) -> Int? {

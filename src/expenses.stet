@@ -23,8 +23,8 @@ pub data Cost {
 pub data Refund { id: Name, received: Date, cost_id: Name, amount: Amount }
 
 // Two rows are the same refund if these are equal.
-pub fn Refund.details(self) -> (Text, Date, Amount, Text) {
-  (@id.key, @received, @amount, @cost_id.key)
-}
+pub type RefundDetails = (Text, Date, Amount, Text)
+
+pub fn Refund.details(self) -> RefundDetails { (@id.key, @received, @amount, @cost_id.key) }
 
 pub data Expenses { costs: List<Cost> = [], refunds: List<Refund> = [] }

@@ -1,9 +1,9 @@
-// Sorts a file's expenses into those that a claim takes in, and those that it leaves out and why.
+// Sorts a file's expenses into those that a claim takes in, and those that it excludes and why.
 part intake_rules, proofs/intake
 
 import time { Date }
 import ./book { Book, Conflict, repeats_cost, repeats_refund }
-import ./expenses { Cost, Expenses, Refund }
+import ./expenses { Cost, Expenses, Refund, RefundDetails }
 import ./names { Name }
 import ./terms { Terms }
 import ./valuation { Ineligibility }
@@ -24,21 +24,21 @@ pub data ExcludedRefund { refund: Refund, reason: RefundReason }
 // The claim that's being drafted. `through` is the last day that it covers.
 pub data Period { claim_number: Int, through: Date }
 
-// What claims have left out, by the id's key. A cost has to be submitted again, but a refund is
-// remembered, so that its cost can't be claimed without it.
-pub data LeftOut { cost_ids: Set<Text> = Set(), refunds: Map<Text, Refund> = Map() }
+// What a later claim may yet take in, by the id's key. An excluded cost has to be submitted again.
+// A refund of one waits here until then, so that the cost can't be claimed without it.
+pub data Pending { excluded_costs: Set<Text> = Set(), waiting: Map<Text, Refund> = Map() }
 
 pub data Refunds { applied: List<Refund> = [], excluded: List<ExcludedRefund> = [] }
 
 // Fails if a new id in the file could be one that's on record, another row's, or one that a refund
 // is waiting for, written another way.
-pub fn check_ids(book: Book, left_out: LeftOut, file: Expenses) {
+pub fn check_ids(book: Book, pending: Pending, file: Expenses) {
   on_record = book.costs.map((_, booked) => booked.spending.cost.id)
     + book.refunds.map((_, booked) => booked.refund.id)
-    + left_out.refunds.map((_, refund) => refund.id)
+    + pending.waiting.map((_, refund) => refund.id)
   keys = Set.of(on_record.map(id => id.key))
   var by_outline = Map.of(on_record, id => (id.outline(), id))
-  awaited = left_out.by_cost_outline()
+  awaited = pending.by_cost_outline()
   links = Set.of(file.refunds.map(refund => (refund.id.key, refund.cost_id.key)))
   for id in file.costs.map(cost => cost.id) + file.refunds.map(refund => refund.id) {
     if keys.has(id.key) { continue }
@@ -75,16 +75,16 @@ pub fn check_names(book: Book, terms: Terms, costs: [Cost]) {
 }
 
 // Fails if a refund is waiting for a cost that the book has under another spelling, since it would
-// never be applied. Call this once `left_out` has noted the claim's refunds.
-pub fn check_waiting(book: Book, left_out: LeftOut) {
+// never be applied. Call this once `pending` has noted the claim's refunds.
+pub fn check_waiting(book: Book, pending: Pending) {
   claim if succeeds {
-    every _, refund in left_out.refunds {
+    every _, refund in pending.waiting {
       every cost in book.all_costs() { cost.id.outline() != refund.cost_id.outline() }
     }
   }
 
-  if left_out.refunds.is_empty() { return }
-  awaited = left_out.by_cost_outline()
+  if pending.waiting.is_empty() { return }
+  awaited = pending.by_cost_outline()
   for _, booked in book.costs {
     id = booked.spending.cost.id
     if awaited.get(id.outline()) is some(refund) { fail Conflict.respelled_cost(refund, id) }
@@ -92,16 +92,16 @@ pub fn check_waiting(book: Book, left_out: LeftOut) {
 }
 
 // The first refund that's waiting for each cost, by the outline of that cost's id.
-fn LeftOut.by_cost_outline(self) -> Map<Text, Refund> {
-  claim every _, refund in @refunds { result.has(refund.cost_id.outline()) }
+fn Pending.by_cost_outline(self) -> Map<Text, Refund> {
+  claim every _, refund in @waiting { result.has(refund.cost_id.outline()) }
 
   var first = Map<Text, Refund>()
-  for _, refund in @refunds { _ = first.get_or_insert(refund.cost_id.outline(), refund) }
+  for _, refund in @waiting { _ = first.get_or_insert(refund.cost_id.outline(), refund) }
   first
 }
 
 // Adds costs to the book in order of date and then id, so that the order of a file's rows can't
-// decide which of them crosses a cap. Returns the ones that it left out.
+// decide which of them crosses a cap. Returns the ones that it excluded.
 pub fn admit_costs(
   edit book: Book,
   terms: Terms,
@@ -152,10 +152,11 @@ fn reason_to_exclude(book: Book, terms: Terms, period: Period, cost: Cost) -> Co
   none
 }
 
-// Call this after `admit_costs`, with the costs that it left out among those in `left_out`.
+// Applies the refunds, in the file or waiting, whose costs are in the book. Call this after
+// `admit_costs`, once `pending` has noted the costs that it excluded.
 pub fn admit_refunds(
   edit book: Book,
-  left_out: LeftOut,
+  pending: Pending,
   claim_number: Int,
   file: Expenses,
 ) -> Refunds {
@@ -165,25 +166,17 @@ pub fn admit_refunds(
   }
 
   claim if succeeds {
-    waiting = left_out.refunds.values()
+    waiting = pending.waiting.values()
     sorts_refunds(file, waiting, result, book.all_costs(), book.all_refunds())
       and misses_no_refund(file, waiting, book.all_costs(), book.all_refunds())
   }
 
-  // A remembered refund that's in the file again is only listed once.
-  rows = Set.of(file.refunds.map(refund => refund.details()))
-  refund_ids = Set.of(file.refunds.map(refund => refund.id.key))
-  cost_ids = Set.of(file.costs.map(cost => cost.id.key))
-  remembered = left_out.refunds.values().filter(refund => not rows.has(refund.details()))
-  in_order = (file.refunds + remembered).sorted_by(each => (each.received, each.id.key[..]))
+  // A waiting refund that's in the file again is only listed once.
+  rows = RowIndex(file)
+  only_waiting = pending.waiting.values().filter(refund => not rows.refunds.has(refund.details()))
+  in_order = (file.refunds + only_waiting).sorted_by(each => (each.received, each.id.key[..]))
   prove every each: Refund {
-    rows.has(each.details()) == repeats_refund(each, file.refunds)
-  }
-
-  prove every key: Text { refund_ids.has(key) == has_refund(file.refunds, key) }
-  prove every key: Text { cost_ids.has(key) == has_cost(file.costs, key) }
-  prove every each: Refund {
-    in_order.count_of(each) == times_given(each, file, left_out.refunds.values())
+    in_order.count_of(each) == times_given(each, file, pending.waiting.values())
   }
 
   var outcome = Refunds {}
@@ -202,11 +195,10 @@ pub fn admit_refunds(
       is_true_of_refund(each.reason, each.refund, file, book.all_costs(), book.all_refunds())
     }
 
-    if refund_ids.has(refund.id.key) and not rows.has(refund.details()) {
-      outcome.excluded.push(ExcludedRefund { refund, reason: :replaced_by_refund })
-    } else if reason_to_hold(book, left_out, cost_ids, refund) is some(reason) {
-      // A refund that goes on waiting was listed by the claim that left it out.
-      if refund_ids.has(refund.id.key) or reason is not :cost_not_claimed {
+    exclusion = rows.replacement_of(refund) else reason_not_to_apply(book, pending, refund)
+    if exclusion is some(reason) {
+      // A refund that goes on waiting is only listed again if it has a row.
+      if rows.refund_ids.has(refund.id.key) or reason is not :cost_not_claimed {
         outcome.excluded.push(ExcludedRefund { refund, reason })
       }
     } else {
@@ -224,7 +216,7 @@ pub fn admit_refunds(
 
   proof no_refund_is_missed(
     file,
-    left_out.refunds.values(),
+    pending.waiting.values(),
     outcome,
     book.all_costs(),
     book.all_refunds(),
@@ -232,67 +224,81 @@ pub fn admit_refunds(
   outcome
 }
 
-// `cost_ids` are those in the file. A refund's date doesn't matter here. Money that has come back
-// is owed, even if that was after the claim's last day or the award's.
-fn reason_to_hold(
-  book: Book,
-  left_out: LeftOut,
-  cost_ids: Set<Text>,
-  refund: Refund,
-) -> RefundReason? {
-  claim if succeeds {
-    (result is some(:replaced_by_cost)) == cost_ids.has(refund.id.key)
+// A file's rows, for looking up. Ids go by their keys, and refunds by their details.
+data RowIndex { cost_ids: Set<Text>, refund_ids: Set<Text>, refunds: Set<RefundDetails> }
+
+fn RowIndex.new(file: Expenses) -> RowIndex {
+  claim every key: Text { result.cost_ids.has(key) == has_cost(file.costs, key) }
+  claim every key: Text { result.refund_ids.has(key) == has_refund(file.refunds, key) }
+  claim every each: Refund {
+    result.refunds.has(each.details()) == repeats_refund(each, file.refunds)
   }
 
+  RowIndex {
+    cost_ids: Set.of(file.costs.map(cost => cost.id.key)),
+    refund_ids: Set.of(file.refunds.map(refund => refund.id.key)),
+    refunds: Set.of(file.refunds.map(refund => refund.details())),
+  }
+}
+
+// A waiting refund is replaced by a row that has its id, and says something else.
+fn RowIndex.replacement_of(self, refund: Refund) -> RefundReason? {
+  if @refund_ids.has(refund.id.key) and not @refunds.has(refund.details()) {
+    return :replaced_by_refund
+  }
+
+  if @cost_ids.has(refund.id.key) { return :replaced_by_cost }
+  none
+}
+
+// A refund's date is no reason. Money that has come back is owed, even if that was after the
+// claim's last day or the award's. Fails if its cost is neither in the book nor an excluded one.
+fn reason_not_to_apply(book: Book, pending: Pending, refund: Refund) -> RefundReason? {
   claim if succeeds {
     match result {
       none => is_due(refund, book.all_costs())
       some(:already_in_claim(_)) => repeats_refund(refund, book.all_refunds())
       some(:cost_not_claimed) => not has_cost(book.all_costs(), refund.cost_id.key)
-      some(:replaced_by_cost) => true
-      some(:after_period | :replaced_by_refund) => false
+      some(:after_period | :replaced_by_cost | :replaced_by_refund) => false
     }
   }
 
-  if cost_ids.has(refund.id.key) { return :replaced_by_cost }
   if book.find_refund(refund) is some(number) { return :already_in_claim(number) }
-  if not book.costs.has(refund.cost_id.key) {
-    if not left_out.cost_ids.has(refund.cost_id.key) { fail Conflict.no_such_cost(refund) }
-    return :cost_not_claimed
-  }
-
+  key = refund.cost_id.key
+  if not book.costs.has(key) and pending.excluded_costs.has(key) { return :cost_not_claimed }
+  book.check_has_cost_of(refund)
   none
 }
 
-pub fn LeftOut.note_costs(edit self, excluded: [ExcludedCost]) {
-  claim identical(@refunds, old @refunds)
+pub fn Pending.note_costs(edit self, excluded: [ExcludedCost]) {
+  claim identical(@waiting, old @waiting)
 
-  for each in excluded { @cost_ids.add(each.cost.id.key) }
+  for each in excluded { @excluded_costs.add(each.cost.id.key) }
 }
 
-pub fn LeftOut.note_refunds(edit self, refunds: Refunds) {
+pub fn Pending.note_refunds(edit self, refunds: Refunds) {
   claim every key: Text {
-    @refunds.get(key)
-      == waiting_after((old @refunds).get(key), refunds.applied, refunds.excluded, key)
+    @waiting.get(key)
+      == waiting_after((old @waiting).get(key), refunds.applied, refunds.excluded, key)
   }
 
   for at, refund in refunds.applied {
     invariant every key: Text {
-      @refunds.get(key) == waiting_after((old @refunds).get(key), refunds.applied[..at], [], key)
+      @waiting.get(key) == waiting_after((old @waiting).get(key), refunds.applied[..at], [], key)
     }
 
-    @refunds.swap_remove(refund.id.key)
+    @waiting.swap_remove(refund.id.key)
   }
 
   for at, each in refunds.excluded {
     invariant every key: Text {
-      @refunds.get(key)
-        == waiting_after((old @refunds).get(key), refunds.applied, refunds.excluded[..at], key)
+      @waiting.get(key)
+        == waiting_after((old @waiting).get(key), refunds.applied, refunds.excluded[..at], key)
     }
 
     match each.reason {
-      :after_period | :cost_not_claimed => @refunds[each.refund.id.key] = each.refund
-      :replaced_by_cost => _ = @refunds.swap_remove(each.refund.id.key)
+      :after_period | :cost_not_claimed => @waiting[each.refund.id.key] = each.refund
+      :replaced_by_cost => _ = @waiting.swap_remove(each.refund.id.key)
       :replaced_by_refund => {}  // The one that replaced it has its own entry.
       :already_in_claim(_) => {}
     }

@@ -1,6 +1,6 @@
 import ./samples { day, rows, sample_terms }
 
-data Desk { book: Book = Book(), left_out: LeftOut = LeftOut {}, claims: Int = 0 }
+data Desk { book: Book = Book(), pending: Pending = Pending {}, claims: Int = 0 }
 
 // Takes in these rows as the next claim, and returns the id and reason of each that's left out.
 fn Desk.submit(edit self, through: Str, text: Str) -> List<Text> {
@@ -8,17 +8,17 @@ fn Desk.submit(edit self, through: Str, text: Str) -> List<Text> {
   period = Period { claim_number: @claims, through: day(through) }
   file = rows(text)
   excluded = admit_costs(edit @book, sample_terms(), period, file.costs)
-  @left_out.note_costs(excluded)
-  refunds = admit_refunds(edit @book, @left_out, @claims, file)
-  @left_out.note_refunds(refunds)
+  @pending.note_costs(excluded)
+  refunds = admit_refunds(edit @book, @pending, @claims, file)
+  @pending.note_refunds(refunds)
   excluded.map(each => "{each.cost.id} {each.reason}")
     + refunds.excluded.map(each => "{each.refund.id} {each.reason}")
 }
 
 // Records this refund as an earlier build did, if it was dated after the claim's last day.
 fn Desk.leave_waiting(edit self, row: Str) {
-  held = ExcludedRefund { refund: rows(row).refunds[0], reason: :after_period }
-  @left_out.note_refunds(Refunds { excluded: [held] })
+  waiting = ExcludedRefund { refund: rows(row).refunds[0], reason: :after_period }
+  @pending.note_refunds(Refunds { excluded: [waiting] })
 }
 
 test "costs are taken in by date, and then by id" {

@@ -141,8 +141,9 @@ spec fn is_true_of_refund(
   }
 }
 
-// The refund with this key that's waiting after a claim. It starts to wait when it's left out as
-// too early, and goes on until it's applied or replaced.
+// The refund with this key that's waiting after a claim. It starts to wait when it's excluded
+// because its cost hasn't been claimed, and goes on until it's applied or replaced. In a claim from
+// an earlier build, it could also start to wait for its date.
 pub spec fn waiting_after(
   before: Refund?,
   applied: [Refund],

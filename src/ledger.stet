@@ -8,7 +8,7 @@ import json { Json }
 import time { Date }
 import ./book { Book }
 import ./expenses { Expenses }
-import ./intake { ExcludedCost, LeftOut, Period, Refunds }
+import ./intake { ExcludedCost, Pending, Period, Refunds }
 import ./money { Total, Usd }
 import ./names { Name }
 import ./rules { Figure, change_in, costs_in, figure_of, itemized, new_costs, refunds_in }
@@ -45,7 +45,7 @@ pub type Ledger {
   to_date: Settlement = Settlement {},
   book: Book = Book(),
   values: Map<Text, Value> = Map(),  // each cost's value as of the last claim, by its id's key
-  left_out: LeftOut = LeftOut {},
+  pending: Pending = Pending {},
 }
   claim @to_date.reimbursable == @claims.sum(each => each.amount())
 
@@ -62,7 +62,7 @@ pub type Ledger {
   claim @book.all_refunds() == refunds_in(@claims)
 
   // No refund that has to wait is forgotten.
-  claim every key: Text { @left_out.refunds.get(key) == rules.waiting_in(@claims, key) }
+  claim every key: Text { @pending.waiting.get(key) == rules.waiting_in(@claims, key) }
 
   // Each cost in the book has a value, which is what the claims have itemized for it.
   claim every key: Text { @values.has(key) == @book.costs.has(key) }
@@ -97,7 +97,7 @@ pub fn Ledger.draft(self, terms: Terms, expenses: Expenses, through: Date) -> Cl
 
   claim if succeeds {
     (costs, taken) = (costs_in(@claims + [result]), refunds_in(@claims + [result]))
-    intake.sorts_refunds(expenses, @left_out.refunds.values(), result.refunds, costs, taken)
+    intake.sorts_refunds(expenses, @pending.waiting.values(), result.refunds, costs, taken)
   }
 
   // No new cost is left out for a category or a subaward that the terms have in another spelling.
@@ -113,7 +113,7 @@ pub fn Ledger.draft(self, terms: Terms, expenses: Expenses, through: Date) -> Cl
   // Those dollars leave out all that any refund, in the file or on record, has taken back.
   claim if succeeds {
     (costs, taken) = (costs_in(@claims + [result]), refunds_in(@claims + [result]))
-    intake.misses_no_refund(expenses, @left_out.refunds.values(), costs, taken)
+    intake.misses_no_refund(expenses, @pending.waiting.values(), costs, taken)
   }
 
   // No refund is left waiting for a cost that they've taken in, however its id was spelled.
@@ -182,15 +182,15 @@ pub fn Ledger.draft(self, terms: Terms, expenses: Expenses, through: Date) -> Cl
   }
 
   if terms.award.key != @award.key { fail Mismatch.other_award(terms.award, @award) }
-  intake.check_ids(@book, @left_out, expenses)
+  intake.check_ids(@book, @pending, expenses)
   intake.check_names(@book, terms, expenses.costs)
   period = Period { claim_number: @claims.size + 1, through }
-  var book = copy @book, left_out = copy @left_out
+  var book = copy @book, pending = copy @pending
   excluded = intake.admit_costs(edit book, terms, period, expenses.costs)
-  left_out.note_costs(excluded)
-  refunds = intake.admit_refunds(edit book, left_out, period.claim_number, expenses)
-  left_out.note_refunds(refunds)
-  intake.check_waiting(book, left_out)
+  pending.note_costs(excluded)
+  refunds = intake.admit_refunds(edit book, pending, period.claim_number, expenses)
+  pending.note_refunds(refunds)
+  intake.check_waiting(book, pending)
 
   (valued, costs) = appraise(terms, book.spending())
   exact = settlement.settle(costs, terms.ceiling, terms.match_percent)
@@ -320,8 +320,8 @@ pub fn Ledger.with_claim(take self, next: Claim) -> Ledger {
   if next.after.exact() != costs.direct + costs.overhead - next.after.withheld() { fail wrong }
   if next.after.carried() > 0 and not next.terms.pays_whole_dollars() { fail wrong }
 
-  @left_out.note_costs(next.excluded)
-  @left_out.note_refunds(next.refunds)
+  @pending.note_costs(next.excluded)
+  @pending.note_refunds(next.refunds)
   @to_date = next.after
   @claims.push(next)
   self

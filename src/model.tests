@@ -39,7 +39,8 @@ data Deal {
 }
 
 // Which rows the file has besides the new ones, and whether the ledger is saved and loaded after.
-// With `leaves_waiting`, the claim is recorded as an earlier build's that held back such a refund.
+// With `leaves_waiting`, the claim is recorded as an earlier build's that left such a refund
+// waiting.
 data Filing {
   through: Month,
   repeats_old_rows: Bool,
@@ -474,7 +475,7 @@ fn check_claim(edit model: Model, edit real: Ledger, filing: Filing) {
 
   check_report(next, fates, model.deal, earlier, now)
   check_totals(by_category.render(real.claims, next), model.deal, earlier, now)
-  if model.leave_waiting(filing) is some(held) { next.refunds.excluded.push(held) }
+  if model.leave_waiting(filing) is some(waiting) { next.refunds.excluded.push(waiting) }
   real = real.with_claim(next)
   if filing.reloads { real = claims_file.decode(claims_file.encode(real)) }
 }

@@ -56,9 +56,6 @@ pub proof fn lists_agree(book: Book) {
 
 pub type Conflict =
   | id_taken(id: Name, claim_number: Int)
-  | mistakable_id(id: Name, other: Name)
-  | respelled_cost(Refund, id: Name)
-  | respelled_name(id: Name, column: Text, typed: Name, listed: Name)
   | no_such_cost(Refund)
   | refund_too_large(Refund, left: Amount)
   | total_too_large(Name)
@@ -68,13 +65,6 @@ pub Conflict is Shown {
     match self {
       :id_taken(id, number) => "{id} is in claim {number} with other details. Give a new expense a "
         + "new id, and to correct an old one, refund it and enter it again"
-      :mistakable_id(id, other) => "{id} is the id {other} {names.but_for_spelling}. If it's the "
-        + "same expense, write the id as before or drop the row. If not, give it a new id"
-      :respelled_cost(refund, id) => "{refund.id} refunds {refund.cost_id}, and {id} is the id "
-        + "{refund.cost_id} {names.but_for_spelling}. If it's the same cost, enter {refund.id} as "
-        + "a refund of {id}. If not, give one of them a new id"
-      :respelled_name(id, column, typed, listed) => "{id} has the {column} {typed}, which is the "
-        + "terms' {listed} {names.but_for_spelling}. Write it as the terms do"
       :no_such_cost(refund) => "{refund.id} refunds {refund.cost_id}, but no cost has that id"
       :refund_too_large(refund, left) => "{refund.id} refunds {dollars(refund.amount)}, but only "
         + "{dollars(left)} is left of {refund.cost_id}. If an earlier claim left {refund.id} "

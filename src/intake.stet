@@ -2,9 +2,8 @@
 part intake_rules, proofs/intake
 
 import time { Date }
-import ./book { Book, Conflict, repeats_cost, repeats_refund }
+import ./book { Book, repeats_cost, repeats_refund }
 import ./expenses { Cost, Expenses, Refund, RefundDetails }
-import ./names { Name }
 import ./terms { Terms }
 import ./valuation { Ineligibility }
 
@@ -29,76 +28,6 @@ pub data Period { claim_number: Int, through: Date }
 pub data Pending { excluded_costs: Set<Text> = Set(), waiting: Map<Text, Refund> = Map() }
 
 pub data Refunds { applied: List<Refund> = [], excluded: List<ExcludedRefund> = [] }
-
-// Fails if a new id in the file could be one that's on record, another row's, or one that a refund
-// is waiting for, written another way.
-pub fn check_ids(book: Book, pending: Pending, file: Expenses) {
-  on_record = book.costs.map((_, booked) => booked.spending.cost.id)
-    + book.refunds.map((_, booked) => booked.refund.id)
-    + pending.waiting.map((_, refund) => refund.id)
-  keys = Set.of(on_record.map(id => id.key))
-  var by_outline = Map.of(on_record, id => (id.outline(), id))
-  awaited = pending.by_cost_outline()
-  links = Set.of(file.refunds.map(refund => (refund.id.key, refund.cost_id.key)))
-  for id in file.costs.map(cost => cost.id) + file.refunds.map(refund => refund.id) {
-    if keys.has(id.key) { continue }
-    outline = id.outline()
-    other = by_outline.get_or_insert(outline, id)
-    if other.key != id.key { fail Conflict.mistakable_id(id, other) }
-
-    // The refund may have a row that names its cost the new way.
-    refund = awaited.get(outline) else continue
-    if refund.cost_id.key != id.key and not links.has((refund.id.key, id.key)) {
-      fail Conflict.respelled_cost(refund, id)
-    }
-  }
-}
-
-// Fails if a cost that isn't in the book has a category or a subaward that the terms spell another
-// way. One that's in the book can't be changed, and may have been claimed under other terms.
-pub fn check_names(book: Book, terms: Terms, costs: [Cost]) {
-  claim if succeeds { respells_no_name(costs, book.all_costs(), terms) }
-
-  categories = Map.of(terms.categories, name => (name.outline(), name))
-  partners = Map.of(terms.subawards, subaward => (subaward.name.outline(), subaward.name))
-  for cost in costs {
-    if book.costs.has(cost.id.key) { continue }
-    if not terms.allows(cost.category) and categories.get(cost.category.outline()) is some(listed) {
-      fail Conflict.respelled_name(cost.id, "category", cost.category, listed)
-    }
-
-    name = cost.subaward else continue
-    if terms.cap_of(name.key) is none and partners.get(name.outline()) is some(listed) {
-      fail Conflict.respelled_name(cost.id, "subaward", name, listed)
-    }
-  }
-}
-
-// Fails if a refund is waiting for a cost that the book has under another spelling, since it would
-// never be applied. Call this once `pending` has noted the claim's refunds.
-pub fn check_waiting(book: Book, pending: Pending) {
-  claim if succeeds {
-    every _, refund in pending.waiting {
-      every cost in book.all_costs() { cost.id.outline() != refund.cost_id.outline() }
-    }
-  }
-
-  if pending.waiting.is_empty() { return }
-  awaited = pending.by_cost_outline()
-  for _, booked in book.costs {
-    id = booked.spending.cost.id
-    if awaited.get(id.outline()) is some(refund) { fail Conflict.respelled_cost(refund, id) }
-  }
-}
-
-// The first refund that's waiting for each cost, by the outline of that cost's id.
-fn Pending.by_cost_outline(self) -> Map<Text, Refund> {
-  claim every _, refund in @waiting { result.has(refund.cost_id.outline()) }
-
-  var first = Map<Text, Refund>()
-  for _, refund in @waiting { _ = first.get_or_insert(refund.cost_id.outline(), refund) }
-  first
-}
 
 // Adds costs to the book in order of date and then id, so that the order of a file's rows can't
 // decide which of them crosses a cap. Returns the ones that it excluded.

@@ -1,3 +1,4 @@
+import ./book { Conflict }
 import ./samples { day, rows, sample_terms }
 
 data Desk { book: Book = Book(), pending: Pending = Pending {}, claims: Int = 0 }

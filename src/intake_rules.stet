@@ -37,22 +37,6 @@ spec fn is_true_of_cost(
   }
 }
 
-// A row that isn't among the `earlier` costs has the terms' own names, or ones that they don't have
-// in any spelling.
-pub spec fn respells_no_name(rows: [Cost], earlier: [Cost], terms: Terms) -> Bool {
-  partners = terms.subawards.map(subaward => subaward.name)
-  every cost in rows {
-    has_cost(earlier, cost.id.key)
-      or not respells(cost.category, terms.categories)
-        and if cost.subaward is some(name) { not respells(name, partners) }
-  }
-}
-
-spec fn respells(name: Name, listed: [Name]) -> Bool {
-  (every each in listed { each.key != name.key })
-    and any each in listed { each.outline() == name.outline() }
-}
-
 // Each row is either applied, being due, or excluded for a reason that's true. So is each refund
 // that was waiting, once it's due. `costs` and `taken` are those of every claim, with this one.
 pub spec fn sorts_refunds(
@@ -89,7 +73,7 @@ pub spec fn misses_no_refund(
   }
 }
 
-spec fn has_cost(costs: [Cost], key: Str) -> Bool { costs.any(cost => cost.id.key == key) }
+pub spec fn has_cost(costs: [Cost], key: Str) -> Bool { costs.any(cost => cost.id.key == key) }
 
 spec fn has_refund(refunds: [Refund], key: Str) -> Bool {
   refunds.any(refund => refund.id.key == key)

@@ -11,6 +11,7 @@ import ./expenses { Expenses }
 import ./intake { ExcludedCost, Pending, Period, Refunds }
 import ./money { Total, Usd }
 import ./names { Name }
+import ./respelling
 import ./rules { Figure, change_in, costs_in, figure_of, itemized, new_costs, refunds_in }
 import ./settlement { Costs, Settlement }
 import ./terms { Terms }
@@ -102,7 +103,7 @@ pub fn Ledger.draft(self, terms: Terms, expenses: Expenses, through: Date) -> Cl
 
   // No new cost is left out for a category or a subaward that the terms have in another spelling.
   claim if succeeds {
-    intake.respells_no_name(expenses.costs, costs_in(@claims), terms)
+    respelling.respells_no_name(expenses.costs, costs_in(@claims), terms)
   }
 
   // With every earlier claim, this itemizes each eligible dollar once, as a direct cost or as
@@ -182,15 +183,15 @@ pub fn Ledger.draft(self, terms: Terms, expenses: Expenses, through: Date) -> Cl
   }
 
   if terms.award.key != @award.key { fail Mismatch.other_award(terms.award, @award) }
-  intake.check_ids(@book, @pending, expenses)
-  intake.check_names(@book, terms, expenses.costs)
+  respelling.check_new_ids(@book, @pending, expenses)
+  respelling.check_names(@book, terms, expenses.costs)
   period = Period { claim_number: @claims.size + 1, through }
   var book = copy @book, pending = copy @pending
   excluded = intake.admit_costs(edit book, terms, period, expenses.costs)
   pending.note_costs(excluded)
   refunds = intake.admit_refunds(edit book, pending, period.claim_number, expenses)
   pending.note_refunds(refunds)
-  intake.check_waiting(book, pending)
+  respelling.check_none_stranded(book, pending)
 
   (valued, costs) = appraise(terms, book.spending())
   exact = settlement.settle(costs, terms.ceiling, terms.match_percent)

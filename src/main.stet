@@ -5,15 +5,16 @@ import json
 import scan
 import system
 import time { Date }
+import ./approval
+import ./book
 import ./by_category
 import ./claims_file
 import ./expenses { Expenses }
 import ./expenses_file
 import ./ledger { Ledger }
 import ./report
+import ./respelling
 import ./terms { Terms }
-import ./approval
-import ./book
 
 // Builds grant reimbursement claims from expenses, award terms and earlier claims.
 type Command =
@@ -173,6 +174,7 @@ fn main() -> u8 {
       io.Error(failure) => "{failure.unquoted()}"
       approval.StaleCode(stale) => "{stale}"
       book.Conflict(conflict) => "{conflict}"
+      respelling.Respelled(respelled) => "{respelled}"
       ledger.Mismatch(mismatch) => "{mismatch}"
     }
 

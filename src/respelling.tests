@@ -1,5 +1,4 @@
-import ./expenses { Cost, Expenses, Refund }
-import ./names { Glyph, Name, spell }
+import ./names { Glyph, spell }
 import ./samples { day, first_draft, name, new_ledger, no_match, rows, submit }
 
 test "a claimed row is refused if its id was changed by pasting it, or by a spreadsheet" {
@@ -7,7 +6,7 @@ test "a claimed row is refused if its id was changed by pasting it, or by a spre
 
   var ledger = new_ledger()
   expect submit(edit ledger, no_match(), "{first},2026-02-01,travel,100,,,").amount() == 110
-  expect submit(edit ledger, no_match(), "{second},2026-02-01,travel,100,,,") fails :mistakable_id(
+  expect submit(edit ledger, no_match(), "{second},2026-02-01,travel,100,,,") fails Respelled.id(
     _, _,
   )
 }
@@ -16,7 +15,7 @@ test "an id that an earlier build took in with an invisible character is refused
   var file = rows("a,2026-02-01,travel,100,,,")
   file.costs[0].id = name("a\u{200b}")
   var ledger = new_ledger().with_claim(first_draft(no_match(), file))
-  expect submit(edit ledger, no_match(), "a,2026-02-01,travel,100,,,") fails :mistakable_id(_, _)
+  expect submit(edit ledger, no_match(), "a,2026-02-01,travel,100,,,") fails Respelled.id(_, _)
 }
 
 type Place = claimed_cost | applied_refund | waiting_refund | awaited_cost | same_file

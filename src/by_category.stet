@@ -13,7 +13,7 @@ data Row {
   budget: Amount? = none,
   earlier: Usd = 0,
   this_claim: Usd = 0,
-  over_budget: Usd? = none,  // to date
+  over_budget: Usd? = none,  // to date, and blank in the summary's rows
 }
 
 fn Row.to_date(self) -> Usd { @earlier + @this_claim }
@@ -106,7 +106,7 @@ fn add_lines(edit by_key: Map<Text, Row>, lines: [Line], is_earlier: Bool) {
       by_key.get_or_insert_by(category.key, () => Row { name: unicode.lower("{category}") })
     change = now.within_budget() - was.within_budget()
     if is_earlier { row.earlier += change } else { row.this_claim += change }
-    row.over_budget = (row.over_budget else 0) + (now.over_budget else 0) - (was.over_budget else 0)
+    row.over_budget = (row.over_budget else 0) + now.amount_over_budget() - was.amount_over_budget()
   }
 }
 

@@ -52,7 +52,8 @@ pub type Ledger {
 
   // Each claim's summary agrees with the items up to it, and every item is for a cost in the book.
   claim every at, each in @claims { rules.carries_on(@claims[..at], each) }
-  claim @to_date.costs.direct - @to_date.over_budget() == rules.all_within_budget(@claims)
+  claim @to_date.costs.direct - (@to_date.costs.over_budget else 0)
+    == rules.all_within_budget(@claims)
   claim rules.reimburses(@to_date, rules.all_within_budget(@claims))
   claim every each in @claims {
     every line in each.lines { @values.has(line.spending.cost.id.key) }
@@ -230,7 +231,7 @@ fn appraise(terms: Terms, all: [Spending]) -> (List<Valued>, Costs) {
     direct: valued.sum(each => each.value.direct),
     overhead: valued.sum(each => each.value.overhead),
     matched: valued.sum(each => each.value.matched),
-    over_budget: money.unless_zero(valued.sum(each => each.value.over_budget else 0)),
+    over_budget: money.unless_zero(valued.sum(each => each.value.amount_over_budget())),
   }
 
   (valued, costs)
@@ -334,7 +335,7 @@ fn after_line(costs: Costs, line: Line) -> Costs? {
   if after.direct + after.matched > line.spending.net { return none }
   if after.within_budget() < 0 { return none }
   over_budget =
-    (costs.over_budget else 0) - (before.over_budget else 0) + (after.over_budget else 0)
+    costs.amount_over_budget() - before.amount_over_budget() + after.amount_over_budget()
   Costs {
     direct: try Total.of(costs.direct - before.direct + after.direct),
     overhead: try Total.of(costs.overhead - before.overhead + after.overhead),

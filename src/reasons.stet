@@ -90,7 +90,7 @@ fn changes(terms: Terms, cost: Cost, before: Value, after: Value) -> List<Text> 
     )
   }
 
-  (was_over, is_over) = (before.over_budget else 0, after.over_budget else 0)
+  (was_over, is_over) = (before.amount_over_budget(), after.amount_over_budget())
   if is_over != was_over {
     moved = if is_over > was_over { "risen" } else { "fallen" }
     reasons.push(
@@ -123,10 +123,11 @@ fn has_cap_moved(before: Value, after: Value) -> Bool {
 // Explains what's withheld from the claim as a whole, and what's released.
 pub fn for_totals(request: Claim) -> List<Text> {
   (terms, before, after) = (request.terms, request.before, request.after)
+  over_budget = after.costs.amount_over_budget()
   var reasons = List<Text>()
-  if after.over_budget() > 0 {
+  if over_budget > 0 {
     reasons.push(
-      "Costs to date are {dollars(after.over_budget())} over the budget, and that can't be claimed."
+      "Costs to date are {dollars(over_budget)} over the budget, and that can't be claimed."
     )
   }
 
@@ -138,7 +139,7 @@ pub fn for_totals(request: Claim) -> List<Text> {
   }
 
   if after.shortfall > 0 {
-    covered = after.costs.matched + after.over_budget() + after.over_ceiling
+    covered = after.costs.matched + over_budget + after.over_ceiling
     reasons.push(
       "The organization must cover {percent(terms.match_percent)} of all costs to date, "
         + "which is {dollars(after.required_match)}, and has covered {dollars(covered)}."

@@ -91,7 +91,7 @@ fn refund_cells(refund: Refund) -> List<Text> {
 
 // Says whether the claim has a column and a row for what's over budget.
 fn shows_budget(request: Claim) -> Bool {
-  not (request.terms.budget else []).is_empty() or request.before.over_budget() > 0
+  not (request.terms.budget else []).is_empty() or request.before.costs.amount_over_budget() > 0
 }
 
 fn items(request: Claim) -> List<Text> {
@@ -132,7 +132,7 @@ fn figures_of(line: Line, with_budget: Bool) -> List<Text> {
   (was, now) = (line.before else Value {}, line.after)
   var direct: List<Text> = [dollars(now.direct - was.direct)]
   if with_budget {
-    direct.push(dollars((now.over_budget else 0) - (was.over_budget else 0)))
+    direct.push(dollars(now.amount_over_budget() - was.amount_over_budget()))
   }
 
   if line.before is not none {
@@ -174,7 +174,7 @@ fn summary(request: Claim) -> Text {
     summary_row(request, "Overhead", each => each.costs.overhead),
   ]
   if shows_budget(request) {
-    rows.push(summary_row(request, "Over the budget", each => -each.over_budget()))
+    rows.push(summary_row(request, "Over the budget", each => -each.costs.amount_over_budget()))
   }
 
   rows += [

@@ -10,6 +10,8 @@ pub data Costs {
   over_budget: Positive? = none,  // a part of `direct`
 }
 
+pub fn Costs.amount_over_budget(self) -> Total { @over_budget else 0 }
+
 pub type Cents = Usd where 0 < it < 1
 
 // What all the claims add up to. Repaying in whole dollars can take it a few cents below 0.
@@ -24,9 +26,7 @@ pub data Settlement {
   cents_carried: Cents? = none,  // due, but left out of `reimbursable` until a later claim
 } where reimbursable + (cents_carried else 0) >= 0
 
-pub fn Settlement.over_budget(self) -> Total { @costs.over_budget else 0 }
-
-pub fn Settlement.withheld(self) -> Usd { @over_budget() + @over_ceiling + @shortfall }
+pub fn Settlement.withheld(self) -> Usd { @costs.amount_over_budget() + @over_ceiling + @shortfall }
 
 pub fn Settlement.carried(self) -> Usd { @cents_carried else 0 }
 
@@ -50,7 +50,7 @@ pub fn Settlement.in_whole_dollars(self, earlier: Reimbursement) -> Settlement {
 // that counts toward its share, and the shortfall is only what more match would really release.
 pub fn settle(costs: Costs, ceiling: Amount, match_percent: MatchPercent) -> Settlement {
   require costs.direct + costs.overhead + costs.matched <= money.max_amount * 11
-  require (costs.over_budget else 0) <= costs.direct
+  require costs.amount_over_budget() <= costs.direct
   claim result.costs == costs and result.cents_carried is none
 
   // Each dollar that's asked for is either reimbursed or withheld for a stated reason.
@@ -63,7 +63,7 @@ pub fn settle(costs: Costs, ceiling: Amount, match_percent: MatchPercent) -> Set
   claim may_pay(result.reimbursable.units, costs, ceiling, match_percent)
   claim not may_pay(result.reimbursable.units + 1, costs, ceiling, match_percent)
 
-  over_budget = costs.over_budget else 0
+  over_budget = costs.amount_over_budget()
   requested = costs.direct - over_budget + costs.overhead
   required_match = money.share_of(costs.direct + costs.overhead + costs.matched, match_percent)
   over_ceiling = max(requested - ceiling, 0)

@@ -65,7 +65,9 @@ pub data Value {
   no_overhead: Positive? = none,  // the rest of it, if it's in a no-overhead category
 }
 
-pub fn Value.within_budget(self) -> Usd { @direct - (@over_budget else 0) }
+pub fn Value.amount_over_budget(self) -> Total { @over_budget else 0 }
+
+pub fn Value.within_budget(self) -> Usd { @direct - @amount_over_budget() }
 
 // The part of `direct` that earns no overhead only because of its subaward's cap.
 pub fn Value.over_cap(self) -> Usd { @within_budget() - (@no_overhead else 0) - @base }

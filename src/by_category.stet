@@ -4,7 +4,7 @@ import unicode
 import ./ledger { Claim, Line }
 import ./money { Amount, Usd }
 import ./rules { added_by, all_within_budget }
-import ./settlement { Settlement }
+import ./summary
 import ./valuation { Value }
 
 // In a category's row, `earlier` and `this_claim` are direct costs within the budget.
@@ -52,7 +52,14 @@ fn all_rows(earlier: [Claim], request: Claim) -> List<Row> {
   claim result[..result.size - 1].sum(row => row.earlier + row.this_claim)
     == request.after.reimbursable
 
-  category_rows(earlier, request) + summary_rows(request)
+  // The categories take the place of the summary's direct costs.
+  others = summary.parts_of_reimbursement(request).filter(item => not item.is_direct())
+  reimbursement = Row { ..item_row(:reimbursement, request), budget: request.terms.ceiling }
+  category_rows(earlier, request) + others.map(item => item_row(item, request)) + [reimbursement]
+}
+
+fn item_row(item: summary.Item, request: Claim) -> Row {
+  Row { name: item.label, earlier: item.earlier(request), this_claim: item.this_claim(request) }
 }
 
 // The terms' categories come first, and then any that they've dropped and that still have a figure.
@@ -108,23 +115,4 @@ fn add_lines(edit by_key: Map<Text, Row>, lines: [Line], is_earlier: Bool) {
     if is_earlier { row.earlier += change } else { row.this_claim += change }
     row.over_budget = (row.over_budget else 0) + now.amount_over_budget() - was.amount_over_budget()
   }
-}
-
-fn summary_rows(request: Claim) -> List<Row> {
-  var rows: List<Row> = [
-    summary_row(request, "Overhead", each => each.costs.overhead),
-    summary_row(request, "Over the ceiling", each => -each.over_ceiling),
-    summary_row(request, "Match shortfall", each => -each.shortfall),
-  ]
-  if request.shows_cents() {
-    rows.push(summary_row(request, "Cents carried", each => -each.carried()))
-  }
-
-  total = summary_row(request, "Reimbursement", each => each.reimbursable)
-  rows + [Row { ..total, budget: request.terms.ceiling }]
-}
-
-fn summary_row(request: Claim, name: Str, figure: fn(Settlement) -> Usd) -> Row {
-  earlier = figure(request.before)
-  Row { name, earlier, this_claim: figure(request.after) - earlier }
 }

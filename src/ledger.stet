@@ -37,9 +37,6 @@ pub Claim is Json
 // This is negative if money is owed back to the funder.
 pub fn Claim.amount(self) -> Usd { @after.reimbursable - @before.reimbursable }
 
-// Says whether the claim's summary and totals have a row for the cents carried.
-pub fn Claim.shows_cents(self) -> Bool { @terms.pays_whole_dollars() or @before.carried() > 0 }
-
 pub type Ledger {
   pub readonly award: Name,
   pub readonly claims: List<Claim> = [],

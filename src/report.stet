@@ -5,7 +5,7 @@ import ./expenses { Cost, Refund }
 import ./ledger { Claim, Ledger, Line }
 import ./money { Usd, dollars, percent }
 import ./reasons
-import ./settlement { Settlement }
+import ./summary
 import ./valuation { Value }
 
 pub table Status | word: Str {
@@ -20,7 +20,7 @@ pub fn render(request: Claim, status: Status) -> Text {
   parts = [printf.replace_control_chars("{title} ({status.word})") + "\n"]
     + items(request)
     + exclusions(request)
-    + [summary(request), "{label}: ${dollars(amount.abs())}\n"]
+    + [summary_table(request), "{label}: ${dollars(amount.abs())}\n"]
   parts.filter(part => not part.is_empty()).join("\n")
 }
 
@@ -89,13 +89,8 @@ fn refund_cells(refund: Refund) -> List<Text> {
   ["{refund.id}", "{refund.received}", "refund", dollars(-refund.amount), "of {refund.cost_id}"]
 }
 
-// Says whether the claim has a column and a row for what's over budget.
-fn shows_budget(request: Claim) -> Bool {
-  not (request.terms.budget else []).is_empty() or request.before.costs.amount_over_budget() > 0
-}
-
 fn items(request: Claim) -> List<Text> {
-  with_budget = shows_budget(request)
+  with_budget = summary.shows_budget(request)
   refunds = request.refunds.applied.group_by(refund => refund.cost_id.key)
   var claimed = List<Row>(), matched = List<Row>(), adjusted = List<Row>()
   for line in request.lines {
@@ -167,35 +162,16 @@ fn exclusions(request: Claim) -> List<Text> {
   [section("Excluded", ["Amount"], excluded), section("Excluded as repeats", ["Amount"], repeated)]
 }
 
-fn summary(request: Claim) -> Text {
-  var rows: List<List<Text>> = [
-    ["Summary", "Earlier claims", "This claim", "To date"],
-    summary_row(request, "Direct costs", each => each.costs.direct),
-    summary_row(request, "Overhead", each => each.costs.overhead),
-  ]
-  if shows_budget(request) {
-    rows.push(summary_row(request, "Over the budget", each => -each.costs.amount_over_budget()))
-  }
-
+fn summary_table(request: Claim) -> Text {
+  claimed = summary.parts_of_reimbursement(request) + [:reimbursement]
+  left = request.terms.ceiling - request.after.reimbursable
+  var rows: List<List<Text>> = [["Summary", "Earlier claims", "This claim", "To date"]]
+  rows += claimed.map(item => item_cells(item, request))
   rows += [
-    summary_row(request, "Over the ceiling", each => -each.over_ceiling),
-    summary_row(request, "Match shortfall", each => -each.shortfall),
-  ]
-  if request.shows_cents() {
-    rows.push(summary_row(request, "Cents carried", each => -each.carried()))
-  }
-
-  rows += [
-    summary_row(request, "Reimbursement", each => each.reimbursable),
     [],
-    summary_row(request, "Match required", each => each.required_match),
-    summary_row(request, "Match put up", each => each.costs.matched),
-    [
-      "  Left under the ceiling",
-      "",
-      "",
-      dollars(request.terms.ceiling - request.after.reimbursable),
-    ],
+    item_cells(:required_match, request),
+    item_cells(:matched, request),
+    ["  Left under the ceiling", "", "", dollars(left)],
   ]
 
   var text = unicode.format_table(rows, [:left, :right, :right, :right])
@@ -203,7 +179,11 @@ fn summary(request: Claim) -> Text {
   text
 }
 
-fn summary_row(request: Claim, label: Str, figure: fn(Settlement) -> Usd) -> List<Text> {
-  (before, after) = (figure(request.before), figure(request.after))
-  ["  {label}", dollars(before), dollars(after - before), dollars(after)]
+fn item_cells(item: summary.Item, request: Claim) -> List<Text> {
+  [
+    "  {item.label}",
+    dollars(item.earlier(request)),
+    dollars(item.this_claim(request)),
+    dollars(item.to_date(request)),
+  ]
 }

@@ -20,7 +20,7 @@ fn Row.to_date(self) -> Usd { @earlier + @this_claim }
 
 // `earlier` are all the claims before this one.
 pub fn render(earlier: [Claim], request: Claim) -> Text {
-  proved require rules.carries_on(earlier, request)
+  proved require rules.summary_follows_from(earlier, request)
 
   var text = "category,budget,earlier,this_claim,to_date,left,over_budget\n"
   for row in all_rows(earlier, request) {
@@ -41,7 +41,7 @@ pub fn render(earlier: [Claim], request: Claim) -> Text {
 }
 
 fn all_rows(earlier: [Claim], request: Claim) -> List<Row> {
-  proved require rules.carries_on(earlier, request)
+  proved require rules.summary_follows_from(earlier, request)
 
   // The last row is the reimbursement, and the others add up to it.
   claim result.last() is some(total)

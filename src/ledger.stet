@@ -48,7 +48,7 @@ pub type Ledger {
   claim @to_date.reimbursable == @claims.sum(each => each.amount())
 
   // Each claim's summary agrees with the items up to it, and every item is for a cost in the book.
-  claim every at, each in @claims { rules.carries_on(@claims[..at], each) }
+  claim every at, each in @claims { rules.summary_follows_from(@claims[..at], each) }
   claim @to_date.costs.direct - (@to_date.costs.over_budget else 0)
     == rules.all_within_budget(@claims)
   claim rules.reimburses(@to_date, rules.all_within_budget(@claims))
@@ -88,7 +88,7 @@ pub fn Ledger.draft(self, terms: Terms, expenses: Expenses, through: Date) -> Cl
   // It records the terms and the day that it was given, since its reasons are worded from them.
   claim if succeeds { result.terms == terms and result.through == through }
 
-  // Each row is taken in, or else left out for a true reason.
+  // Each row is taken in, or else excluded for a true reason.
   claim if succeeds {
     (added, taken) = (new_costs(result.lines), costs_in(@claims + [result]))
     intake.sorts_costs(expenses.costs, added, result.excluded, taken, terms, through)
@@ -99,7 +99,7 @@ pub fn Ledger.draft(self, terms: Terms, expenses: Expenses, through: Date) -> Cl
     intake.sorts_refunds(expenses, @pending.waiting.values(), result.refunds, costs, taken)
   }
 
-  // No new cost is left out for a category or a subaward that the terms have in another spelling.
+  // No new cost is excluded for a category or a subaward that the terms have in another spelling.
   claim if succeeds {
     respelling.respells_no_name(expenses.costs, costs_in(@claims), terms)
   }
@@ -134,51 +134,13 @@ pub fn Ledger.draft(self, terms: Terms, expenses: Expenses, through: Date) -> Cl
 
   // Its totals to date are those of all their items.
   claim if succeeds { rules.adds_up_to(@claims + [result], result.after.costs) }
-  claim if succeeds { rules.carries_on(@claims, result) }
+  claim if succeeds { rules.summary_follows_from(@claims, result) }
 
-  // It's for whole dollars if the terms say so, and otherwise it carries nothing.
-  claim if succeeds {
-    if terms.whole_dollars is some(some(true)) {
-      result.amount().units % 100 == 0
-    } else {
-      result.after.cents_carried is none
-    }
-  }
-
-  // Together with every earlier claim and the cents that it carries, this comes to all that the
-  // funder may pay, and no more.
-  claim if succeeds {
-    cents = @claims.sum(each => each.amount()).units
-      + result.amount().units
-      + (result.after.cents_carried else 0).units
-    settlement.may_pay(cents, result.after.costs, terms.ceiling, terms.match_percent)
-      and not settlement.may_pay(cents + 1, result.after.costs, terms.ceiling, terms.match_percent)
-  }
-
-  // Whatever is said to be carried, the claims never ask for a cent too much, or a dollar too
-  // little.
-  claim if succeeds {
-    cents = @claims.sum(each => each.amount()).units + result.amount().units
-    cents > -100
-      and settlement.may_pay(max(cents, 0), result.after.costs, terms.ceiling, terms.match_percent)
-      and not settlement.may_pay(
-        cents + 100,
-        result.after.costs,
-        terms.ceiling,
-        terms.match_percent,
-      )
-  }
-
-  // The rest of the costs within the budget are withheld as over the ceiling if they are, and
-  // otherwise as shortfall.
-  claim if succeeds {
-    costs = result.after.costs
-    requested = costs.direct - (costs.over_budget else 0) + costs.overhead
-    owed =
-      @claims.sum(each => each.amount()) + result.amount() + (result.after.cents_carried else 0)
-    result.after.over_ceiling == max(requested - terms.ceiling, 0)
-      and result.after.shortfall == requested - owed - result.after.over_ceiling
-  }
+  // With every earlier claim, it asks for all that the funder may pay, but for any cents carried.
+  claim if succeeds { rules.rounds_as_agreed(result, terms) }
+  claim if succeeds { rules.is_owed_the_most_allowed(@claims, result, terms) }
+  claim if succeeds { rules.asks_within_a_dollar(@claims, result, terms) }
+  claim if succeeds { rules.withholds_the_rest(@claims, result, terms) }
 
   if terms.award.key != @award.key { fail Mismatch.other_award(terms.award, @award) }
   respelling.check_new_ids(@book, @pending, expenses)
@@ -212,7 +174,7 @@ pub fn Ledger.draft(self, terms: Terms, expenses: Expenses, through: Date) -> Cl
   proof rules.dollars_follow(@claims + [next], terms, valued)
   proof rules.budgets_follow(@claims + [next], terms, valued)
   proof rules.overhead_follows(@claims + [next], terms, valued)
-  proof summary_carries_on(self, valued, next)
+  proof summary_follows(self, valued, next)
   next
 }
 

@@ -7,7 +7,7 @@ import ./expenses { Cost, Purpose, Refund }
 import ./intake
 import ./ledger { Claim, Line }
 import ./money { Usd, whole }
-import ./settlement { Costs, Settlement }
+import ./settlement { Costs, Settlement, may_pay }
 import ./terms { Terms }
 import ./valuation { Value, Valued, follows_terms, is_eligible }
 
@@ -213,11 +213,54 @@ pub spec fn reimburses(totals: Settlement, direct: Usd) -> Bool {
 
 // A claim's summary starts from the earlier claims' items, and ends with its own added to them.
 // It only carries cents if its terms say to.
-pub spec fn carries_on(earlier: [Claim], request: Claim) -> Bool {
+pub spec fn summary_follows_from(earlier: [Claim], request: Claim) -> Bool {
   within = all_within_budget(earlier)
   reimburses(request.before, within)
     and reimburses(request.after, within + added_by(request.lines, :within_budget))
     and (request.after.cents_carried is none or request.terms.pays_whole_dollars())
+}
+
+// A claim is for whole dollars if the terms say so, and otherwise it carries nothing.
+pub spec fn rounds_as_agreed(request: Claim, terms: Terms) -> Bool {
+  if terms.whole_dollars is some(some(true)) {
+    request.amount().units % 100 == 0
+  } else {
+    request.after.cents_carried is none
+  }
+}
+
+// What a claim and all the earlier ones have asked for.
+spec fn cents_asked(earlier: [Claim], request: Claim) -> Int {
+  earlier.sum(each => each.amount()).units + request.amount().units
+}
+
+spec fn cents_owed(earlier: [Claim], request: Claim) -> Int {
+  cents_asked(earlier, request) + (request.after.cents_carried else 0).units
+}
+
+// The claims and the cents carried come to all that the funder may pay, and no more.
+pub spec fn is_owed_the_most_allowed(earlier: [Claim], request: Claim, terms: Terms) -> Bool {
+  (cents, costs) = (cents_owed(earlier, request), request.after.costs)
+  may_pay(cents, costs, terms.ceiling, terms.match_percent)
+    and not may_pay(cents + 1, costs, terms.ceiling, terms.match_percent)
+}
+
+// Whatever is said to be carried, the claims never ask for a cent too much, or a dollar too little.
+pub spec fn asks_within_a_dollar(earlier: [Claim], request: Claim, terms: Terms) -> Bool {
+  (cents, costs) = (cents_asked(earlier, request), request.after.costs)
+  cents > -100
+    and may_pay(max(cents, 0), costs, terms.ceiling, terms.match_percent)
+    and not may_pay(cents + 100, costs, terms.ceiling, terms.match_percent)
+}
+
+// The rest of the costs within the budget are withheld as over the ceiling if they are, and
+// otherwise as shortfall.
+pub spec fn withholds_the_rest(earlier: [Claim], request: Claim, terms: Terms) -> Bool {
+  (after, costs) = (request.after, request.after.costs)
+  requested = costs.direct - (costs.over_budget else 0) + costs.overhead
+  after.over_ceiling == max(requested - terms.ceiling, 0)
+    and after.shortfall.units
+      == requested.units - cents_owed(earlier, request) - after.over_ceiling.units
 }
 
 // Each of these lines is for one of these costs.

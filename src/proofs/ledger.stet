@@ -61,7 +61,7 @@ proof fn no_change(lines: [Line], all: [Valued], earlier: Map<Text, Value>, key:
   }
 }
 
-proof fn summary_carries_on(history: Ledger, valued: [Valued], next: Claim) {
+proof fn summary_follows(history: Ledger, valued: [Valued], next: Claim) {
   require rules.itemizes(history.claims + [next], valued)
   require rules.has_each_id_once(history.claims + [next])
   require every line in next.lines {
@@ -74,7 +74,7 @@ proof fn summary_carries_on(history: Ledger, valued: [Valued], next: Claim) {
     next.after,
     valued.sum(each => each.value.direct) - valued.sum(each => each.value.over_budget else 0),
   )
-  claim rules.carries_on(history.claims, next)
+  claim rules.summary_follows_from(history.claims, next)
 
   claims = history.claims + [next]
   costs = costs_in(claims)

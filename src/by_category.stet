@@ -52,10 +52,25 @@ fn all_rows(earlier: [Claim], request: Claim) -> List<Row> {
   claim result[..result.size - 1].sum(row => row.earlier + row.this_claim)
     == request.after.reimbursable
 
-  // The categories take the place of the summary's direct costs.
-  others = summary.parts_of_reimbursement(request).filter(item => not item.is_direct())
   reimbursement = Row { ..item_row(:reimbursement, request), budget: request.terms.ceiling }
-  category_rows(earlier, request) + others.map(item => item_row(item, request)) + [reimbursement]
+  category_rows(earlier, request) + other_rows(request) + [reimbursement]
+}
+
+// The parts of the reimbursement, but for the direct costs, which the categories give.
+fn other_rows(request: Claim) -> List<Row> {
+  claim rules.reimburses(
+    request.before,
+    request.before.reimbursable - result.sum(row => row.earlier),
+  )
+  claim if request.after.cents_carried is none or request.terms.pays_whole_dollars() {
+    to_date = result.sum(row => row.earlier) + result.sum(row => row.this_claim)
+    rules.reimburses(request.after, request.after.reimbursable - to_date)
+  }
+
+  items = summary.parts_of_reimbursement(request).filter(item => not item.is_direct())
+  prove items == [:overhead, :over_ceiling, :shortfall]
+    or items == [:overhead, :over_ceiling, :shortfall, :cents_carried]
+  items.map(item => item_row(item, request))
 }
 
 fn item_row(item: summary.Item, request: Claim) -> Row {

@@ -1,28 +1,85 @@
 # grantclaim
 
-Builds a grant's reimbursement claims from its expenses, its terms and its earlier claims. Each claim is itemized, with a reason for anything that's excluded, reduced or adjusted.
+grantclaim is a command for a grants accountant. Each quarter, she asks a funder to repay what a project has spent. The command builds that claim from the project's expenses, the award's terms and the earlier claims. It itemizes the claim, and gives a reason for anything that's excluded, reduced or adjusted.
 
-## Using it
-Build it with `stet build`, which writes tmp/main, and put that on your PATH as `grantclaim`. Then, in a copy of example/:
+The terms say which dates and categories of cost are eligible, and they set these limits:
+- The **ceiling** is the most that the funder pays over the whole award. A **budget** is the most that it pays for the costs in one category.
+- The **match** is the share of all costs that her organization has to cover itself. Each cost is either put up as match, or claimed as a **direct cost**. If there's too little match, the **shortfall** is withheld from the claim.
+- **Overhead** is a percentage that's added to direct costs, to pay for general administration. Its rate can change from one date to another.
+- A **subaward** is work that's passed to a partner. Only its spending up to a **cap** earns overhead, counted across all claims.
 
-    grantclaim init --terms terms.json --claims claims.json
-    grantclaim draft --terms terms.json --expenses q1.csv --claims claims.json --through 2026-03-31
-    grantclaim finalize CODE --terms terms.json --expenses q1.csv --claims claims.json --through 2026-03-31
-    grantclaim draft --terms terms.json --expenses q2.csv --claims claims.json --through 2026-06-30
-    grantclaim show --claims claims.json
-    grantclaim show 1 --claims claims.json
-    grantclaim show 1 --claims claims.json --by-category
+## Making a claim
+From the project's folder, build the command, and go to a copy of the example award:
 
-- `init` starts an award's claims file. That's the record of what has been claimed, so back it up after each `finalize` and don't edit it. If you restore it, check with `show` that it has your last claim, or those costs will be claimed again. It has a checksum, and is refused if it has been changed.
-- `draft` prints the next claim and its CODE, and changes nothing.
-- `finalize` adds that claim to the claims file. It refuses if the claim is no longer the one that had this code.
-- `show` lists the final claims, or prints one. [example/claim-2.txt](example/claim-2.txt) is the example's second.
-- With `--by-category`, `draft` and `show N` print only the claim's [totals by category](#totals-by-category), with no code.
+    stet build
+    work=$(mktemp -d)
+    cp tmp/main "$work/grantclaim"
+    cp example/* "$work"
+    cd "$work"
 
-It exits with 1 if a file is unusable or a claim is refused, 2 for a wrong command line, and 3 if output was lost.
+Start the award's claims file, and draft its first claim:
+
+    ./grantclaim init --terms terms.json --claims claims.json
+    ./grantclaim draft --terms terms.json --expenses q1.csv --claims claims.json --through 2026-03-31
+
+`init` says that it has started the file. `draft` changes nothing, and prints this:
+
+    Claim 1 for RIVER-26, through 2026-03-31 (DRAFT)
+
+    Costs claimed
+      Id     Date        Category                 Direct       Base  Rate  Overhead  Description
+      E-101  2026-01-31  salaries              18,000.00  18,000.00   10%  1,800.00  Field staff
+      E-102  2026-02-12  travel                 1,200.00   1,200.00   10%    120.00  Flights to the site
+      E-103  2026-03-15  partners (Delta Lab)  20,000.00  20,000.00   10%  2,000.00  Water testing
+
+    Costs put up as match
+      Id     Date        Category     Match  Description
+      E-105  2026-03-31  salaries  6,000.00  Director's time
+
+    Excluded
+      Id     Date        Category  Amount  Description
+      E-100  2025-12-19  supplies  640.00  Sample bottles
+        * Not eligible: incurred before the award started on 2026-01-01.
+      E-104  2026-03-20  meals     180.00  Team dinner
+        * Not eligible: the award doesn't allow the category meals.
+
+    Summary                   Earlier claims  This claim     To date
+      Direct costs                      0.00   39,200.00   39,200.00
+      Overhead                          0.00    3,920.00    3,920.00
+      Over the ceiling                  0.00        0.00        0.00
+      Match shortfall                   0.00   -3,824.00   -3,824.00
+      Reimbursement                     0.00   39,296.00   39,296.00
+
+      Match required                    0.00    9,824.00    9,824.00
+      Match put up                      0.00    6,000.00    6,000.00
+      Left under the ceiling                              210,704.00
+        * The organization must cover 20% of all costs to date, which is 9,824.00, and has covered 6,000.00.
+        * The shortfall of 3,824.00 is withheld until more match is put up.
+
+    Amount claimed: $39,296.00
+    Draft code: 36a7828a8302
+
+Once you've reviewed the draft, make it final with its code. Then do the same for the second quarter, and list the claims:
+
+    ./grantclaim finalize 36a7828a8302 --terms terms.json --expenses q1.csv --claims claims.json --through 2026-03-31
+    ./grantclaim draft --terms terms.json --expenses q2.csv --claims claims.json --through 2026-06-30
+    ./grantclaim finalize b6d7488f126e --terms terms.json --expenses q2.csv --claims claims.json --through 2026-06-30
+    ./grantclaim show --claims claims.json
+
+`finalize` adds the claim to the claims file, and prints it marked FINAL, as in [example/claim-2.txt](example/claim-2.txt). It refuses if the files no longer give the draft that had that code. `show` prints this:
+
+    Claim  Through        Amount    To date
+    1      2026-03-31  39,296.00  39,296.00
+    2      2026-06-30  13,116.00  52,412.00
+
+With a number, as in `show 1`, it prints that claim again. With `--by-category`, `draft` and `show 1` print only the claim's [totals by category](#totals-by-category), with no code.
+
+The claims file is the only record of what has been claimed, so back it up after each `finalize`. Don't edit it, since it has a checksum and is refused if it has been changed. If you restore it, check with `show` that it has your last claim, or those costs will be claimed again.
+
+The command exits with 1 if a file is unusable or a claim is refused, 2 for a wrong command line, and 3 if output was lost.
 
 ## The terms
-They're JSON, as in [example/terms.json](example/terms.json). Dates are written as 2026-03-31.
+The terms are a JSON file, such as [example/terms.json](example/terms.json). Dates are written as 2026-03-31.
 
 | Name | Meaning |
 |-|-|
@@ -39,7 +96,7 @@ They're JSON, as in [example/terms.json](example/terms.json). Dates are written 
 | `whole_dollars` | Optional, `true` or `false`. If it's true, each claim is for whole dollars, and its cents carry forward. It can be turned on or off between claims |
 
 ## The expenses
-They're CSV in UTF-8, as in [example/q2.csv](example/q2.csv). The file can hold one quarter or the whole award, since rows that were already claimed are recognized. It needs all of these columns but the last, and others are ignored.
+The expenses are a CSV file in UTF-8, such as [example/q2.csv](example/q2.csv). The file can hold one quarter or the whole award, since rows that were already claimed are recognized. It needs all of these columns but the last, and others are ignored.
 
 | Column | Meaning |
 |-|-|
@@ -52,14 +109,15 @@ They're CSV in UTF-8, as in [example/q2.csv](example/q2.csv). The file can hold 
 | `refund_of` | For a refund, the id of its cost. Otherwise blank |
 | `description` | Any text. Each run of line breaks and tabs in it is printed as one space, and saved as it is |
 
-An id is *respelled* if it differs only in the kind or number of its spaces, the kind of dash, a number's leading zeros, or invisible or full-width characters, as 420 does from 00420. A new id that's another one respelled stops the draft. So does a refund that would wait for a cost that's claimed under its id respelled. To clear that, give the refund a row that names the cost as it's claimed.
+An excluded cost is only claimed if it's submitted again. Its refund *waits*: it's kept in the claims file, and applied once a cost with that id is claimed. To correct a final cost, or to move it to or from match, refund it in full and enter it under a new id.
 
-A cost that isn't already claimed also stops the draft if its category or subaward isn't in the terms, but is one of theirs respelled. With any other unknown name, it's excluded.
+### Respelled ids and names
+An id or a name is *respelled* if it differs from another only in the kind or number of its spaces, the kind of dash, invisible or full-width characters, or leading zeros when it's all digits. Pasting or a spreadsheet can do that, as when 00420 becomes 420. Each of these stops the draft:
+- A new id is a respelling of one on record, or of another row's.
+- A refund would wait for a cost that's claimed with its id respelled, or a cost that a refund is already waiting for comes back respelled. To clear that, give the refund a row that spells the cost's id that way.
+- A cost that isn't already claimed has a category or subaward that isn't in the terms, but is one of theirs respelled. With any other unknown name, the cost is only excluded.
 
-If final claims used two spellings of one subaward, the terms have to drop one. Its costs don't move to the other, so the next draft repays them. To keep one, refund it in full and enter it under a new id. Two spellings of a category in the terms are two categories, so a budget or a bar on overhead covers only the spelling that it names.
-
-Ids that differ by lookalike letters, such as O and 0, count as different. A cost that comes back under such an id is claimed again. It's flagged if its date, amount and description match another's, but that doesn't stop the draft. A copy of a fully refunded cost isn't flagged, since that's how a cost is corrected.
-
+### Stray quotes
 Two stray quotes, such as ditto marks, make one cell of the rows between them. So a cell stops the draft if it has a line break and also at least as many commas as the file has columns, less one. That goes for every column, used or ignored, and for the headings. The message gives the line on which the row begins. Look there for a stray quote, or else take the line break out. A cell with fewer commas is accepted, since it looks just like a note of two lines.
 
 So stray quotes can still hide a row, even a complete one or a refund, and then only a warning shows it. `draft` and `finalize` warn on standard error of every row that has a line break in any cell, used or ignored, headings included. Each warning gives the line on which the row begins, so look there for a stray quote. Warnings change no claim, code or exit status.
@@ -83,12 +141,26 @@ So stray quotes can still hide a row, even a complete one or a refund, and then 
 - `earlier`, `this_claim` and `to_date` are direct costs within the budget, with `earlier` as the earlier claims left it. `left` is the budget less `to_date`, and with no budget line it and `budget` are blank. `over_budget` is to date.
 - Last come the summary's Overhead, Over the ceiling, Match shortfall, Cents carried if it has that row, and Reimbursement. Reimbursement is the sum of the rows above it, and has the ceiling as its `budget`.
 
+## Limits that can cost money
+Besides [a row that stray quotes hide](#stray-quotes), watch for these.
+- **An older claims file claims its lost costs again.** So does an edited one whose checksum was rewritten or marked as missing. Only the draft's number and its earlier totals show it.
+- **A cost that comes back under another id is counted again,** as a direct cost or as match. That includes lookalike letters such as O and 0, E-7 for E-007, and an id that a spreadsheet has turned into a date. The copy is flagged if its date, amount and description match another's, but that doesn't stop the draft. A copy of a fully refunded cost isn't flagged, since that's how a cost is corrected.
+- **A refund that comes back under another id is applied again,** and isn't flagged.
+- **A waiting refund is missed if its cost is claimed under another id,** unless that's the same one respelled. It's also replaced by any row that reuses its id, though the claim says so.
+- **A subaward's costs don't move to another name.** If final claims used two spellings of one subaward, the terms have to drop one, and the next draft repays its costs. Renaming a subaward does the same. To keep such a cost, refund it in full and enter it under a new id.
+- **Two spellings of a category in the terms are two categories.** A budget or a bar on overhead covers only the spelling that it names.
+- **In the terms, 25.000 is $25.00.** Only the expenses file refuses three digits after the point.
+- **Cents that are carried after the award's last claim stay unclaimed,** unless `whole_dollars` is turned off for one more.
+
 ## What's proved and what's tested
-Proved of every draft, taken together with all the earlier claims, under the terms that it's given. src/rules.stet and src/intake_rules.stet have the exact rules.
+`stet prove --thorough` checks the proofs, and `stet test --thorough --scripts` runs the tests.
+
+### Proved
+The following is proved of every draft, taken together with all the earlier claims, under the terms that it's given. src/rules.stet, src/intake_rules.stet and src/respelling.stet have the exact rules.
 - Each cost in the file is either taken in, being eligible and incurred by the last day, or excluded for a reason that's true. Each refund is either applied or excluded for a reason that's true.
 - No cost's id is taken in twice, and no refund's.
 - A cost that was taken in counts for its amount less its refunds, or for nothing if its date, category or subaward is no longer eligible. It's all a direct cost or all match, as its row says.
-- A refund is applied if, and only if, the cost that it names has been taken in, whatever the refund's date. One that has to wait is remembered until then, unless a row with its id replaces it. The claim that applies or replaces it lists it.
+- A refund is applied if, and only if, the cost that it names has been taken in, whatever the refund's date. Otherwise it waits until then, unless a row with its id replaces it. The claim that applies or replaces it lists it.
 - No refund is left waiting for a cost that has been taken in under its id respelled. This is checked on every draft, which stops if one would be. Which ids count as respelled is only tested.
 - No cost that isn't already claimed has a category or subaward that the terms have only respelled. This too is checked on every draft, and which names count is only tested.
 - Direct costs use up their category's budget in turn, and the rest is over budget. So the direct costs claimed in a category are never more than its budget. Overhead comes on top of that.
@@ -97,32 +169,29 @@ Proved of every draft, taken together with all the earlier claims, under the ter
 - The claims and the cents carried add up to the most that the funder may pay. That's within the ceiling, includes no match and nothing over budget, and leaves the organization at least its share of all costs. What's withheld is counted as over budget, as over the ceiling or as a shortfall.
 - With `whole_dollars`, the draft is for a whole number of dollars, and without it no cents are carried. Either way, the claims never add up to more than the funder may pay, and are less than a dollar short of it.
 
-Proved of the totals by category, for a draft and for any final claim that loads:
-- The `earlier` figures add up to the earlier claims' reimbursement, the `this_claim` figures to this claim's, and the two together to the reimbursement to date. Which row an amount goes in is only tested.
+The totals by category are proved to add up, for a draft and for any final claim that loads. The `earlier` figures add up to the earlier claims' reimbursement, the `this_claim` figures to this claim's, and the two together to the reimbursement to date. Which row an amount goes in is only tested.
 
-Proved of final claims:
+Two things are proved of final claims.
 - A claim that `finalize` adds is the draft that its files give, and has the code that was given. That it's also the draft that you reviewed depends on the code, which is only tested.
 - Neither loading nor `finalize` drops or changes an earlier claim. Reading and writing the file itself is only tested.
 
-Where the proofs stop:
-- They start from the rows and terms as they were read, and end at the claim's figures, before they're printed. They say nothing about a draft that's refused.
-- They know an expense only by its id. A cost that's entered again under another id is counted again, as a direct cost or as match, and at most flagged. A refund under another id is applied again.
-- So a refund is missed if its cost was excluded under the id that the refund names, and is claimed under another that isn't the same one respelled, such as E-7 for E-007.
+The proofs start from the rows and terms as they were read, and end at the claim's figures, before they're printed. They say nothing about a draft that's refused. They know an expense only by its id, so they don't rule out [the limits above](#limits-that-can-cost-money).
 
-Checked as it runs:
+### Checked as it runs
 - Whenever a claim is finalized or loaded, its items add up to its totals, and it starts where the last one ended.
 - Whenever the terms file is read, no subaward's name is another's respelled.
 - Whenever the claims file is loaded, it matches its checksum. That catches an edit or damage. It doesn't catch an older copy of the whole file, or someone who rewrites the checksum or marks the file as having none. A file from before there were checksums has only the first check, until its next `finalize`.
 
-Only tested:
-- That valid files are accepted, the order in which one claim's costs use up a cap or a budget, which claim a repeated row is said to be in, and that each adjustment or reduction is explained. Generated awards are compared with a separate, slow model. They have refunds that wait, including those that an earlier build left waiting for their date, amended terms, and trips through the claims file.
-- That the printed report has every row and its reason, and that its columns add up, for those same awards.
-- Each cell of the totals by category, for those same awards, and the CSV's layout.
-- The summary's "Match required" figure.
-- The summary's "Cents carried" row and its note, for those same awards, which turn `whole_dollars` on and off.
-- That an award without a budget, no-overhead categories or whole dollars keeps the claims, codes and checksums that earlier builds gave it.
-- That stray quotes can't hide a row without a warning, and which rows are warned of.
-- Reading the files, matching names, refusing an id that could be another or an amount that could be in thousands, flagging possible duplicates, and the report's wording and layout.
-- That the code changes with any part of a draft, and that the claims file reads back as it was saved.
-- Saving the claims file, including two runs at once, a crash, a power loss and a failing disk.
-- Size: a draft with 100,000 expenses on record takes about a second and 500 MB. Each claim records the rows that it excluded as repeats, so after 20 quarters of whole-award files, the claims file is 380 MB and `finalize` takes 3 seconds and 1.6 GB.
+### Only tested
+- Reading the terms and the expenses is only tested. That includes matching names, refusing respelled ids and doubtful amounts, and warning of every row that stray quotes could have made.
+- Generated awards, with waiting refunds and amended terms, are compared with a separate, slow model. That tests that valid files are accepted, the order in which one claim's costs use up a cap or a budget, which claim a repeated row is said to be in, and that each adjustment or reduction is explained.
+- Everything that's printed is only tested. For those same awards, the tests check that the report has every row and its reason, that its columns add up, that it shows any cents carried, and that each cell of the totals by category is right. Other tests cover the wording, the layout, the "Match required" figure and the flag on a possible duplicate.
+- Tests check that a draft's code changes with any part of the draft, and that an award with no budget, no-overhead categories or whole dollars keeps the claims, codes and checksums that earlier builds gave it.
+- Saving the claims file and reading it back are only tested. The tests include two runs at once, a crash, a power loss and a failing disk.
+
+A script tests an award of 100,000 expenses. A draft with that many on record takes about a second and 500 MB. Each claim records the rows that it excluded as repeats, so after 20 quarters of whole-award files, the claims file is 380 MB, and `finalize` takes 3 seconds and 1.6 GB.
+
+## Finding your way in the code
+src/main.stet is the command, and `Ledger.draft` in src/ledger.stet leads to each step of a claim. A module's tests are beside it, and share the helpers in src/samples.tests. The tests in src/main.tests and src/end_to_end/ run the whole command on a simulated machine, and the scripts in test/ run the built one.
+
+The slow model in src/model.tests, and the spec functions that the proofs use, look like the code that they check. Keep them separate from it, or one slip would change both.

@@ -3,7 +3,7 @@ import ./samples { day, rows, sample_terms }
 
 data Desk { book: Book = Book(), pending: Pending = Pending {}, claims: Int = 0 }
 
-// Takes in these rows as the next claim, and returns the id and reason of each that's left out.
+// Takes in these rows as the next claim, and returns the id and reason of each that's excluded.
 fn Desk.submit(edit self, through: Str, text: Str) -> List<Text> {
   @claims += 1
   period = Period { claim_number: @claims, through: day(through) }
@@ -29,7 +29,7 @@ test "costs are taken in by date, and then by id" {
   expect desk.book.costs.keys() == ["d", "b", "c"]
 }
 
-test "a file can be submitted again, and only what was left out is taken in" {
+test "a file can be submitted again, and only what was excluded is taken in" {
   var desk = Desk {}
   file = "a,2026-02-01,travel,9,,,\nb,2026-04-01,travel,9,,,\nr,2026-03-01,,-2,,,a"
   expect desk.submit("2026-03-31", file) == ["b after_period"]

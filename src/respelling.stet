@@ -4,8 +4,8 @@
 // A refund would wait forever if its cost came back respelled. Two checks refuse that, and neither
 // covers the other:
 // - `check_new_ids` looks at the file, so it sees a respelled cost even if that's to be excluded.
-// - `check_none_stranded` looks at the book, so it sees one that was claimed before, or along with,
-//   the refund's starting to wait.
+// - `check_none_stranded` looks at the book, so it sees a respelled cost even if the refund wasn't
+//   waiting yet when that cost came.
 import ./book { Book }
 import ./expenses { Cost, Expenses, Refund }
 import ./intake { Pending, has_cost }

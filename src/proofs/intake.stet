@@ -1,4 +1,4 @@
-// A reason for leaving a row out is still true once more has been taken in.
+// A reason for excluding a row is still true once more has been taken in.
 part of intake
 
 proof fn cost_reasons_stay_true(
@@ -33,7 +33,7 @@ proof fn refund_reasons_stay_true(
   }
 }
 
-// A refund whose cost was taken in has to be listed, and only a repeat has a reason to be left out.
+// A refund whose cost was taken in has to be listed, and only a repeat has a reason to be excluded.
 proof fn no_refund_is_missed(
   file: Expenses,
   waiting: [Refund],
